@@ -1,0 +1,21 @@
+# Notes
+
+## Open questions
+- **What are the office's thresholds?** SPEC.md gives none. A cell needs 3 employers, none of them
+  with more than 80% of its jobs or of its wages. Options change both numbers.
+- **Who is one company?** Whatever the reports' `company` column says. Nothing links a subsidiary to
+  its owner, so the office has to give them the same name or id.
+- **Is a cell with no reports a secret?** We assume that it's common knowledge. It's published as 0,
+  and is never hidden to protect another cell.
+- **How far does "simple subtraction" go?** We take it to cover rules 2 and 3. It doesn't cover
+  estimates of a blank's range, or comparing two releases.
+
+## Rules that must always hold
+1. A cell with too few employers, or one dominant employer, is never published. Branches of the same
+   company count as one employer.
+2. No published total has exactly one hidden part, and no hidden total has all its parts published.
+3. What's left of a published total, once its published parts are subtracted, doesn't expose a
+   business either.
+4. Every visible number is the exact total of the reports.
+5. A cell hidden in one table is hidden in all of them, and the public tables never say why.
+6. Every blank has a private explanation.
