@@ -1,0 +1,70 @@
+// A tree of nested codes: the industries, or the regions.
+import ./input { InputError }
+
+// A node is known by its position in `Hierarchy.nodes`.
+pub data Node { code: Text, name: Text, parent: Size?, has_parts: Bool }
+
+// The top comes first, and each node is followed by all that's inside it.
+pub type Hierarchy { pub readonly nodes: List<Node> = [], positions: Map<Text, Size> = Map() }
+
+pub fn Hierarchy.find(self, code: Str) -> Size? { @positions.get(code) }
+
+// A row of the file.
+data Entry { line: Int, code: Text, parent: Text, name: Text }
+
+fn Entry.error(self, message: Str) -> InputError { InputError { line: @line, message } }
+
+fn read_entries(text: Str) -> List<Entry> {
+  var entries = List<Entry>(), codes = Set<Text>()
+  input.for_each_row(text, ["code", "parent", "name"], row => {
+    [code, parent, name] = row.cells else panic("a row has the columns that were asked for")
+    if code.is_empty() { fail row.error("the code is blank") }
+    if not codes.add(code) { fail row.error("the code \"{code}\" is listed twice") }
+    entries.push(Entry { line: row.line, code, parent, name })
+  })
+
+  for entry in entries {
+    if not entry.parent.is_empty() and not codes.has(entry.parent) {
+      fail entry.error("the parent \"{entry.parent}\" isn't listed")
+    }
+  }
+
+  entries
+}
+
+fn find_top(entries: [Entry]) -> Entry {
+  tops = entries.filter(entry => entry.parent.is_empty())
+  match tops {
+    [top] => top
+    [first, second, ..] =>
+      fail second.error("only one code may have no parent, and \"{first.code}\" has none")
+    [] => fail InputError { line: 1, message: "one code, the overall total, has to have no parent" }
+  }
+}
+
+// Reads a file with the columns code, parent and name. Its rows may come in any order, and the
+// parts of a node keep the order that they have there.
+pub fn parse(text: Str) -> Hierarchy {
+  entries = read_entries(text)
+  var parts = Map<Text, List<Entry>>()
+  for entry in entries { parts.get_or_insert(entry.parent, []).push(entry) }
+
+  var tree = Hierarchy {}, waiting: List<Entry> = [find_top(entries)]
+  while waiting.pop() is some(entry) {
+    tree.nodes.push(Node {
+      code: entry.code,
+      name: entry.name,
+      parent: tree.find(entry.parent),
+      has_parts: parts.has(entry.code),
+    })
+
+    tree.positions[entry.code] = tree.nodes.size - 1
+    if parts.get(entry.code) is some(inside) { waiting.append(inside.reversed()) }
+  }
+
+  if entries.first_where(entry => tree.find(entry.code) is none) is some(stray) {
+    fail stray.error("the parents of \"{stray.code}\" go round in a circle")
+  }
+
+  tree
+}
