@@ -1,0 +1,74 @@
+// The employers' confidential reports, one for each establishment.
+import unicode
+import ./figures { Figures, Measure }
+import ./hierarchy { Hierarchy }
+import ./input { Row }
+
+// `company` is a position in `Survey.companies`. The industry and the region are nodes that have
+// no parts.
+pub data Report { company: Size, industry: Size, region: Size, figures: Figures }
+
+// Everything that was read. `companies` has each name as it was first spelled.
+pub data Survey {
+  industries: Hierarchy,
+  regions: Hierarchy,
+  companies: List<Text>,
+  reports: List<Report>,
+}
+
+// Two spellings of one company would pass for two employers, so case and spacing don't count.
+fn company_key(name: Str) -> Text {
+  var key = ""
+  for letter in unicode.name_key(name).chars {
+    if not letter.is_space() { key.push_char(letter) }
+  }
+
+  key
+}
+
+// A report filed under a subtotal would be in none of its parts, and subtraction would reveal it.
+fn finest_node(tree: Hierarchy, kind: Str, code: Str, row: Row) -> Size {
+  node = tree.find(code) else fail row.error("the {kind} \"{code}\" isn't listed")
+  if tree.nodes[node].has_parts {
+    fail row.error("the {kind} \"{code}\" has parts, so the report has to name one of them")
+  }
+
+  node
+}
+
+pub fn parse(take industries: Hierarchy, take regions: Hierarchy, text: Str) -> Survey {
+  var companies = List<Text>(), company_by_key = Map<Text, Size>()
+  var reports = List<Report>(), establishments = Set<Text>(), grand_total = Figures {}
+  columns = ["establishment", "company", "industry", "region", "jobs", "wages"]
+  input.for_each_row(text, columns, row => {
+    [establishment, name, industry, region, jobs, wages] =
+      row.cells else panic("a row has the columns that were asked for")
+    if establishment.is_empty() { fail row.error("the establishment is blank") }
+    if not establishments.add(establishment) {
+      fail row.error("the establishment \"{establishment}\" has already reported")
+    }
+
+    if name.is_empty() { fail row.error("the company is blank") }
+    company = company_by_key.get_or_insert(company_key(name), companies.size)
+    if company == companies.size { companies.push(name) }
+
+    figures = Figures {
+      jobs: Measure.jobs.parse(jobs) else fail row.error("jobs has to be a number such as 0 or 12"),
+      wages: Measure.wages.parse(wages)
+        else fail row.error("wages has to be an amount such as 0, 1200 or 1200.50"),
+    }
+
+    // No total is larger than this one, so no later sum can overflow.
+    grand_total = grand_total.checked_add(figures)
+      else fail row.error("the jobs or the wages add up to more than can be counted")
+
+    reports.push(Report {
+      company,
+      industry: finest_node(industries, "industry", industry, row),
+      region: finest_node(regions, "region", region, row),
+      figures,
+    })
+  })
+
+  Survey { industries, regions, companies, reports }
+}
