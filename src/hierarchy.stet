@@ -6,8 +6,52 @@ pub data Node { code: Text, name: Text, parent: Size?, has_parts: Bool }
 
 // The top comes first, and each node is followed by all that's inside it.
 pub type Hierarchy { pub readonly nodes: List<Node> = [], positions: Map<Text, Size> = Map() }
+  claim every at, node in @nodes {
+    if node.parent is some(parent) { parent < at }
+  }
+  claim every _, at in @positions { at < @nodes.size }
 
 pub fn Hierarchy.find(self, code: Str) -> Size? { @positions.get(code) }
+
+// Whether `node` is `outer`, or is nested in it at any depth.
+pub spec fn Hierarchy.is_within(self, node: Size, outer: Size) -> Bool {
+  decreases node
+  claim if result { outer <= node }
+
+  node == outer
+    or (node < @nodes.size and @nodes[node].parent is some(parent) and @is_within(parent, outer))
+}
+
+// Returns the node, its parent, and so on up to the top.
+pub fn Hierarchy.lineage(self, node: Size) -> List<Size> {
+  claim every outer: Size {
+    result.count(each => each == outer) == if @is_within(node, outer) { 1 } else { 0 }
+  }
+
+  var lineage: List<Size> = [node], last = node
+  while @nodes[last].parent is some(parent) {
+    invariant every outer: Size {
+      lineage.count(each => each == outer)
+        == if outer >= last and @is_within(node, outer) { 1 } else { 0 }
+    }
+
+    invariant every outer: Size {
+      if outer <= last { @is_within(node, outer) == @is_within(last, outer) }
+    }
+
+    lineage.push(parent)
+    last = parent
+  }
+
+  lineage
+}
+
+// The parent has to have been added already.
+fn Hierarchy.add(edit self, entry: Entry, has_parts: Bool) {
+  node = Node { code: entry.code, name: entry.name, parent: @find(entry.parent), has_parts }
+  @positions[entry.code] = @nodes.size
+  @nodes.push(node)
+}
 
 // A row of the file.
 data Entry { line: Int, code: Text, parent: Text, name: Text }
@@ -51,14 +95,7 @@ pub fn parse(text: Str) -> Hierarchy {
 
   var tree = Hierarchy {}, waiting: List<Entry> = [find_top(entries)]
   while waiting.pop() is some(entry) {
-    tree.nodes.push(Node {
-      code: entry.code,
-      name: entry.name,
-      parent: tree.find(entry.parent),
-      has_parts: parts.has(entry.code),
-    })
-
-    tree.positions[entry.code] = tree.nodes.size - 1
+    tree.add(entry, parts.has(entry.code))
     if parts.get(entry.code) is some(inside) { waiting.append(inside.reversed()) }
   }
 

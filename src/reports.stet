@@ -16,6 +16,11 @@ pub data Survey {
   reports: List<Report>,
 }
 
+// What the reports at these positions add up to.
+pub spec fn sum_of(reports: [Report], members: [Int], measure: Measure) -> Int {
+  members.sum(at => if reports.get(at) is some(report) { report.figures.get(measure) } else { 0 })
+}
+
 // Two spellings of one company would pass for two employers, so case and spacing don't count.
 fn company_key(name: Str) -> Text {
   var key = ""
