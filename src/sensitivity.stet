@@ -1,0 +1,144 @@
+// Decides whether publishing the total of some reports would expose a business.
+import ./figures { Amount, Measure }
+import ./reports { Report, sum_of }
+
+// With 1 or 100, a lone employer's figures could be published.
+pub type EmployerCount = Int where it >= 2, "has to be at least 2"
+pub type Percent = Int where 1 <= it <= 99
+
+pub data Rules { min_employers: EmployerCount, max_share: Percent }
+
+pub type Risk =
+  | too_few_employers(measure: Measure, count: Size)
+  | dominant_employer(measure: Measure, company: Size, amount: Amount, total: Amount)
+
+// What one company's branches add up to, among the reports at these positions.
+pub spec fn company_sum(reports: [Report], members: [Int], measure: Measure, company: Size) -> Int {
+  claim 0 <= result
+
+  members.sum(at => if reports.get(at) is some(report) and report.company == company {
+    report.figures.get(measure)
+  } else {
+    0
+  })
+}
+
+// The companies that report more than nothing, each listed once. A dormant company hides nobody.
+spec fn employers(reports: [Report], members: [Int], measure: Measure) -> [Int] {
+  decreases members.size
+  claim every company: Size {
+    result.count(each => each == company)
+      == if company_sum(reports, members, measure, company) > 0 { 1 } else { 0 }
+  }
+
+  at = members.last() else return []
+  earlier = employers(reports, members[..members.size - 1], measure)
+  report = reports.get(at) else return earlier
+  if report.figures.get(measure) == 0 or earlier.has(report.company) {
+    earlier
+  } else {
+    earlier + [report.company]
+  }
+}
+
+pub spec fn is_safe(reports: [Report], members: [Int], rules: Rules) -> Bool {
+  every measure: Measure {
+    employers(reports, members, measure).size >= rules.min_employers and every company: Size {
+      100 * company_sum(reports, members, measure, company)
+        <= rules.max_share * sum_of(reports, members, measure)
+    }
+  }
+}
+
+// How one measure is split between companies. `leader` has the `largest` amount.
+type Shares {
+  by_company: Map<Size, Amount> = Map(),
+  total: Amount = 0,
+  leader: Size = 0,
+  largest: Amount = 0,
+}
+  claim every _, amount in @by_company { 0 < amount <= @largest }
+  claim @largest == (@by_company.get(@leader) else 0)
+
+spec fn Shares.describes(self, reports: [Report], members: [Int], measure: Measure) -> Bool {
+  @total == sum_of(reports, members, measure)
+    and @by_company.size == employers(reports, members, measure).size
+    and every company: Size {
+      (@by_company.get(company) else 0) == company_sum(reports, members, measure, company)
+    }
+}
+
+fn Shares.add(edit self, company: Size, amount: Amount) {
+  if amount == 0 { return }
+  edit share = @by_company.get_or_insert(company, 0)
+  share += amount
+  @total += amount
+  if share > @largest {
+    @largest = share
+    @leader = company
+  }
+}
+
+fn Shares.is_dominated(self, rules: Rules, diluted_by: Amount = 0) -> Bool {
+  100 * i128(@largest) > i128(rules.max_share) * (i128(@total) + i128(diluted_by))
+}
+
+// The reports of a cell, or of several cells taken together, by company.
+pub type Tally { jobs: Shares = Shares {}, wages: Shares = Shares {} }
+
+pub fn Tally.of(reports: [Report], members: [Size]) -> Tally {
+  claim result.jobs.describes(reports, members, :jobs)
+  claim result.wages.describes(reports, members, :wages)
+
+  var tally = Tally {}
+  for done, at in members {
+    invariant tally.jobs.describes(reports, members[..done], :jobs)
+    invariant tally.wages.describes(reports, members[..done], :wages)
+
+    tally.add(reports[at])
+  }
+
+  tally
+}
+
+pub fn Tally.add(edit self, report: Report) {
+  @jobs.add(report.company, report.figures.jobs)
+  @wages.add(report.company, report.figures.wages)
+}
+
+fn Tally.shares(self, measure: Measure) -> read Shares {
+  match measure {
+    :jobs => @jobs
+    :wages => @wages
+  }
+}
+
+pub fn Tally.risk(self, rules: Rules) -> Risk? {
+  for measure in Measure.all {
+    count = @shares(measure).by_company.size
+    if count < rules.min_employers { return :too_few_employers(measure, count) }
+  }
+
+  for measure in Measure.all {
+    shares = @shares(measure)
+    if shares.is_dominated(rules) {
+      return :dominant_employer(measure, shares.leader, shares.largest, shares.total)
+    }
+  }
+
+  none
+}
+
+// Returns none if the total of these reports may be published.
+pub fn risk_of(reports: [Report], members: [Size], rules: Rules) -> Risk? {
+  claim (result is none) == is_safe(reports, members, rules)
+
+  // Whatever the thresholds are, a total that passes is never one company's own figure.
+  claim if result is none {
+    every measure: Measure, company: Size {
+      company_sum(reports, members, measure, company) < sum_of(reports, members, measure)
+    }
+  }
+
+  Tally.of(reports, members).risk(rules)
+}
