@@ -1,0 +1,32 @@
+import ./samples
+
+test "each total is split along each axis, from the bottom up" {
+  grid = Grid.of(samples.survey(["A,mills,ash,1,1", "B,farms,ash,1,1", "C,farms,elm,1,1"]))
+  sums = grid.lines.map(line => {
+    "{grid.label(line.total)} = {line.parts.map(part => grid.label(part)).join(" + ")}"
+  })
+
+  expect sums == [
+    "goods/elm = farms/elm",
+    "goods/south = farms/south",
+    "goods/ash = farms/ash + mills/ash",
+    "goods/north = farms/north + mills/north",
+    "goods/state = farms/state + mills/state",
+    "all/elm = goods/elm",
+    "all/south = goods/south",
+    "all/ash = goods/ash",
+    "all/north = goods/north",
+    "all/state = goods/state",
+    "mills/north = mills/ash",
+    "mills/state = mills/north",
+    "farms/south = farms/elm",
+    "farms/north = farms/ash",
+    "farms/state = farms/north + farms/south",
+    "goods/south = goods/elm",
+    "goods/north = goods/ash",
+    "goods/state = goods/north + goods/south",
+    "all/south = all/elm",
+    "all/north = all/ash",
+    "all/state = all/north + all/south",
+  ]
+}
