@@ -1,0 +1,48 @@
+// Which cells are hidden, and why.
+import ./grid { Axis, Grid }
+import ./sensitivity { Risk, Rules }
+
+// Cells are given by their positions in `Grid.cells`.
+pub type Reason =
+  | sensitive(Risk)
+  // `protected` was the only blank among `total` and its parts.
+  | lone_blank(protected: Size, total: Size, axis: Axis)
+
+// There's one reason for each hidden cell, so a blank can't be left unexplained. A cell can be
+// hidden but never shown again, so no later step can undo an earlier one.
+pub type Blanks { pub readonly reasons: List<Reason?> }
+
+pub fn Blanks.has(self, cell: Size) -> Bool { @reasons[cell] is not none }
+
+// `has`, for claims, which also need an answer for a position that isn't a cell.
+pub spec fn Blanks.hides(self, cell: Int) -> Bool { @reasons.get(cell) is some(some(_)) }
+
+pub spec fn Blanks.visible_count(self) -> Int { @reasons.count(reason => reason is none) }
+
+pub fn Blanks.hide(edit self, cell: Size, reason: Reason) {
+  require cell < @reasons.size and not @has(cell)
+
+  @reasons[cell] = reason
+}
+
+// Everything that was hidden `before` still is, for the same reason.
+pub spec fn Blanks.extends(self, before: Blanks) -> Bool {
+  @reasons.size == before.reasons.size
+    and every cell, reason in before.reasons { reason is none or @reasons[cell] == reason }
+}
+
+// Hides just the cells that would expose a business by themselves.
+pub fn Blanks.of_sensitive(grid: Grid, rules: Rules) -> Blanks {
+  claim result.reasons.size == grid.cells.size
+  claim every at, cell in grid.cells {
+    result.has(at) == not sensitivity.is_safe(grid.survey.reports, cell.members, rules)
+  }
+
+  var reasons = List<Reason?>()
+  for cell in grid.cells {
+    risk = sensitivity.risk_of(grid.survey.reports, cell.members, rules)
+    reasons.push(if risk is some(found) { :sensitive(found) } else { none })
+  }
+
+  Blanks { reasons }
+}
