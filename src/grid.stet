@@ -8,8 +8,14 @@ pub type Axis = industry | region
 // is left out, since everyone knows that it's 0 and hiding it would protect nothing.
 pub data Line { axis: Axis, total: Size, parts: List<Size> }
 
-// A line comes after the lines that split its parts along the same axis.
-pub data Grid { survey: Survey, cells: List<Cell>, lines: List<Line> }
+// A line comes after the lines that split its parts along the same axis. `lines_through` has,
+// for each cell, the positions of the lines that it's the total or a part of: at most four.
+pub data Grid {
+  survey: Survey,
+  cells: List<Cell>,
+  lines: List<Line>,
+  lines_through: List<List<Size>>,
+}
 
 // The total that this place is a part of. It's none at the top of the axis.
 fn enclosing(survey: Survey, place: Place, axis: Axis) -> Place? {
@@ -44,7 +50,13 @@ fn find_lines(survey: Survey, cells: [Cell]) -> List<Line> {
 pub fn Grid.of(take survey: Survey) -> Grid {
   cells = totals.cells(survey)
   lines = find_lines(survey, cells)
-  Grid { survey, cells, lines }
+  var lines_through = List.filled(cells.size, List<Size>())
+  for at, line in lines {
+    lines_through[line.total].push(at)
+    for part in line.parts { lines_through[part].push(at) }
+  }
+
+  Grid { survey, cells, lines, lines_through }
 }
 
 // Smaller cells are hidden first. The position settles a tie, so the reports' order never matters.

@@ -13,6 +13,11 @@ test "the smallest cell in the row and in the column is hidden" {
   expect hidden(["10@A 90 20", "80   70 60", "30   50 40"]) == "a/1 a/3 c/1 c/3"
 }
 
+test "a small cell is passed over if it would cost more to cover in turn" {
+  // b/3 is smaller than b/2, but would take all/3 with it.
+  expect hidden(["10@A 20 -", "30 50 40"]) == "a/1 a/2 b/1 b/2"
+}
+
 test "two secrets in a sum cover each other" {
   expect hidden(["10@A 10@B 20", "10@C 10@D 20", "20 20 20"]) == "a/1 a/2 b/1 b/2"
 }
