@@ -1,0 +1,18 @@
+// Decides which cells to hide.
+import ./blanks { Blanks }
+import ./grid { Grid }
+import ./lone_blanks
+import ./sensitivity { Rules }
+
+pub fn choose_blanks(grid: Grid, rules: Rules) -> Blanks {
+  claim result.reasons.size == grid.cells.size
+  claim every at, cell in grid.cells {
+    result.has(at) or sensitivity.is_safe(grid.survey.reports, cell.members, rules)
+  }
+
+  claim every line in grid.lines { lone_blanks.is_covered(line, result) }
+
+  var blanks = Blanks.of_sensitive(grid, rules)
+  lone_blanks.cover(grid, edit blanks)
+  blanks
+}

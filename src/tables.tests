@@ -1,0 +1,38 @@
+import ./samples
+import ./suppression
+
+fn release_of(rows: [Text]) -> Release {
+  grid = samples.flat_grid(rows)
+  Release.of(grid, suppression.choose_blanks(grid, samples.rules))
+}
+
+test "a cross table has blanks for hidden cells, and 0 for cells with no reports" {
+  release = release_of(["10@A 20 -", "30 50 40"])
+  expect cross_table(release, :jobs) == """
+    industry,industry_name,state,1,2,3
+    all,,150,40,70,40
+    a,,30,,,0
+    b,,120,,,40
+
+    """
+  expect cross_table(release, :wages) == """
+    industry,industry_name,state,1,2,3
+    all,,150.00,40.00,70.00,40.00
+    a,,30.00,,,0.00
+    b,,120.00,,,40.00
+
+    """
+}
+
+test "the list marks every hidden cell alike" {
+  expect cell_list(release_of(["10@A 20 -"])) == """
+    industry,industry_name,industry_parent,region,region_name,region_parent,jobs,wages,status
+    all,,,state,,,30,30.00,published
+    all,,,1,,state,,,hidden
+    all,,,2,,state,,,hidden
+    a,,all,state,,,30,30.00,published
+    a,,all,1,,state,,,hidden
+    a,,all,2,,state,,,hidden
+
+    """
+}
