@@ -1,0 +1,53 @@
+// The private account of every blank, as CSV. It holds hidden figures and companies' names.
+import csv
+import ./blanks { Blanks, Reason }
+import ./figures { Measure }
+import ./grid { Grid }
+import ./sensitivity { Risk, Rules }
+
+// A word to filter by.
+fn kind(reason: Reason) -> Str {
+  match reason {
+    :sensitive(:too_few_employers(..)) => "too_few_employers"
+    :sensitive(:dominant_employer(..)) => "dominant_employer"
+    :lone_blank(..) => "lone_blank"
+  }
+}
+
+fn describe_risk(grid: Grid, rules: Rules, risk: Risk) -> Text {
+  match risk {
+    :too_few_employers(measure, count) =>
+      "{count.with_noun("employer reports", "employers report")} any {measure.name}, and at least "
+        + "{rules.min_employers} are needed"
+    :dominant_employer(measure, company, amount, total) =>
+      "{grid.survey.companies[company]} has {measure.format(amount)} of the "
+        + "{measure.format(total)} {measure.name}, which is more than {rules.max_share}%"
+  }
+}
+
+fn explain(grid: Grid, rules: Rules, reason: Reason) -> Text {
+  match reason {
+    :sensitive(risk) => "Here {describe_risk(grid, rules, risk)}."
+    :lone_blank(protected, total, axis) if protected == total =>
+      "The hidden total {grid.label(total)} could have been added up from its parts by {axis.name}."
+    :lone_blank(protected, total, axis) =>
+      "{grid.label(protected)} would have been the only hidden part of {grid.label(total)} by "
+        + "{axis.name}."
+  }
+}
+
+pub fn blank_list(grid: Grid, rules: Rules, blanks: Blanks) -> Text {
+  var out = csv.Writer.for_people(',', line_ending: :lf)
+  out.write_row(["industry", "region", "jobs", "wages", "reason", "explanation"])
+  for at, cell in grid.cells {
+    reason = blanks.reasons[at] else continue
+    out.write_cell(grid.survey.industries.nodes[cell.place.industry].code)
+    out.write_cell(grid.survey.regions.nodes[cell.place.region].code)
+    for measure in Measure.all { out.write_cell(measure.format(cell.figures.get(measure))) }
+    out.write_cell(kind(reason))
+    out.write_cell(explain(grid, rules, reason))
+    out.end_row()
+  }
+
+  out.take_text()
+}

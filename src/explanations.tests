@@ -1,0 +1,26 @@
+import ./samples
+import ./suppression
+
+fn explained(rows: [Text]) -> List<Text> {
+  grid = samples.flat_grid(rows)
+  blank_list(grid, samples.rules, suppression.choose_blanks(grid, samples.rules))
+    .lines()
+    .map(line => "{line}")
+}
+
+test "each blank has its true figures and its reason" {
+  expect explained(["10@Acme -", "- 30", "90 60"]) == [
+    "industry,region,jobs,wages,reason,explanation",
+    `a,state,10,10.00,too_few_employers,"Here 1 employer reports any jobs, and at least 3 are needed."`,
+    `a,1,10,10.00,too_few_employers,"Here 1 employer reports any jobs, and at least 3 are needed."`,
+    "b,state,30,30.00,lone_blank,a/state would have been the only hidden part of all/state by industry.",
+    "b,2,30,30.00,lone_blank,The hidden total b/state could have been added up from its parts by region.",
+    "c,1,90,90.00,lone_blank,a/1 would have been the only hidden part of all/1 by industry.",
+    "c,2,60,60.00,lone_blank,c/1 would have been the only hidden part of c/state by region.",
+  ]
+}
+
+test "a dominant employer is named" {
+  expect explained(["90@Acme 10"])[1]
+    == `all,state,100,100.00,dominant_employer,"Here Acme has 90 of the 100 jobs, which is more than 80%."`
+}
