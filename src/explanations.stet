@@ -51,3 +51,11 @@ pub fn blank_list(grid: Grid, rules: Rules, blanks: Blanks) -> Text {
 
   out.take_text()
 }
+
+// One line for the person who ran the command.
+pub fn summary(blanks: Blanks) -> Text {
+  hidden = blanks.reasons.count(reason => reason is not none)
+  sensitive = blanks.reasons.count(reason => reason is some(:sensitive(_)))
+  "{blanks.reasons.size.with_noun("cell", "cells")} with reports: {blanks.reasons.size - hidden} published, "
+    + "{sensitive} sensitive, {hidden - sensitive} hidden to protect those"
+}
