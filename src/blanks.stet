@@ -5,6 +5,8 @@ import ./sensitivity { Risk, Rules }
 // Cells are given by their positions in `Grid.cells`.
 pub type Reason =
   | sensitive(Risk)
+  // Subtracting the published parts of `total` left a sum with this risk.
+  | exposed_remainder(total: Size, axis: Axis, risk: Risk)
   // `protected` was the only blank among `total` and its parts.
   | lone_blank(protected: Size, total: Size, axis: Axis)
 
@@ -23,6 +25,21 @@ pub fn Blanks.hide(edit self, cell: Size, reason: Reason) {
   require cell < @reasons.size and not @has(cell)
 
   @reasons[cell] = reason
+}
+
+// The jobs that hiding `cell` would take out of the tables: its own, and those of the smallest
+// other cell in each sum where it would be the first blank. Its size settles a tie.
+pub fn Blanks.cost(self, grid: Grid, cell: Size) -> (i128, (Int, Int, Int)) {
+  var lost = i128(grid.cells[cell].figures.jobs)
+  for at in grid.lines_through[cell] {
+    line = grid.lines[at]
+    if @has(line.total) or line.parts.any(part => @has(part)) { continue }
+    others = line.parts.filter(part => part != cell)
+    next = others.min_by(part => grid.size_key(part)) else line.total
+    lost += grid.cells[next].figures.jobs
+  }
+
+  (lost, grid.size_key(cell))
 }
 
 // Everything that was hidden `before` still is, for the same reason.

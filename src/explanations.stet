@@ -10,6 +10,7 @@ fn kind(reason: Reason) -> Str {
   match reason {
     :sensitive(:too_few_employers(..)) => "too_few_employers"
     :sensitive(:dominant_employer(..)) => "dominant_employer"
+    :exposed_remainder(..) => "exposed_remainder"
     :lone_blank(..) => "lone_blank"
   }
 }
@@ -28,6 +29,9 @@ fn describe_risk(grid: Grid, rules: Rules, risk: Risk) -> Text {
 fn explain(grid: Grid, rules: Rules, reason: Reason) -> Text {
   match reason {
     :sensitive(risk) => "Here {describe_risk(grid, rules, risk)}."
+    :exposed_remainder(total, axis, risk) =>
+      "Subtracting the published parts of {grid.label(total)} by {axis.name} would have left a sum "
+        + "where {describe_risk(grid, rules, risk)}."
     :lone_blank(protected, total, axis) if protected == total =>
       "The hidden total {grid.label(total)} could have been added up from its parts by {axis.name}."
     :lone_blank(protected, total, axis) =>

@@ -13,9 +13,9 @@ test "each blank has its true figures and its reason" {
     "industry,region,jobs,wages,reason,explanation",
     `a,state,10,10.00,too_few_employers,"Here 1 employer reports any jobs, and at least 3 are needed."`,
     `a,1,10,10.00,too_few_employers,"Here 1 employer reports any jobs, and at least 3 are needed."`,
-    "b,state,30,30.00,lone_blank,a/state would have been the only hidden part of all/state by industry.",
+    `b,state,30,30.00,exposed_remainder,"Subtracting the published parts of all/state by industry would have left a sum where 1 employer reports any jobs, and at least 3 are needed."`,
     "b,2,30,30.00,lone_blank,The hidden total b/state could have been added up from its parts by region.",
-    "c,1,90,90.00,lone_blank,a/1 would have been the only hidden part of all/1 by industry.",
+    `c,1,90,90.00,exposed_remainder,"Subtracting the published parts of all/1 by industry would have left a sum where 1 employer reports any jobs, and at least 3 are needed."`,
     "c,2,60,60.00,lone_blank,c/1 would have been the only hidden part of c/state by region.",
   ]
 }

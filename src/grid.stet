@@ -59,6 +59,14 @@ pub fn Grid.of(take survey: Survey) -> Grid {
   Grid { survey, cells, lines, lines_through }
 }
 
+// The line that has this cell as its total. It's none at the bottom of the axis.
+pub fn Grid.split(self, cell: Size, axis: Axis) -> read Line? {
+  at = try @lines_through[cell].first_where(
+    at => @lines[at].total == cell and @lines[at].axis == axis
+  )
+  @lines[at]
+}
+
 // Smaller cells are hidden first. The position settles a tie, so the reports' order never matters.
 // It counts backward so that a part is hidden before a total of the same size.
 pub fn Grid.size_key(self, cell: Size) -> (Int, Int, Int) {

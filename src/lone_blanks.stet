@@ -18,25 +18,10 @@ fn lone_blank(line: Line, blanks: Blanks) -> Size? {
   }
 }
 
-// The jobs that hiding `cell` would take out of the tables: its own, and those of the smallest
-// other cell in each sum where it would be the first blank.
-fn jobs_lost(grid: Grid, blanks: Blanks, cell: Size) -> i128 {
-  var lost = i128(grid.cells[cell].figures.jobs)
-  for at in grid.lines_through[cell] {
-    line = grid.lines[at]
-    if blanks.has(line.total) or line.parts.any(part => blanks.has(part)) { continue }
-    others = line.parts.filter(part => part != cell)
-    next = others.min_by(part => grid.size_key(part)) else line.total
-    lost += grid.cells[next].figures.jobs
-  }
-
-  lost
-}
-
 // The total is only hidden if it has no other part to give.
 fn best_cover(grid: Grid, line: Line, blanks: Blanks) -> Size {
   visible = line.parts.filter(part => not blanks.has(part))
-  visible.min_by(part => (jobs_lost(grid, blanks, part), grid.size_key(part))) else line.total
+  visible.min_by(part => blanks.cost(grid, part)) else line.total
 }
 
 // Each new blank may be alone in another sum, so this goes round until it finds none.

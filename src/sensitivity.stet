@@ -1,5 +1,5 @@
 // Decides whether publishing the total of some reports would expose a business.
-import ./figures { Amount, Measure }
+import ./figures { Amount, Figures, Measure }
 import ./reports { Report, sum_of }
 
 // With 1 or 100, a lone employer's figures could be published.
@@ -127,6 +127,11 @@ pub fn Tally.risk(self, rules: Rules) -> Risk? {
   }
 
   none
+}
+
+// Whether a company would be dominant even if other companies added this much.
+pub fn Tally.stays_dominated(self, rules: Rules, added: Figures) -> Bool {
+  Measure.all.any(measure => @shares(measure).is_dominated(rules, added.get(measure)))
 }
 
 // Returns none if the total of these reports may be published.

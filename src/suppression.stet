@@ -2,6 +2,7 @@
 import ./blanks { Blanks }
 import ./grid { Grid }
 import ./lone_blanks
+import ./remainders
 import ./sensitivity { Rules }
 
 pub fn choose_blanks(grid: Grid, rules: Rules) -> Blanks {
@@ -13,6 +14,7 @@ pub fn choose_blanks(grid: Grid, rules: Rules) -> Blanks {
   claim every line in grid.lines { lone_blanks.is_covered(line, result) }
 
   var blanks = Blanks.of_sensitive(grid, rules)
+  remainders.cover(grid, rules, edit blanks)
   lone_blanks.cover(grid, edit blanks)
   blanks
 }
