@@ -7,7 +7,7 @@
   its owner, so the office has to give them the same name or id.
 - **Is a cell with no reports a secret?** We assume that it's common knowledge. It's published as 0,
   and is never hidden to protect another cell.
-- **How far does "simple subtraction" go?** We take it to cover rules 2 and 3. It doesn't cover
+- **How far does "simple subtraction" go?** We take it to cover rules 2 to 4. It doesn't cover
   estimates of a blank's range, or comparing two releases.
 
 ## Rules that must always hold
@@ -16,6 +16,7 @@
 2. No published total has exactly one hidden part, and no hidden total has all its parts published.
 3. What's left of a published total, once its published parts are subtracted, doesn't expose a
    business either.
-4. Every visible number is the exact total of the reports.
-5. A cell hidden in one table is hidden in all of them, and the public tables never say why.
-6. Every blank has a private explanation.
+4. No blank can be worked out by adding and subtracting any number of published totals.
+5. Every visible number is the exact total of the reports.
+6. A cell hidden in one table is hidden in all of them, and the public tables never say why.
+7. Every blank has a private explanation.

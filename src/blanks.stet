@@ -9,6 +9,8 @@ pub type Reason =
   | exposed_remainder(total: Size, axis: Axis, risk: Risk)
   // `protected` was the only blank among `total` and its parts.
   | lone_blank(protected: Size, total: Size, axis: Axis)
+  // `protected` could be worked out from several sums together.
+  | chain_of_sums(protected: Size)
 
 // There's one reason for each hidden cell, so a blank can't be left unexplained. A cell can be
 // hidden but never shown again, so no later step can undo an earlier one.

@@ -12,6 +12,7 @@ fn kind(reason: Reason) -> Str {
     :sensitive(:dominant_employer(..)) => "dominant_employer"
     :exposed_remainder(..) => "exposed_remainder"
     :lone_blank(..) => "lone_blank"
+    :chain_of_sums(_) => "chain_of_sums"
   }
 }
 
@@ -37,6 +38,8 @@ fn explain(grid: Grid, rules: Rules, reason: Reason) -> Text {
     :lone_blank(protected, total, axis) =>
       "{grid.label(protected)} would have been the only hidden part of {grid.label(total)} by "
         + "{axis.name}."
+    :chain_of_sums(protected) =>
+      "{grid.label(protected)} could have been worked out by adding and subtracting several totals."
   }
 }
 

@@ -1,5 +1,6 @@
 // Decides which cells to hide.
 import ./blanks { Blanks }
+import ./chains
 import ./grid { Grid }
 import ./lone_blanks
 import ./remainders
@@ -15,6 +16,11 @@ pub fn choose_blanks(grid: Grid, rules: Rules) -> Blanks {
 
   var blanks = Blanks.of_sensitive(grid, rules)
   remainders.cover(grid, rules, edit blanks)
+  lone_blanks.cover(grid, edit blanks)
+  chains.cover(grid, edit blanks)
+
+  // A circuit never leaves a lone blank, so this finds nothing. It's here so that the last claim
+  // doesn't rest on the algebra in chains.stet, which isn't proved.
   lone_blanks.cover(grid, edit blanks)
   blanks
 }

@@ -1,0 +1,45 @@
+import ./hierarchy
+import ./reports
+import ./samples
+import ./suppression
+
+// The cells that only this step hides, each with the cell that it protects.
+fn added(rows: [Text]) -> List<Text> {
+  grid = samples.flat_grid(rows)
+  blanks = suppression.choose_blanks(grid, samples.rules)
+  var found = List<Text>()
+  for cell, reason in blanks.reasons {
+    if reason is some(:chain_of_sums(protected)) {
+      found.push("{grid.label(cell)} for {grid.label(protected)}")
+    }
+  }
+
+  found
+}
+
+test "a blank that bridges two blocks of blanks is covered by the smallest cell that can" {
+  // Rows a to c, less columns 1 to 3, leave c/4 alone. Yet every sum has at least three blanks.
+  expect added([
+    "10@A 10@B 10@C 50   50   50",
+    "10@D 10@E 10@F 50   50   50",
+    "10@G 10@H 10@I 10@Z 50   50",
+    "50   50   50   10@J 10@K 10@L",
+    "50   20   50   10@M 10@N 10@O",
+    "50   50   50   10@P 10@Q 10@R",
+  ]) == ["e/2 for c/4"]
+}
+
+test "a rectangle of blanks needs nothing more" {
+  expect added(["10@A 20 50", "30 40 50", "50 50 50"]).is_empty()
+}
+
+test "a table of one cell has no sums to subtract" {
+  grid = Grid.of(
+    reports.parse(
+      hierarchy.parse("code,parent,name\nall,,"),
+      hierarchy.parse("code,parent,name\nstate,,"),
+      samples.reports_file(["Acme,all,state,1,1"]),
+    )
+  )
+  expect samples.hidden(grid, suppression.choose_blanks(grid, samples.rules)) == "all/state"
+}
