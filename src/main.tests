@@ -2,6 +2,7 @@
 import server/scenarios {
   CommandResult, check_all_or_nothing, check_concurrent, read_file, run_command, write_file,
 }
+import ./model { World }
 import ./samples
 
 const command: Str = "reports.csv --industries industries.csv --regions regions.csv --out out"
@@ -87,4 +88,55 @@ test "whatever fails, there's a whole release or none" with scenarios {
 
 test "two runs at once don't mix their tables" with scenarios {
   with_tool(() => check_concurrent(command, "{command} --min-employers 7", busy: ["busy"]))
+}
+
+// Runs the command on these reports, and returns the four files that it wrote.
+fn published(world: World, rows: [Text], folder: Str) -> List<Text> {
+  write_file("industries.csv", world.industry_file())
+  write_file("regions.csv", world.region_file())
+  write_file("reports.csv", samples.reports_file(rows))
+  thresholds = "--min-employers {world.min_employers} --max-share {world.max_share}"
+  expect run_command("{command.replace("out out", "out {folder}")} {thresholds}").exit_code == 0
+  ["public/jobs", "public/wages", "public/cells", "private/blanks"].map(
+    name => read_file("{folder}/{name}.csv") else panic("{name} wasn't written")
+  )
+}
+
+test "every rule holds of a random survey's files" (seed: u32) with scenarios {
+  world = World.random(seed)
+  with_tool(() => world.check(published(world, world.report_rows(), "out")))
+}
+
+// Only about one random survey in 200 has a blank that only a chain of sums reveals.
+test "every rule holds of some surveys that have such a chain" with scenarios {
+  world = World.random(each(373, 584, 675, 845, 1194, 1813, 1823, 1946))
+  with_tool(() => {
+    files = published(world, world.report_rows(), "out")
+    expect files[3].contains("chain_of_sums")
+    world.check(files)
+  })
+}
+
+test "the order of the reports doesn't change the public tables" (seed: u32) with scenarios {
+  world = World.random(seed)
+  rows = world.report_rows()
+  with_tool(() => {
+    expect published(world, rows, "a")[..3] == published(world, rows.reversed(), "b")[..3]
+  })
+}
+
+test "a damaged file is refused or read, and never crashes the program" (
+  position: u16,
+  new_byte: u8?,
+) with scenarios {
+  with_tool(() => {
+    name = each("industries.csv", "regions.csv", "reports.csv")
+    var bytes = (read_file(name) else panic("with_tool writes it")).into_bytes()
+    at = Int(position) % bytes.size
+    if new_byte is some(byte) { bytes[at] = byte } else { bytes.truncate(at) }
+    write_file(name, bytes)
+    exit_code = run_command(command).exit_code
+    if bytes.utf8() is none { expect exit_code == 2 } else { expect exit_code <= 1 }
+    expect (read_file("out/public/jobs.csv") is not none) == (exit_code == 0)
+  })
 }

@@ -1,0 +1,210 @@
+// The rules in NOTES.md, checked slowly against the files that a run wrote. This calls nothing of
+// the program's. A code begins with its parent's code, so "i02" is a part of "i0".
+import csv
+import random
+
+data Filing { company: Int, industry: Text, region: Text, jobs: Int, cents: Int }
+
+pub type World {
+  industries: List<Text>,
+  regions: List<Text>,
+  filings: List<Filing>,
+  pub min_employers: Int,
+  pub max_share: Int,
+}
+
+// An industry and a region.
+type Spot = (Text, Text)
+
+// The branches differ in depth, and some codes have only one part.
+fn random_tree(top: Str, edit rng: random.Rng) -> List<Text> {
+  var codes: List<Text> = [top], next = 0
+  while next < codes.size and codes.size < 9 {
+    code = codes[next]
+    for part in 0..(if next == 0 { 1 + rng.below(5) } else { rng.below(4) }) {
+      codes.push("{code}{part}")
+    }
+
+    next += 1
+  }
+
+  codes
+}
+
+fn parts(codes: [Text], code: Str) -> List<Text> {
+  codes.filter(other => other.size == code.size + 1 and other.starts_with(code))
+}
+
+fn leaves(codes: [Text]) -> List<Text> { codes.filter(code => parts(codes, code).is_empty()) }
+
+// Figures are small, so that there are ties and zeros, but now and then one is dominant.
+pub fn World.random(seed: u32) -> World {
+  var rng = random.new(seed), filings = List<Filing>()
+  industries = random_tree("i", edit rng)
+  regions = random_tree("r", edit rng)
+  companies = 4 + rng.below(30)
+  sparseness = rng.below(6)
+  for industry in leaves(industries) {
+    for region in leaves(regions) {
+      for _ in 0..(if rng.below(10) < sparseness { rng.below(3) } else { 5 + rng.below(4) }) {
+        jobs = if rng.below(40) == 0 { 100 } else { rng.below(12) }
+        cents = if rng.below(40) == 0 { 100_000 } else { 7 * rng.below(900) }
+        filings.push(Filing { company: rng.below(companies), industry, region, jobs, cents })
+      }
+    }
+  }
+
+  rng.shuffle(edit filings)
+  World {
+    industries,
+    regions,
+    filings,
+    min_employers: 2 + rng.below(3),
+    max_share: 50 + rng.below(50),
+  }
+}
+
+fn tree_file(codes: [Text]) -> Text {
+  "code,parent,name\n" + codes.map(code => "{code},{code[..code.size - 1]},x\n").join("")
+}
+
+fn money(cents: Int) -> Text { "{cents / 100}.{(cents % 100).zero_pad(2)}" }
+
+pub fn World.industry_file(self) -> Text { tree_file(@industries) }
+pub fn World.region_file(self) -> Text { tree_file(@regions) }
+
+pub fn World.report_rows(self) -> List<Text> {
+  @filings.map(f => "firm {f.company},{f.industry},{f.region},{f.jobs},{money(f.cents)}")
+}
+
+fn covers(spot: Spot, industry: Str, region: Str) -> Bool {
+  industry.starts_with(spot.0) and region.starts_with(spot.1)
+}
+
+fn World.filed_in(self, spots: [Spot]) -> List<Filing> {
+  @filings.filter(f => spots.any(spot => covers(spot, f.industry, f.region)))
+}
+
+fn World.breaks_a_rule(self, filings: [Filing], amount: fn(Filing) -> Int) -> Bool {
+  var by_company = Map<Int, Int>()
+  for f in filings { by_company.get_or_insert(f.company, 0) += amount(f) }
+  sums = by_company.values()
+  sums.count(sum => sum > 0) < @min_employers
+    or sums.any(sum => sum * 100 > sums.sum() * @max_share)
+}
+
+fn World.is_sensitive(self, spots: [Spot]) -> Bool {
+  filings = @filed_in(spots)
+  not filings.is_empty()
+    and (@breaks_a_rule(filings, f => f.jobs) or @breaks_a_rule(filings, f => f.cents))
+}
+
+fn World.parts_of(self, spot: Spot, by_industry: Bool) -> List<Spot> {
+  if by_industry {
+    parts(@industries, spot.0).map(code => (code, spot.1))
+  } else {
+    parts(@regions, spot.1).map(code => (spot.0, code))
+  }
+}
+
+// What's left of a cell after subtracting all that's published below it.
+fn World.left_over(self, spot: Spot, by_industry: Bool, hidden: Set<Spot>) -> List<Spot> {
+  inside = @parts_of(spot, by_industry)
+  if inside.is_empty() {
+    return if hidden.has(spot) { [spot] } else { [] }
+  }
+
+  inside.filter(part => hidden.has(part)).flat_map(part => @left_over(part, by_industry, hidden))
+}
+
+// Writes a cell as a sum of the finest cells, and takes out what the `known` sums account for.
+fn World.unexplained(self, spot: Spot, known: [List<F64>]) -> List<F64> {
+  var row = List<F64>()
+  for industry in leaves(@industries) {
+    for region in leaves(@regions) {
+      row.push(if covers(spot, industry, region) { 1.0 } else { 0.0 })
+    }
+  }
+
+  for other in known {
+    lead = other.find_where(x => x.abs() > 1e-9) else continue
+    factor = row[lead] / other[lead]
+    for at in 0..row.size { row[at] -= factor * other[at] }
+  }
+
+  row
+}
+
+// Checks every figure in the two cross tables, and returns the cells that are blank.
+fn World.check_figures(self, jobs_table: Str, wages_table: Str) -> Set<Spot> {
+  var jobs = csv.named_reader(jobs_table, ','), wages = csv.named_reader(wages_table, ',')
+  var hidden = Set<Spot>()
+  for industry in @industries.sorted() {
+    expect jobs.next() and jobs.get("industry") == industry
+    expect wages.next() and wages.get("industry") == industry
+    for region in @regions {
+      filings = @filed_in([(industry, region)])
+      if jobs.get(region) == "" {
+        expect wages.get(region) == "" and not filings.is_empty()
+        _ = hidden.add((industry, region))
+      } else {
+        expect jobs.get(region) == "{filings.sum(f => f.jobs)}"
+        expect wages.get(region) == money(filings.sum(f => f.cents))
+      }
+    }
+  }
+
+  expect not jobs.next() and not wages.next()
+  hidden
+}
+
+// Every cell, with or without reports, in the order of the lists.
+fn World.spots(self) -> List<Spot> {
+  @industries.sorted().flat_map(industry => @regions.sorted().map(region => (industry, region)))
+}
+
+fn World.check_lists(self, hidden: Set<Spot>, cell_list: Str, blank_list: Str) {
+  var cells = csv.named_reader(cell_list, ','), blanks = csv.named_reader(blank_list, ',')
+  for spot in @spots() {
+    filings = @filed_in([spot])
+    if filings.is_empty() { continue }
+    jobs = "{filings.sum(f => f.jobs)}"
+    wages = money(filings.sum(f => f.cents))
+    expect cells.next() and cells.get("industry") == spot.0 and cells.get("region") == spot.1
+    if not hidden.has(spot) {
+      expect cells.row[6..] == [jobs, wages, "published"]
+      continue
+    }
+
+    expect cells.row[6..] == ["", "", "hidden"]
+    expect blanks.next() and blanks.row[..4] == [spot.0, spot.1, jobs, wages]
+    expect (blanks.row[4] is "too_few_employers" | "dominant_employer") == @is_sensitive([spot])
+    expect not blanks.row[5].is_empty()
+  }
+
+  expect not cells.next() and not blanks.next()
+}
+
+fn World.check_secrets(self, hidden: Set<Spot>) {
+  expect hidden.is_empty() == @spots().all(spot => not @is_sensitive([spot]))
+
+  var known = List<List<F64>>()
+  for spot in @spots() {
+    if hidden.has(spot) { continue }
+    expect not @is_sensitive([spot])
+    known.push(@unexplained(spot, known))
+    for by_industry in [true, false] {
+      expect @parts_of(spot, by_industry).count(part => hidden.has(part)) != 1
+      expect not @is_sensitive(@left_over(spot, by_industry, hidden))
+    }
+  }
+
+  for spot in hidden { expect @unexplained(spot, known).any(x => x.abs() > 1e-9) }
+}
+
+// Takes the text of jobs.csv, wages.csv, cells.csv and blanks.csv.
+pub fn World.check(self, files: [Text]) {
+  hidden = @check_figures(files[0], files[1])
+  @check_lists(hidden, files[2], files[3])
+  @check_secrets(hidden)
+}
