@@ -10,12 +10,17 @@ pub data Line { axis: Axis, total: Size, parts: List<Size> }
 
 // A line comes after the lines that split its parts along the same axis. `lines_through` has,
 // for each cell, the positions of the lines that it's the total or a part of: at most four.
-pub data Grid {
-  survey: Survey,
-  cells: List<Cell>,
-  lines: List<Line>,
-  lines_through: List<List<Size>>,
+pub type Grid {
+  pub readonly survey: Survey,
+  pub readonly cells: List<Cell>,
+  pub readonly lines: List<Line>,
+  pub readonly lines_through: List<List<Size>>,
 }
+  claim totals.are_distinct(@cells)
+  claim every cell in @cells { totals.is_exact(@survey, cell) }
+  claim every place: Place {
+    totals.has_no_reports(@survey, place) or any cell in @cells { cell.place == place }
+  }
 
 // The total that this place is a part of. It's none at the top of the axis.
 fn enclosing(survey: Survey, place: Place, axis: Axis) -> Place? {

@@ -69,7 +69,7 @@ fn run(options: Options) {
   grid = Grid.of(load_survey(options))
   blanks = suppression.choose_blanks(grid, rules)
   explanation = explanations.blank_list(grid, rules, blanks)
-  save(options.out.path(), Release.of(grid, blanks), explanation) catch e {
+  save(options.out.path(), Release.of(grid, rules, blanks), explanation) catch e {
     fail Failure.write_failed("{options.out.text()}: {e.text()}")
   }
 

@@ -4,7 +4,9 @@ import ./blanks { Blanks }
 import ./figures { Figures, Measure }
 import ./grid { Grid }
 import ./hierarchy { Hierarchy }
-import ./totals { Place }
+import ./sensitivity { Rules }
+import ./suppression
+import ./totals { Cell, Place }
 
 pub type Entry = visible(Figures) | hidden
 
@@ -15,12 +17,55 @@ pub type Release {
   pub readonly entries: Map<Place, Entry>,
 }
 
-pub fn Release.of(grid: Grid, blanks: Blanks) -> Release {
-  var entries = Map<Place, Entry>()
-  for at, cell in grid.cells {
-    entries[cell.place] = if blanks.has(at) { :hidden } else { :visible(cell.figures) }
+fn entry_for(cell: Cell, is_hidden: Bool) -> Entry {
+  if is_hidden { :hidden } else { :visible(cell.figures) }
+}
+
+fn entries_of(cells: [Cell], blanks: Blanks) -> Map<Place, Entry> {
+  proved require totals.are_distinct(cells)
+  claim every at, cell in cells { result.get(cell.place) == entry_for(cell, blanks.hides(at)) }
+  claim every place, _ in result {
+    any cell in cells { cell.place == place }
   }
 
+  var entries = Map<Place, Entry>()
+  for at, cell in cells {
+    invariant every done in 0..at {
+      entries.get(cells[done].place) == entry_for(cells[done], blanks.hides(done))
+    }
+
+    invariant every place, _ in entries {
+      any done in 0..at { cells[done].place == place }
+    }
+
+    entries[cell.place] = entry_for(cell, blanks.has(at))
+  }
+
+  entries
+}
+
+pub fn Release.of(grid: Grid, rules: Rules, blanks: Blanks) -> Release {
+  proved require suppression.protects(grid, rules, blanks)
+
+  // Every visible number is the exact total.
+  claim every place: Place, measure: Measure {
+    if result.amount(place, measure) is some(amount) {
+      amount == totals.exact_total(grid.survey, place, measure)
+    }
+  }
+
+  // No visible number exposes a business.
+  claim every place: Place, measure: Measure {
+    result.amount(place, measure) is none
+      or totals.has_no_reports(grid.survey, place)
+      or sensitivity.is_safe(
+        grid.survey.reports,
+        totals.members_of(grid.survey, place, grid.survey.reports.size),
+        rules,
+      )
+  }
+
+  entries = entries_of(grid.cells, blanks)
   Release { industries: grid.survey.industries, regions: grid.survey.regions, entries }
 }
 

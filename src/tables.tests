@@ -3,7 +3,7 @@ import ./suppression
 
 fn release_of(rows: [Text]) -> Release {
   grid = samples.flat_grid(rows)
-  Release.of(grid, suppression.choose_blanks(grid, samples.rules))
+  Release.of(grid, samples.rules, suppression.choose_blanks(grid, samples.rules))
 }
 
 test "a cross table has blanks for hidden cells, and 0 for cells with no reports" {

@@ -124,8 +124,13 @@ pub spec fn has_no_reports(survey: Survey, place: Place) -> Bool {
   members_of(survey, place, survey.reports.size).size == 0
 }
 
+pub spec fn are_distinct(cells: [Cell]) -> Bool {
+  every i in 0..cells.size, j in 0..i { cells[i].place != cells[j].place }
+}
+
 // Returns the cells that have any reports, in order of industry and then region.
 pub fn cells(survey: Survey) -> List<Cell> {
+  claim are_distinct(result)
   claim every cell in result { is_exact(survey, cell) }
   claim every place: Place {
     has_no_reports(survey, place) or any cell in result { cell.place == place }
