@@ -21,6 +21,7 @@ pub type Grid {
   claim every place: Place {
     totals.has_no_reports(@survey, place) or any cell in @cells { cell.place == place }
   }
+  claim every total in 0..@cells.size, axis: Axis { has_line(@survey, @cells, @lines, total, axis) }
 
 // The total that this place is a part of. It's none at the top of the axis.
 fn enclosing(survey: Survey, place: Place, axis: Axis) -> Place? {
@@ -30,23 +31,81 @@ fn enclosing(survey: Survey, place: Place, axis: Axis) -> Place? {
   }
 }
 
-fn find_lines(survey: Survey, cells: [Cell]) -> List<Line> {
+spec fn is_part_of(survey: Survey, part: Place, total: Place, axis: Axis) -> Bool {
+  match axis {
+    :industry =>
+      part.region == total.region and survey.industries.is_parent(total.industry, part.industry)
+    :region =>
+      part.industry == total.industry and survey.regions.is_parent(total.region, part.region)
+  }
+}
+
+// The positions of a total's parts, among the first `count` cells.
+pub spec fn parts_of(survey: Survey, cells: [Cell], total: Place, axis: Axis, count: Int) -> [Int] {
+  decreases count
+  claim every part in result { 0 <= part < cells.size }
+
+  if count <= 0 or count > cells.size { return [] }
+  earlier = parts_of(survey, cells, total, axis, count - 1)
+  if is_part_of(survey, cells[count - 1].place, total, axis) {
+    earlier + [count - 1]
+  } else {
+    earlier
+  }
+}
+
+// If the cell at `total` has any parts along the axis, one of the lines has exactly those.
+pub spec fn has_line(survey: Survey, cells: [Cell], lines: [Line], total: Int, axis: Axis) -> Bool {
+  cell = cells.get(total) else return true
+  parts = parts_of(survey, cells, cell.place, axis, cells.size)
+  parts.size == 0 or any line in lines {
+    line.axis == axis and line.total == total and line.parts == parts
+  }
+}
+
+fn positions_of(cells: [Cell]) -> Map<Place, Size> {
+  claim every place, at in result { at < cells.size and cells[at].place == place }
+
   var positions = Map<Place, Size>()
   for at, cell in cells { positions[cell.place] = at }
+  positions
+}
+
+// Returns the parts of each cell.
+fn find_parts(survey: Survey, cells: [Cell], axis: Axis) -> List<List<Size>> {
+  proved require totals.are_distinct(cells)
+  claim result.size == cells.size
+  claim every total, parts in result {
+    parts == parts_of(survey, cells, cells[total].place, axis, cells.size)
+  }
+
+  positions = positions_of(cells)
+  var parts = List.filled(cells.size, List<Size>())
+  for at, cell in cells {
+    invariant parts.size == cells.size
+    invariant every total, found in parts {
+      found == parts_of(survey, cells, cells[total].place, axis, at)
+    }
+
+    place = enclosing(survey, cell.place, axis) else continue
+    total = positions.get(place) else panic("a part's reports are in its total too")
+    parts[total].push(at)
+  }
+
+  parts
+}
+
+fn find_lines(survey: Survey, cells: [Cell], axis: Axis) -> List<Line> {
+  proved require totals.are_distinct(cells)
+  claim every total in 0..cells.size { has_line(survey, cells, result, total, axis) }
 
   var lines = List<Line>()
-  for axis in Axis.all {
-    var parts = List.filled(cells.size, List<Size>())
-    for at, cell in cells {
-      place = enclosing(survey, cell.place, axis) else continue
-      total = positions.get(place) else panic("a part's reports are in its total too")
-      parts[total].push(at)
-    }
 
-    // A total comes before its parts in `cells`.
-    for total, inside in reverse parts {
-      if not inside.is_empty() { lines.push(Line { axis, total, parts: inside }) }
-    }
+  // A total comes before its parts in `cells`.
+  for total, parts in reverse find_parts(survey, cells, axis) {
+    invariant every done in total..cells.size { has_line(survey, cells, lines, done, axis) }
+
+    if not parts.is_empty() { lines.push(Line { axis, total, parts }) }
   }
 
   lines
@@ -54,7 +113,7 @@ fn find_lines(survey: Survey, cells: [Cell]) -> List<Line> {
 
 pub fn Grid.of(take survey: Survey) -> Grid {
   cells = totals.cells(survey)
-  lines = find_lines(survey, cells)
+  lines = find_lines(survey, cells, :industry) + find_lines(survey, cells, :region)
   var lines_through = List.filled(cells.size, List<Size>())
   for at, line in lines {
     lines_through[line.total].push(at)

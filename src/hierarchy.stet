@@ -13,6 +13,10 @@ pub type Hierarchy { pub readonly nodes: List<Node> = [], positions: Map<Text, S
 
 pub fn Hierarchy.find(self, code: Str) -> Size? { @positions.get(code) }
 
+pub spec fn Hierarchy.is_parent(self, parent: Size, node: Size) -> Bool {
+  node < @nodes.size and @nodes[node].parent == parent
+}
+
 // Whether `node` is `outer`, or is nested in it at any depth.
 pub spec fn Hierarchy.is_within(self, node: Size, outer: Size) -> Bool {
   decreases node

@@ -2,7 +2,7 @@
 // they can't disagree about a cell, show a hidden figure or say why it's hidden.
 import ./blanks { Blanks }
 import ./figures { Figures, Measure }
-import ./grid { Grid }
+import ./grid { Axis, Grid, parts_of }
 import ./hierarchy { Hierarchy }
 import ./sensitivity { Rules }
 import ./suppression
@@ -15,6 +15,10 @@ pub type Release {
   pub readonly industries: Hierarchy,
   pub readonly regions: Hierarchy,
   pub readonly entries: Map<Place, Entry>,
+}
+
+spec fn Release.hides(self, cells: [Cell], at: Int) -> Bool {
+  cells.get(at) is some(cell) and @entries.get(cell.place) is some(:hidden)
 }
 
 fn entry_for(cell: Cell, is_hidden: Bool) -> Entry {
@@ -63,6 +67,17 @@ pub fn Release.of(grid: Grid, rules: Rules, blanks: Blanks) -> Release {
         totals.members_of(grid.survey, place, grid.survey.reports.size),
         rules,
       )
+  }
+
+  // No published total has exactly one hidden part, and a hidden one can't be added up.
+  claim every cell in grid.cells, axis: Axis {
+    parts = parts_of(grid.survey, grid.cells, cell.place, axis, grid.cells.size)
+    hidden = parts.count(part => result.hides(grid.cells, part))
+    if result.entries.get(cell.place) is some(:hidden) {
+      parts.size == 0 or hidden > 0
+    } else {
+      hidden != 1
+    }
   }
 
   entries = entries_of(grid.cells, blanks)
