@@ -14,7 +14,7 @@ pub type Reason =
 
 // There's one reason for each hidden cell, so a blank can't be left unexplained. A cell can be
 // hidden but never shown again, so no later step can undo an earlier one.
-pub type Blanks { pub readonly reasons: List<Reason?> }
+pub type Blanks { pub readonly reasons: List<Reason?>, line_has_blank: List<Bool> }
 
 pub fn Blanks.has(self, cell: Size) -> Bool { @reasons[cell] is not none }
 
@@ -23,10 +23,11 @@ pub spec fn Blanks.hides(self, cell: Int) -> Bool { @reasons.get(cell) is some(s
 
 pub spec fn Blanks.visible_count(self) -> Int { @reasons.count(reason => reason is none) }
 
-pub fn Blanks.hide(edit self, cell: Size, reason: Reason) {
+pub fn Blanks.hide(edit self, grid: Grid, cell: Size, reason: Reason) {
   require cell < @reasons.size and not @has(cell)
 
   @reasons[cell] = reason
+  for line in grid.lines_through[cell] { @line_has_blank[line] = true }
 }
 
 // The jobs that hiding `cell` would take out of the tables: its own, and those of the smallest
@@ -34,10 +35,8 @@ pub fn Blanks.hide(edit self, cell: Size, reason: Reason) {
 pub fn Blanks.cost(self, grid: Grid, cell: Size) -> (i128, (Int, Int, Int)) {
   var lost = i128(grid.cells[cell].figures.jobs)
   for at in grid.lines_through[cell] {
-    line = grid.lines[at]
-    if @has(line.total) or line.parts.any(part => @has(part)) { continue }
-    others = line.parts.filter(part => part != cell)
-    next = others.min_by(part => grid.size_key(part)) else line.total
+    if @line_has_blank[at] { continue }
+    next = grid.lines[at].smallest_besides(cell)
     lost += grid.cells[next].figures.jobs
   }
 
@@ -57,11 +56,15 @@ pub fn Blanks.of_sensitive(grid: Grid, rules: Rules) -> Blanks {
     result.has(at) == not sensitivity.is_safe(grid.survey.reports, cell.members, rules)
   }
 
-  var reasons = List<Reason?>()
-  for cell in grid.cells {
-    risk = sensitivity.risk_of(grid.survey.reports, cell.members, rules)
-    reasons.push(if risk is some(found) { :sensitive(found) } else { none })
+  var blanks = Blanks {
+    reasons: List.filled(grid.cells.size, none),
+    line_has_blank: List.filled(grid.lines.size, false),
   }
 
-  Blanks { reasons }
+  for at, cell in grid.cells {
+    risk = sensitivity.risk_of(grid.survey.reports, cell.members, rules) else continue
+    blanks.hide(grid, at, :sensitive(risk))
+  }
+
+  blanks
 }

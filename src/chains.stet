@@ -36,7 +36,7 @@ pub fn cover(grid: Grid, edit blanks: Blanks) {
     protected = circuit.first_where(member => exposed.has(member)) else continue
     for member in circuit {
       _ = exposed.swap_remove(member)
-      if not blanks.has(member) { blanks.hide(member, :chain_of_sums(protected)) }
+      if not blanks.has(member) { blanks.hide(grid, member, :chain_of_sums(protected)) }
     }
   }
 

@@ -6,7 +6,24 @@ pub type Axis = industry | region
 
 // A total and its parts along one axis, as positions in `Grid.cells`. A part that has no reports
 // is left out, since everyone knows that it's 0 and hiding it would protect nothing.
-pub data Line { axis: Axis, total: Size, parts: List<Size> }
+pub data Line {
+  axis: Axis,
+  total: Size,
+  parts: List<Size>,
+  smallest: Size,       // the part with the fewest jobs
+  next_smallest: Size,  // the total, if there's no other part
+}
+
+fn Line.new(cells: [Cell], axis: Axis, total: Size, take parts: List<Size>) -> Line {
+  smallest = parts.min_by(part => cells[part].figures.jobs) else panic("a line has parts")
+  others = parts.filter(part => part != smallest)
+  next_smallest = others.min_by(part => cells[part].figures.jobs) else total
+  Line { axis, total, parts, smallest, next_smallest }
+}
+
+pub fn Line.smallest_besides(self, cell: Size) -> Size {
+  if cell == @smallest { @next_smallest } else { @smallest }
+}
 
 // A line comes after the lines that split its parts along the same axis. `lines_through` has,
 // for each cell, the positions of the lines that it's the total or a part of: at most four.
@@ -105,7 +122,7 @@ fn find_lines(survey: Survey, cells: [Cell], axis: Axis) -> List<Line> {
   for total, parts in reverse find_parts(survey, cells, axis) {
     invariant every done in total..cells.size { has_line(survey, cells, lines, done, axis) }
 
-    if not parts.is_empty() { lines.push(Line { axis, total, parts }) }
+    if not parts.is_empty() { lines.push(Line(cells, axis, total, parts)) }
   }
 
   lines

@@ -43,7 +43,11 @@ pub fn cover(grid: Grid, edit blanks: Blanks) {
       }
 
       protected = lone_blank(line, blanks) else continue
-      blanks.hide(best_cover(grid, line, blanks), :lone_blank(protected, line.total, line.axis))
+      blanks.hide(
+        grid,
+        best_cover(grid, line, blanks),
+        :lone_blank(protected, line.total, line.axis),
+      )
       is_settled = false
     }
 

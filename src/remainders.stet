@@ -52,7 +52,7 @@ fn cover_line(grid: Grid, rules: Rules, line: Line, edit blanks: Blanks) {
   remainder.absorb(grid, blanks, line.parts)
   while remainder.tally.risk(rules) is some(risk) {
     cell = remainder.take_cover(grid, rules, blanks)
-    blanks.hide(cell, :exposed_remainder(line.total, line.axis, risk))
+    blanks.hide(grid, cell, :exposed_remainder(line.total, line.axis, risk))
     remainder.absorb(grid, blanks, [cell])
   }
 }
