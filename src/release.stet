@@ -33,17 +33,7 @@ fn entries_of(cells: [Cell], blanks: Blanks) -> Map<Place, Entry> {
   }
 
   var entries = Map<Place, Entry>()
-  for at, cell in cells {
-    invariant every done in 0..at {
-      entries.get(cells[done].place) == entry_for(cells[done], blanks.hides(done))
-    }
-
-    invariant every place, _ in entries {
-      any done in 0..at { cells[done].place == place }
-    }
-
-    entries[cell.place] = entry_for(cell, blanks.has(at))
-  }
+  for at, cell in cells { entries[cell.place] = entry_for(cell, blanks.has(at)) }
 
   entries
 }

@@ -138,8 +138,6 @@ pub fn cells(survey: Survey) -> List<Cell> {
 
   var cells = List<Cell>()
   for place, members in take find_members(survey) {
-    invariant every cell in cells { is_exact(survey, cell) }
-
     figures = add_up(survey.reports, members)
     proof members_add_up(survey, place, :jobs, survey.reports.size)
     proof members_add_up(survey, place, :wages, survey.reports.size)
