@@ -14,7 +14,7 @@ test "each blank has its true figures and its reason" {
     `a,state,10,10.00,too_few_employers,"Here 1 employer reports any jobs, and at least 3 are needed."`,
     `a,1,10,10.00,too_few_employers,"Here 1 employer reports any jobs, and at least 3 are needed."`,
     `b,state,30,30.00,exposed_remainder,"Subtracting the published parts of all/state by industry would have left a sum where 1 employer reports any jobs, and at least 3 are needed."`,
-    "b,2,30,30.00,lone_blank,The hidden total b/state could have been added up from its parts by region.",
+    `b,2,30,30.00,exposed_remainder,"Subtracting the published parts of all/state by industry would have left a sum where 1 employer reports any jobs, and at least 3 are needed."`,
     `c,1,90,90.00,exposed_remainder,"Subtracting the published parts of all/1 by industry would have left a sum where 1 employer reports any jobs, and at least 3 are needed."`,
     "c,2,60,60.00,lone_blank,c/1 would have been the only hidden part of c/state by region.",
   ]
@@ -23,4 +23,12 @@ test "each blank has its true figures and its reason" {
 test "a dominant employer is named" {
   expect explained(["90@Acme 10"])[1]
     == `all,state,100,100.00,dominant_employer,"Here Acme has 90 of the 100 jobs, which is more than 80%."`
+}
+
+test "a cover names the blank that it protects" {
+  grid = samples.flat_grid(["10"])
+  expect explain(grid, samples.rules, :lone_blank(0, 0, :region))
+    == "The hidden total all/state could have been added up from its parts by region."
+  expect explain(grid, samples.rules, :chain_of_sums(3))
+    == "a/1 could have been worked out by adding and subtracting several totals."
 }

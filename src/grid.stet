@@ -4,6 +4,10 @@ import ./totals { Cell, Place }
 
 pub type Axis = industry | region
 
+pub fn Axis.other(self) -> Axis {
+  if self == :industry { :region } else { :industry }
+}
+
 // A total and its parts along one axis, as positions in `Grid.cells`. A part that has no reports
 // is left out, since everyone knows that it's 0 and hiding it would protect nothing.
 pub data Line {
@@ -25,7 +29,7 @@ pub fn Line.smallest_besides(self, cell: Size) -> Size {
   if cell == @smallest { @next_smallest } else { @smallest }
 }
 
-// A line comes after the lines that split its parts along the same axis. `lines_through` has,
+// A line comes after the lines of all the cells inside its total. `lines_through` has,
 // for each cell, the positions of the lines that it's the total or a part of: at most four.
 pub type Grid {
   pub readonly survey: Survey,
@@ -118,10 +122,8 @@ fn find_lines(survey: Survey, cells: [Cell], axis: Axis) -> List<Line> {
   claim every total in 0..cells.size { has_line(survey, cells, result, total, axis) }
 
   var lines = List<Line>()
-
-  // A total comes before its parts in `cells`.
-  for total, parts in reverse find_parts(survey, cells, axis) {
-    invariant every done in total..cells.size { has_line(survey, cells, lines, done, axis) }
+  for total, parts in find_parts(survey, cells, axis) {
+    invariant every done in 0..total { has_line(survey, cells, lines, done, axis) }
 
     if not parts.is_empty() { lines.push(Line(cells, axis, total, parts)) }
   }
@@ -131,7 +133,9 @@ fn find_lines(survey: Survey, cells: [Cell], axis: Axis) -> List<Line> {
 
 pub fn Grid.of(take survey: Survey) -> Grid {
   cells = totals.cells(survey)
-  lines = find_lines(survey, cells, :industry) + find_lines(survey, cells, :region)
+  var lines = find_lines(survey, cells, :industry) + find_lines(survey, cells, :region)
+  lines.sort_by_int(line => -line.total)  // A total comes before its parts in `cells`.
+
   var lines_through = List.filled(cells.size, List<Size>())
   for at, line in lines {
     lines_through[line.total].push(at)

@@ -7,26 +7,26 @@ test "each total is split along each axis, from the bottom up" {
   })
 
   expect sums == [
-    "goods/elm = farms/elm",
-    "goods/south = farms/south",
-    "goods/ash = farms/ash + mills/ash",
-    "goods/north = farms/north + mills/north",
-    "goods/state = farms/state + mills/state",
-    "all/elm = goods/elm",
-    "all/south = goods/south",
-    "all/ash = goods/ash",
-    "all/north = goods/north",
-    "all/state = goods/state",
     "mills/north = mills/ash",
     "mills/state = mills/north",
     "farms/south = farms/elm",
     "farms/north = farms/ash",
     "farms/state = farms/north + farms/south",
+    "goods/elm = farms/elm",
+    "goods/south = farms/south",
     "goods/south = goods/elm",
+    "goods/ash = farms/ash + mills/ash",
+    "goods/north = farms/north + mills/north",
     "goods/north = goods/ash",
+    "goods/state = farms/state + mills/state",
     "goods/state = goods/north + goods/south",
+    "all/elm = goods/elm",
+    "all/south = goods/south",
     "all/south = all/elm",
+    "all/ash = goods/ash",
+    "all/north = goods/north",
     "all/north = all/ash",
+    "all/state = goods/state",
     "all/state = all/north + all/south",
   ]
 }

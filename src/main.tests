@@ -107,9 +107,9 @@ test "every rule holds of a random survey's files" (seed: u32) with scenarios {
   with_tool(() => world.check(published(world, world.report_rows(), "out")))
 }
 
-// Only about one random survey in 200 has a blank that only a chain of sums reveals.
+// Only about one random survey in 250 has a blank that only a chain of sums reveals.
 test "every rule holds of some surveys that have such a chain" with scenarios {
-  world = World.random(each(373, 584, 675, 845, 1194, 1813, 1823, 1946))
+  world = World.random(each(584, 675, 845, 1052, 1823, 2407, 2696, 3329))
   with_tool(() => {
     files = published(world, world.report_rows(), "out")
     expect files[3].contains("chain_of_sums")

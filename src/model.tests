@@ -109,7 +109,8 @@ fn World.parts_of(self, spot: Spot, by_industry: Bool) -> List<Spot> {
 
 // What's left of a cell after subtracting all that's published below it.
 fn World.left_over(self, spot: Spot, by_industry: Bool, hidden: Set<Spot>) -> List<Spot> {
-  inside = @parts_of(spot, by_industry)
+  var inside = @parts_of(spot, by_industry)
+  if inside.is_empty() { inside = @parts_of(spot, not by_industry) }
   if inside.is_empty() {
     return if hidden.has(spot) { [spot] } else { [] }
   }

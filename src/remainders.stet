@@ -8,11 +8,12 @@ import ./grid { Axis, Grid, Line }
 import ./sensitivity { Rules, Tally }
 
 // What a subtraction leaves. It goes on through hidden subtotals, since the published cells below
-// those can be subtracted too.
+// those can be subtracted too: first along `axis`, and from the bottom of that along the other.
 type Remainder {
   axis: Axis,
   // The reports in the hidden cells that have no parts.
   tally: Tally,
+  is_empty: Bool = true,
   // The published cells that were subtracted, with a group for each call of `absorb`.
   subtracted: List<List<Size>> = [],
 }
@@ -22,9 +23,10 @@ fn Remainder.absorb(edit self, grid: Grid, blanks: Blanks, cells: [Size]) {
   while waiting.pop() is some(cell) {
     if not blanks.has(cell) {
       visible.push(cell)
-    } else if grid.split(cell, @axis) is some(line) {
+    } else if (grid.split(cell, @axis) else grid.split(cell, @axis.other())) is some(line) {
       waiting.extend(line.parts)
     } else {
+      @is_empty = false
       for at in grid.cells[cell].members { @tally.add(grid.survey.reports[at]) }
     }
   }
@@ -46,10 +48,12 @@ fn Remainder.take_cover(edit self, grid: Grid, rules: Rules, blanks: Blanks) -> 
 }
 
 fn cover_line(grid: Grid, rules: Rules, line: Line, edit blanks: Blanks) {
-  if blanks.has(line.total) or not line.parts.any(part => blanks.has(part)) { return }
+  if blanks.has(line.total) { return }
 
   var remainder = Remainder { axis: line.axis, tally: Tally.of(grid.survey.reports, []) }
   remainder.absorb(grid, blanks, line.parts)
+  if remainder.is_empty { return }
+
   while remainder.tally.risk(rules) is some(risk) {
     cell = remainder.take_cover(grid, rules, blanks)
     blanks.hide(grid, cell, :exposed_remainder(line.total, line.axis, risk))

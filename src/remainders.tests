@@ -52,3 +52,10 @@ test "subtraction goes on through hidden subtotals" {
 test "a subtotal that's hidden as a cover has enough of its parts hidden too" {
   expect hidden_counties(["10", "30", "50", "100@Acme", "-"]) == "north birch south dale"
 }
+
+test "subtraction goes on along the other axis" {
+  // b/state covers a/state. If only b/3 were hidden in it, the state less c/state and b/2 would be
+  // Acme's 100 jobs and 5 more.
+  expect hidden_in(samples.flat_grid(["100@Acme - -", "- 45 5", "200 200 200"]))
+    == "a/state a/1 b/state b/2 c/1"
+}
