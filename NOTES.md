@@ -8,7 +8,7 @@
 - **Is a cell with no reports a secret?** We assume that it's common knowledge. It's published as 0,
   and is never hidden to protect another cell.
 - **How far does "simple subtraction" go?** We take it to cover rules 2 to 4. It doesn't cover
-  estimates of a blank's range, or comparing two releases.
+  estimates of a blank's range, sums of blanks other than those in rule 3, or comparing two releases.
 
 ## Rules that must always hold
 1. A cell with too few employers, or one dominant employer, is never published. Branches of the same
@@ -20,3 +20,19 @@
 5. Every visible number is the exact total of the reports.
 6. A cell hidden in one table is hidden in all of them, and the public tables never say why.
 7. Every blank has a private explanation.
+
+## Other rules
+- A cell's jobs and wages are hidden together, even if only one of them is sensitive.
+- Company names match whatever their case and spacing. Codes and establishments match exactly, apart
+  from spaces around them.
+- A report of no jobs and no wages makes no employer, so a cell that has only those is hidden.
+- Rule 3 subtracts down through hidden subtotals, first along one axis and then along the other, in
+  both orders.
+- A cover's size counts its own jobs, and those of the smallest cells that it would force to be
+  hidden next. Ties go to the smaller cell, and then to the later one in the tables.
+- A remainder is covered by the smallest cell that's large enough alone, or else by several small ones.
+- The order of the reports never changes the public tables. Rows and columns follow the order of the
+  hierarchy files, with each total before its parts.
+- Wages are printed with two decimal places. Signs, separators and exponents are refused in the input,
+  and so are reports whose grand total doesn't fit in 63 bits of jobs or cents.
+- A code or a name that a spreadsheet would run as a formula is written with a ' before it.
