@@ -103,8 +103,9 @@ fn find_parts(survey: Survey, cells: [Cell], axis: Axis) -> List<List<Size>> {
   positions = positions_of(cells)
   var parts = List.filled(cells.size, List<Size>())
   for at, cell in cells {
-    // Each total has its parts among the cells that are done.
     invariant parts.size == cells.size
+
+    // Each total has its parts among the cells that are done.
     invariant every total, found in parts {
       found == parts_of(survey, cells, cells[total].place, axis, at)
     }
