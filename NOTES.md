@@ -23,8 +23,8 @@
 
 ## Other rules
 - A cell's jobs and wages are hidden together, even if only one of them is sensitive.
-- Company names match whatever their case and spacing. Codes and establishments match exactly, apart
-  from spaces around them.
+- Company names match whatever their case, spacing and invisible characters, and an i matches with or
+  without its dot. Codes and establishments match exactly, apart from spaces around them.
 - A report of no jobs and no wages makes no employer, so a cell that has only those is hidden.
 - Rule 3 subtracts down through hidden subtotals, first along one axis and then along the other, in
   both orders.

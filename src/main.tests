@@ -103,7 +103,7 @@ fn published(world: World, rows: [Text], folder: Str) -> List<Text> {
 }
 
 test "every rule holds of a random survey's files" (seed: u32) with scenarios {
-  world = World.random(seed)
+  world = World.random(seed).untidy(seed)
   with_tool(() => world.check(published(world, world.report_rows(), "out")))
 }
 
@@ -118,7 +118,7 @@ test "every rule holds of some surveys that have such a chain" with scenarios {
 }
 
 test "the order of the reports doesn't change the public tables" (seed: u32) with scenarios {
-  world = World.random(seed)
+  world = World.random(seed).untidy(seed)
   rows = world.report_rows()
   with_tool(() => {
     expect published(world, rows, "a")[..3] == published(world, rows.reversed(), "b")[..3]

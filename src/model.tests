@@ -3,8 +3,14 @@
 import csv
 import random
 
-data Filing { company: Int, industry: Text, region: Text, jobs: Int, cents: Int }
+const spellings: List<Text> = ["Café No", "CAFÉ  NO ", " cafe\u{301}\u{a0}no", "CaféNo\t"]
 
+// `spelling` is a position in `spellings`.
+data Filing { company: Int, spelling: Int = 0, industry: Text, region: Text, jobs: Int, cents: Int }
+
+fn Filing.company_name(self) -> Text { "{spellings[@spelling]}{@company}" }
+
+// The codes and the filings are in the order of their files.
 pub type World {
   industries: List<Text>,
   regions: List<Text>,
@@ -64,8 +70,25 @@ pub fn World.random(seed: u32) -> World {
   }
 }
 
+// The same survey, with each company spelled in several ways, and the codes listed in any order.
+pub fn World.untidy(take self, seed: u32) -> World {
+  var rng = random.new(~seed)
+  rng.shuffle(edit @industries)
+  rng.shuffle(edit @regions)
+  for edit filing in @filings { filing.spelling = rng.below(spellings.size) }
+  self
+}
+
+fn parent(code: Str) -> Text { code[..code.size - 1] }
+fn name(code: Str) -> Text { "The {code}" }
+
 fn tree_file(codes: [Text]) -> Text {
-  "code,parent,name\n" + codes.map(code => "{code},{code[..code.size - 1]},x\n").join("")
+  "code,parent,name\n" + codes.map(code => "{code},{parent(code)},{name(code)}\n").join("")
+}
+
+// The codes below `outer` as the tables list them, with each total before its parts.
+fn in_table_order(codes: [Text], outer: Str = "") -> List<Text> {
+  parts(codes, outer).flat_map(code => [code] + in_table_order(codes, code))
 }
 
 fn money(cents: Int) -> Text { "{cents / 100}.{(cents % 100).zero_pad(2)}" }
@@ -74,7 +97,7 @@ pub fn World.industry_file(self) -> Text { tree_file(@industries) }
 pub fn World.region_file(self) -> Text { tree_file(@regions) }
 
 pub fn World.report_rows(self) -> List<Text> {
-  @filings.map(f => "firm {f.company},{f.industry},{f.region},{f.jobs},{money(f.cents)}")
+  @filings.map(f => "{f.company_name()},{f.industry},{f.region},{f.jobs},{money(f.cents)}")
 }
 
 fn covers(spot: Spot, industry: Str, region: Str) -> Bool {
@@ -140,9 +163,10 @@ fn World.unexplained(self, spot: Spot, known: [List<F64>]) -> List<F64> {
 fn World.check_figures(self, jobs_table: Str, wages_table: Str) -> Set<Spot> {
   var jobs = csv.named_reader(jobs_table, ','), wages = csv.named_reader(wages_table, ',')
   var hidden = Set<Spot>()
-  for industry in @industries.sorted() {
-    expect jobs.next() and jobs.get("industry") == industry
-    expect wages.next() and wages.get("industry") == industry
+  expect jobs.names[2..] == in_table_order(@regions) and wages.names == jobs.names
+  for industry in in_table_order(@industries) {
+    expect jobs.next() and jobs.row[..2] == [industry, name(industry)]
+    expect wages.next() and wages.row[..2] == [industry, name(industry)]
     for region in @regions {
       filings = @filed_in([(industry, region)])
       if jobs.get(region) == "" {
@@ -161,7 +185,8 @@ fn World.check_figures(self, jobs_table: Str, wages_table: Str) -> Set<Spot> {
 
 // Every cell, with or without reports, in the order of the lists.
 fn World.spots(self) -> List<Spot> {
-  @industries.sorted().flat_map(industry => @regions.sorted().map(region => (industry, region)))
+  regions = in_table_order(@regions)
+  in_table_order(@industries).flat_map(industry => regions.map(region => (industry, region)))
 }
 
 fn World.check_lists(self, hidden: Set<Spot>, cell_list: Str, blank_list: Str) {
@@ -171,7 +196,8 @@ fn World.check_lists(self, hidden: Set<Spot>, cell_list: Str, blank_list: Str) {
     if filings.is_empty() { continue }
     jobs = "{filings.sum(f => f.jobs)}"
     wages = money(filings.sum(f => f.cents))
-    expect cells.next() and cells.get("industry") == spot.0 and cells.get("region") == spot.1
+    expect cells.next() and cells.row[..3] == [spot.0, name(spot.0), parent(spot.0)]
+    expect cells.row[3..6] == [spot.1, name(spot.1), parent(spot.1)]
     if not hidden.has(spot) {
       expect cells.row[6..] == [jobs, wages, "published"]
       continue

@@ -21,11 +21,16 @@ pub spec fn sum_of(reports: [Report], members: [Int], measure: Measure) -> Int {
   members.sum(at => if reports.get(at) is some(report) { report.figures.get(measure) } else { 0 })
 }
 
-// Two spellings of one company would pass for two employers, so case and spacing don't count.
+// Two spellings of one company would pass for two employers, so case, spacing and invisible
+// characters don't count.
 fn company_key(name: Str) -> Text {
   var key = ""
   for letter in unicode.name_key(name).chars {
-    if not letter.is_space() { key.push_char(letter) }
+    if letter.is_space() or unicode.is_default_ignorable(letter) { continue }
+
+    // Turkish pairs ı with I, and i with İ, so the dot on an i doesn't count either.
+    if letter == '\u{307}' and key.ends_with("i") { continue }
+    key.push_char(if letter == 'ı' { 'i' } else { letter })
   }
 
   key

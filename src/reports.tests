@@ -23,6 +23,24 @@ test "case, spacing and the way an accent was typed don't make a new company" {
   expect survey.reports.map(report => report.company) == [0, 1, 0, 0, 0]
 }
 
+test "nor does a Turkish capital, or a character that can't be seen" {
+  names: List<Text> = ["Işık ipek", "IŞIK İPEK", "Işık\u{200b}ipek", "\u{feff}Işık i\u{ad}pek"]
+  expect samples.survey(names.map(name => "{name},cafes,ash,1,1")).companies == ["Işık ipek"]
+}
+
+test "no letter makes a new company by changing its case" {
+  var split = ""
+  for code in 0..0x1_f000 {
+    letter = Char.of(u32(code)) else continue
+    name = "a{letter}"
+    for other in [unicode.upper(name), unicode.lower(name)] {
+      if other != name and company_key(other) != company_key(name) { split.push_char(letter) }
+    }
+  }
+
+  expect split == ""
+}
+
 test "a report that can't be counted is refused" {
   expect refusal(",A,mills,ash,1,1") == "2: the establishment is blank"
   expect refusal("1, ,mills,ash,1,1") == "2: the company is blank"
