@@ -2,6 +2,7 @@
 import server/scenarios {
   CommandResult, check_all_or_nothing, check_concurrent, read_file, run_command, write_file,
 }
+import ./cover_model
 import ./model { World }
 import ./samples
 
@@ -102,19 +103,23 @@ fn published(world: World, rows: [Text], folder: Str) -> List<Text> {
   )
 }
 
+// Checks a run against both models, and returns its blanks.csv.
+fn check_run(world: World) -> Text {
+  files = published(world, world.report_rows(), "out")
+  world.check(files)
+  cover_model.check(world, files[3])
+  files[3]
+}
+
 test "every rule holds of a random survey's files" (seed: u32) with scenarios {
   world = World.random(seed).untidy(seed)
-  with_tool(() => world.check(published(world, world.report_rows(), "out")))
+  with_tool(() => { _ = check_run(world) })
 }
 
 // Only about one random survey in 250 has a blank that only a chain of sums reveals.
 test "every rule holds of some surveys that have such a chain" with scenarios {
   world = World.random(each(584, 675, 845, 1052, 1823, 2407, 2696, 3329))
-  with_tool(() => {
-    files = published(world, world.report_rows(), "out")
-    expect files[3].contains("chain_of_sums")
-    world.check(files)
-  })
+  with_tool(() => { expect check_run(world).contains("chain_of_sums") })
 }
 
 test "the order of the reports doesn't change the public tables" (seed: u32) with scenarios {

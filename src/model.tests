@@ -6,7 +6,14 @@ import random
 const spellings: List<Text> = ["Café No", "CAFÉ  NO ", " cafe\u{301}\u{a0}no", "CaféNo\t"]
 
 // `spelling` is a position in `spellings`.
-data Filing { company: Int, spelling: Int = 0, industry: Text, region: Text, jobs: Int, cents: Int }
+pub data Filing {
+  company: Int,
+  spelling: Int = 0,
+  industry: Text,
+  region: Text,
+  jobs: Int,
+  cents: Int,
+}
 
 fn Filing.company_name(self) -> Text { "{spellings[@spelling]}{@company}" }
 
@@ -20,7 +27,7 @@ pub type World {
 }
 
 // An industry and a region.
-type Spot = (Text, Text)
+pub type Spot = (Text, Text)
 
 // The branches differ in depth, and some codes have only one part.
 fn random_tree(top: Str, edit rng: random.Rng) -> List<Text> {
@@ -91,7 +98,7 @@ fn in_table_order(codes: [Text], outer: Str = "") -> List<Text> {
   parts(codes, outer).flat_map(code => [code] + in_table_order(codes, code))
 }
 
-fn money(cents: Int) -> Text { "{cents / 100}.{(cents % 100).zero_pad(2)}" }
+pub fn money(cents: Int) -> Text { "{cents / 100}.{(cents % 100).zero_pad(2)}" }
 
 pub fn World.industry_file(self) -> Text { tree_file(@industries) }
 pub fn World.region_file(self) -> Text { tree_file(@regions) }
@@ -100,11 +107,16 @@ pub fn World.report_rows(self) -> List<Text> {
   @filings.map(f => "{f.company_name()},{f.industry},{f.region},{f.jobs},{money(f.cents)}")
 }
 
+pub fn World.first_spelling(self, company: Int) -> Text {
+  first = @filings.first_where(f => f.company == company) else panic("the company has filed")
+  first.company_name().trim()
+}
+
 fn covers(spot: Spot, industry: Str, region: Str) -> Bool {
   industry.starts_with(spot.0) and region.starts_with(spot.1)
 }
 
-fn World.filed_in(self, spots: [Spot]) -> List<Filing> {
+pub fn World.filed_in(self, spots: [Spot]) -> List<Filing> {
   @filings.filter(f => spots.any(spot => covers(spot, f.industry, f.region)))
 }
 
@@ -122,7 +134,7 @@ fn World.is_sensitive(self, spots: [Spot]) -> Bool {
     and (@breaks_a_rule(filings, f => f.jobs) or @breaks_a_rule(filings, f => f.cents))
 }
 
-fn World.parts_of(self, spot: Spot, by_industry: Bool) -> List<Spot> {
+pub fn World.parts_of(self, spot: Spot, by_industry: Bool) -> List<Spot> {
   if by_industry {
     parts(@industries, spot.0).map(code => (code, spot.1))
   } else {
@@ -130,10 +142,15 @@ fn World.parts_of(self, spot: Spot, by_industry: Bool) -> List<Spot> {
   }
 }
 
+// Subtraction goes down one axis, and from the bottom of that down the other.
+pub fn World.next_below(self, spot: Spot, by_industry: Bool) -> List<Spot> {
+  inside = @parts_of(spot, by_industry)
+  if inside.is_empty() { @parts_of(spot, not by_industry) } else { inside }
+}
+
 // What's left of a cell after subtracting all that's published below it.
-fn World.left_over(self, spot: Spot, by_industry: Bool, hidden: Set<Spot>) -> List<Spot> {
-  var inside = @parts_of(spot, by_industry)
-  if inside.is_empty() { inside = @parts_of(spot, not by_industry) }
+pub fn World.left_over(self, spot: Spot, by_industry: Bool, hidden: Set<Spot>) -> List<Spot> {
+  inside = @next_below(spot, by_industry)
   if inside.is_empty() {
     return if hidden.has(spot) { [spot] } else { [] }
   }
@@ -157,6 +174,16 @@ fn World.unexplained(self, spot: Spot, known: [List<F64>]) -> List<F64> {
   }
 
   row
+}
+
+// The blanks that follow from the published cells, by any amount of algebra.
+pub fn World.revealed(self, hidden: Set<Spot>) -> List<Spot> {
+  var known = List<List<F64>>()
+  for spot in @spots() {
+    if not hidden.has(spot) { known.push(@unexplained(spot, known)) }
+  }
+
+  hidden.keys().filter(spot => @unexplained(spot, known).all(x => x.abs() <= 1e-9))
 }
 
 // Checks every figure in the two cross tables, and returns the cells that are blank.
@@ -184,7 +211,7 @@ fn World.check_figures(self, jobs_table: Str, wages_table: Str) -> Set<Spot> {
 }
 
 // Every cell, with or without reports, in the order of the lists.
-fn World.spots(self) -> List<Spot> {
+pub fn World.spots(self) -> List<Spot> {
   regions = in_table_order(@regions)
   in_table_order(@industries).flat_map(industry => regions.map(region => (industry, region)))
 }
@@ -215,18 +242,16 @@ fn World.check_lists(self, hidden: Set<Spot>, cell_list: Str, blank_list: Str) {
 fn World.check_secrets(self, hidden: Set<Spot>) {
   expect hidden.is_empty() == @spots().all(spot => not @is_sensitive([spot]))
 
-  var known = List<List<F64>>()
   for spot in @spots() {
     if hidden.has(spot) { continue }
     expect not @is_sensitive([spot])
-    known.push(@unexplained(spot, known))
     for by_industry in [true, false] {
       expect @parts_of(spot, by_industry).count(part => hidden.has(part)) != 1
       expect not @is_sensitive(@left_over(spot, by_industry, hidden))
     }
   }
 
-  for spot in hidden { expect @unexplained(spot, known).any(x => x.abs() > 1e-9) }
+  expect @revealed(hidden).is_empty()
 }
 
 // Takes the text of jobs.csv, wages.csv, cells.csv and blanks.csv.

@@ -1,0 +1,197 @@
+// A slow, plain version of how covers are chosen and explained, written from README.md and
+// NOTES.md. It calls nothing of the program's, and works everything out afresh at each step. So
+// each row of blanks.csv has to be the cell that those pages prefer, with a reason that's true word
+// for word.
+import csv
+import ./model { Filing, Spot, World, money }
+
+type Measure = jobs | wages
+
+fn Measure.sum(self, filings: [Filing]) -> Int {
+  filings.sum(filing => if self == :jobs { filing.jobs } else { filing.cents })
+}
+
+fn Measure.show(self, amount: Int) -> Text {
+  if self == :jobs { "{amount}" } else { money(amount) }
+}
+
+// The filings of each company that reports any of this measure.
+fn Measure.employers(self, filings: [Filing]) -> List<List<Filing>> {
+  filings.group_by(filing => filing.company).values().filter(own => @sum(own) > 0)
+}
+
+fn label(spot: Spot) -> Text { "{spot.0}/{spot.1}" }
+
+// A total, and those of its parts that have reports.
+data Sum { total: Spot, by_industry: Bool, parts: List<Spot> }
+
+fn Sum.axis(self) -> Str {
+  if @by_industry { "industry" } else { "region" }
+}
+
+// Jobs, then wages, and then a number that's smaller for a cell that's later in the tables.
+type CellSize = (Int, Int, Int)
+
+type Plan {
+  world: World,
+  sizes: Map<Spot, CellSize> = Map(),
+  sums: List<Sum> = [],                    // from the end of the tables to the start
+  reasons: Map<Spot, List<Text>> = Map(),  // the last two columns of blanks.csv
+}
+
+fn Plan.new(world: World) -> Plan {
+  var plan = Plan { world }
+  for at, spot in reverse world.spots() {
+    filings = world.filed_in([spot])
+    if filings.is_empty() { continue }
+    plan.sizes[spot] = (Measure.jobs.sum(filings), Measure.wages.sum(filings), -at)
+    for by_industry in [true, false] {
+      parts = world.parts_of(spot, by_industry).filter(part => plan.sizes.has(part))
+      if not parts.is_empty() { plan.sums.push(Sum { total: spot, by_industry, parts }) }
+    }
+  }
+
+  plan
+}
+
+fn Plan.hidden(self) -> Set<Spot> { Set.of(@reasons.keys()) }
+fn Plan.size(self, spot: Spot) -> CellSize { @sizes.get(spot) else panic("the cell has reports") }
+
+fn Plan.cost(self, spot: Spot) -> (Int, CellSize) {
+  var jobs = @size(spot).0
+  for sum in @sums {
+    if sum.total != spot and not sum.parts.has(spot) { continue }
+    others = (sum.parts + [sum.total]).filter(other => other != spot)
+    if others.any(other => @reasons.has(other)) { continue }
+    jobs += others.map(other => @size(other).0).min() else panic("a sum has two cells")
+  }
+
+  (jobs, @size(spot))
+}
+
+// The filings of a company that would be dominant even if others added this much.
+fn Plan.dominant(self, filings: [Filing], measure: Measure, added: Int = 0) -> List<Filing>? {
+  limit = @world.max_share * (measure.sum(filings) + added)
+  measure.employers(filings).first_where(own => 100 * measure.sum(own) > limit)
+}
+
+// The name of the rule that these filings break, and how they break it.
+fn Plan.risk(self, filings: [Filing]) -> (Text, Text)? {
+  if filings.is_empty() { return none }
+  for measure in Measure.all {
+    count = measure.employers(filings).size
+    if count >= @world.min_employers { continue }
+    who = if count == 1 { "1 employer reports" } else { "{count} employers report" }
+    return (
+      "too_few_employers",
+      "{who} any {measure.name}, and at least {@world.min_employers} are needed",
+    )
+  }
+
+  for measure in Measure.all {
+    own = @dominant(filings, measure) else continue
+    share = "{measure.show(measure.sum(own))} of the {measure.show(measure.sum(filings))}"
+    return (
+      "dominant_employer",
+      "{@world.first_spelling(own[0].company)} has {share} {measure.name}, which is more than "
+        + "{@world.max_share}%",
+    )
+  }
+
+  none
+}
+
+fn Plan.hide_sensitive(edit self) {
+  for spot in @sizes.keys() {
+    (rule, how) = @risk(@world.filed_in([spot])) else continue
+    @reasons[spot] = [rule, "Here {how}."]
+  }
+}
+
+// The published cells that can be subtracted from this one.
+fn Plan.published_below(self, spot: Spot, by_industry: Bool) -> List<Spot> {
+  @world.next_below(spot, by_industry)
+    .filter(part => @sizes.has(part))
+    .flat_map(part => if @reasons.has(part) { @published_below(part, by_industry) } else { [part] })
+}
+
+// Hides cells below `spot` until what's left of the sum is safe.
+fn Plan.cover_remainder(edit self, sum: Sum, spot: Spot) {
+  loop {
+    left = @world.filed_in(@world.left_over(sum.total, sum.by_industry, @hidden()))
+    (_, how) = @risk(left) else return
+    candidates = @published_below(spot, sum.by_industry)
+    large_enough = candidates.filter(other => {
+      (jobs, cents, _) = @size(other)
+      @dominant(left, :jobs, jobs) is none and @dominant(left, :wages, cents) is none
+    })
+
+    choices = if large_enough.is_empty() { candidates } else { large_enough }
+    cover = choices.min_by(other => @cost(other)) else return
+    @reasons[cover] = [
+      "exposed_remainder",
+      "Subtracting the published parts of {label(sum.total)} by {sum.axis()} would have left a sum "
+        + "where {how}.",
+    ]
+    @cover_remainder(sum, cover)
+  }
+}
+
+fn Plan.cover_lone_blank(edit self, sum: Sum) {
+  [alone] = (sum.parts + [sum.total]).filter(spot => @reasons.has(spot)) else return
+  published = sum.parts.filter(part => part != alone)
+  cover = published.min_by(part => @cost(part)) else sum.total
+  danger = if alone == sum.total {
+    "The hidden total {label(alone)} could have been added up from its parts"
+  } else {
+    "{label(alone)} would have been the only hidden part of {label(sum.total)}"
+  }
+
+  @reasons[cover] = ["lone_blank", "{danger} by {sum.axis()}."]
+}
+
+// Hides all but the covers for chains of sums.
+fn Plan.hide_cells(edit self) {
+  @hide_sensitive()
+  for sum in copy @sums {
+    if not @reasons.has(sum.total) { @cover_remainder(sum, sum.total) }
+  }
+
+  loop {
+    count = @reasons.size
+    for sum in copy @sums { @cover_lone_blank(sum) }
+    if @reasons.size == count { return }
+  }
+}
+
+// The blank that's named could have been worked out. The cells that name it are no larger than they
+// have to be, since hiding everything that's smaller than the largest of them wouldn't have done.
+fn Plan.check_chain(self, explanation: Str, covers: [Spot]) {
+  protected = @reasons.keys().filter(
+    spot => explanation
+      == "{label(spot)} could have been worked out by adding and subtracting several totals."
+  )
+  expect protected.size == 1
+
+  var hidden = @hidden()
+  hidden.extend(@sizes.keys().filter(spot => covers.any(cover => @size(spot) < @size(cover))))
+  expect @world.revealed(hidden).has(protected[0])
+}
+
+pub fn check(world: World, blank_list: Str) {
+  var plan = Plan(world), chains = Map<Text, List<Spot>>(), matched = 0
+  plan.hide_cells()
+  for row in csv.rows(blank_list, ',')[1..] {
+    spot: Spot = (row[0], row[1])
+    if plan.reasons.get(spot) is some(reason) {
+      expect row[4..] == reason
+      matched += 1
+    } else {
+      expect row[4] == "chain_of_sums"
+      chains.get_or_insert(row[5], []).push(spot)
+    }
+  }
+
+  expect matched == plan.reasons.size
+  for explanation, covers in chains { plan.check_chain(explanation, covers) }
+}
