@@ -1,6 +1,8 @@
 import ./hierarchy
+import ./model { World }
 import ./reports
 import ./samples
+import ./sensitivity { Rules }
 import ./suppression
 
 // The cells that only this step hides, each with the cell that it protects.
@@ -42,4 +44,20 @@ test "a table of one cell has no sums to subtract" {
     )
   )
   expect samples.hidden(grid, suppression.choose_blanks(grid, samples.rules)) == "all/state"
+}
+
+// Otherwise main.tests could go on passing while it no longer tried this module.
+test "most surveys that are built around a chain need it covered" {
+  var count = 0
+  for seed in 0..40 {
+    world = World.bridged(u32(seed))
+    industries = hierarchy.parse(world.industry_file())
+    regions = hierarchy.parse(world.region_file())
+    grid = Grid.of(reports.parse(industries, regions, samples.reports_file(world.report_rows())))
+    rules = Rules { min_employers: world.min_employers, max_share: world.max_share }
+    reasons = suppression.choose_blanks(grid, rules).reasons
+    if reasons.any(reason => reason is some(:chain_of_sums(_))) { count += 1 }
+  }
+
+  expect count > 20
 }

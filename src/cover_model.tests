@@ -164,18 +164,28 @@ fn Plan.hide_cells(edit self) {
   }
 }
 
-// The blank that's named could have been worked out. The cells that name it are no larger than they
-// have to be, since hiding everything that's smaller than the largest of them wouldn't have done.
+// The blank that's named could have been worked out, and it takes all of these covers to stop that.
 fn Plan.check_chain(self, explanation: Str, covers: [Spot]) {
-  protected = @reasons.keys().filter(
-    spot => explanation
+  named = @reasons.keys().filter(spot => {
+    explanation
       == "{label(spot)} could have been worked out by adding and subtracting several totals."
-  )
-  expect protected.size == 1
+  })
 
-  var hidden = @hidden()
-  hidden.extend(@sizes.keys().filter(spot => covers.any(cover => @size(spot) < @size(cover))))
-  expect @world.revealed(hidden).has(protected[0])
+  expect named.size == 1
+  for cover in covers {
+    expect @is_revealed(named[0], covers.filter(other => other != cover))
+  }
+
+  // The largest cover couldn't be spared by hiding everything that's smaller.
+  expect @is_revealed(named[0], @sizes.keys().filter(spot => @size(spot) < @largest(covers)))
+}
+
+fn Plan.is_revealed(self, blank: Spot, also_hidden: [Spot]) -> Bool {
+  @world.revealed(@hidden().union(Set.of(also_hidden))).has(blank)
+}
+
+fn Plan.largest(self, spots: [Spot]) -> CellSize {
+  spots.map(spot => @size(spot)).max() else panic("there's a cover")
 }
 
 pub fn check(world: World, blank_list: Str) {
@@ -193,5 +203,8 @@ pub fn check(world: World, blank_list: Str) {
   }
 
   expect matched == plan.reasons.size
-  for explanation, covers in chains { plan.check_chain(explanation, covers) }
+  for chain in chains.entry_list().sorted_by(chain => plan.largest(chain.value)) {
+    plan.check_chain(chain.key, chain.value)
+    for cover in chain.value { plan.reasons[cover] = ["chain_of_sums", chain.key] }
+  }
 }

@@ -122,6 +122,10 @@ test "every rule holds of some surveys that have such a chain" with scenarios {
   with_tool(() => { expect check_run(world).contains("chain_of_sums") })
 }
 
+test "every rule holds of a survey that's built around a chain" (seed: u32) with scenarios {
+  with_tool(() => { _ = check_run(World.bridged(seed).untidy(seed)) })
+}
+
 test "the order of the reports doesn't change the public tables" (seed: u32) with scenarios {
   world = World.random(seed).untidy(seed)
   rows = world.report_rows()

@@ -77,6 +77,38 @@ pub fn World.random(seed: u32) -> World {
   }
 }
 
+// The top has four parts, and some of those have parts of their own.
+fn wide_tree(top: Str, edit rng: random.Rng) -> List<Text> {
+  var codes: List<Text> = [top]
+  for part in 0..4 {
+    codes.push("{top}{part}")
+    for inner in 0..rng.below(3) { codes.push("{top}{part}{inner}") }
+  }
+
+  codes
+}
+
+// Two blocks of lone employers share no row or column, and one more links them. Each sum has two
+// blanks or none, and yet one block's rows less its columns leave just that link.
+pub fn World.bridged(seed: u32) -> World {
+  owners = ["AB..", "CDE.", "..FG", "..HI"]
+  var rng = random.new(seed), filings = List<Filing>()
+  industries = wide_tree("i", edit rng)
+  regions = wide_tree("r", edit rng)
+  for industry in leaves(industries) {
+    for region in leaves(regions) {
+      owner = owners[industry[1] - '0'][region[1] - '0']
+      for _ in 0..(if owner == '.' and rng.below(6) == 0 { rng.below(2) } else { 2 }) {
+        company = if owner == '.' { 100 + filings.size } else { Int(owner) }
+        (jobs, cents) = (1 + rng.below(9), 100 + rng.below(900))
+        filings.push(Filing { company, industry, region, jobs, cents })
+      }
+    }
+  }
+
+  World { industries, regions, filings, min_employers: 2, max_share: 95 }
+}
+
 // The same survey, with each company spelled in several ways, and the codes listed in any order.
 pub fn World.untidy(take self, seed: u32) -> World {
   var rng = random.new(~seed)
