@@ -2,6 +2,7 @@
 """Runs the built program, $PROGRAM, on tables of a real size, and checks what it publishes."""
 import collections
 import csv
+import itertools
 import os
 import random
 import subprocess
@@ -33,8 +34,96 @@ def read(name):
         return list(csv.DictReader(file))
 
 
+def enclosing(trees, place, axis):
+    """The total that a place is a part of, by industry (0) or by region (1). At the top it's None."""
+    parent = trees[axis][place[axis]]
+    return place[:axis] + (parent,) + place[axis + 1:] if parent else None
+
+
+def is_safe(by_company):
+    amounts = [jobs for jobs in by_company.values() if jobs > 0]
+    return len(amounts) >= 3 and 100 * max(amounts) <= 80 * sum(amounts)
+
+
+def check_tables(out, trees, shares):
+    """Checks every figure in the four files (rules 1, 5, 6 and 7), and returns the hidden cells."""
+    blanks = {(row["industry"], row["region"]): row for row in read(f"{out}/private/blanks.csv")}
+
+    def figure(place, measure):
+        jobs = sum(shares.get(place, {}).values())
+        return f"{jobs}" if measure == "jobs" else f"{100 * jobs}.00"
+
+    cells = {(row["industry"], row["region"]): row for row in read(f"{out}/public/cells.csv")}
+    assert cells.keys() == shares.keys() >= blanks.keys()
+    for measure in ["jobs", "wages"]:
+        table = {row["industry"]: row for row in read(f"{out}/public/{measure}.csv")}
+        assert table.keys() == trees[0].keys()
+        for place in itertools.product(*trees):
+            expected = "" if place in blanks else figure(place, measure)
+            assert table[place[0]][place[1]] == expected, place
+            assert place not in cells or cells[place][measure] == expected, place
+            assert place not in blanks or blanks[place][measure] == figure(place, measure), place
+
+    for place, row in cells.items():
+        assert row["status"] == ("hidden" if place in blanks else "published"), place
+        reason = blanks[place]["reason"] if place in blanks else None
+        assert (reason in ["too_few_employers", "dominant_employer"]) != is_safe(shares[place]), place
+    return blanks.keys()
+
+
+def check_remainders(shares, sums, hidden):
+    """Rule 3: what's left of each published total is safe."""
+    def left_over(place, axis):
+        parts = sums.get((place, axis)) or sums.get((place, 1 - axis))
+        if not parts:
+            return [place]
+        return [finest for part in parts if part in hidden for finest in left_over(part, axis)]
+
+    for total, axis in sums:
+        if total not in hidden:
+            left = collections.Counter()
+            for place in left_over(total, axis):
+                left.update(shares[place])
+            assert not left or is_safe(left), (total, axis)
+
+
+def check_chains(sums, hidden):
+    """Rule 4: finds a way to change every blank at once that leaves every sum right."""
+    prime = 2**61 - 1  # This isn't the one that the program uses.
+    equations = [{place: -1 if place == total else 1 for place in [total, *parts] if place in hidden}
+                 for (total, _), parts in sums.items()]
+
+    # Each equation is solved for its first cell in the tables, in terms of later ones.
+    position = {place: at for at, place in enumerate(hidden)}
+    solved = {}
+    for equation in equations:
+        terms = {position[place]: factor for place, factor in equation.items()}
+        while terms:
+            first = min(terms)
+            scale = terms.pop(first)
+            if first not in solved:
+                inverse = pow(-scale, -1, prime)
+                solved[first] = {at: factor * inverse % prime for at, factor in terms.items()}
+                break
+            for at, factor in solved[first].items():
+                terms[at] = (terms.get(at, 0) + scale * factor) % prime
+                if not terms[at]:
+                    del terms[at]
+
+    change = random.Random(2).sample(range(prime), len(hidden))
+    for first in sorted(solved, reverse=True):
+        change[first] = sum(factor * change[at] for at, factor in solved[first].items()) % prime
+    for equation in equations:
+        assert sum(factor * change[position[place]] for place, factor in equation.items()) % prime == 0
+    for place in hidden:
+        assert change[position[place]] != 0, place
+
+
 def check(out, industries, regions, reports):
-    """Each report is (company, industry, region, jobs), and pays 100 for each job."""
+    """Each report is (company, industry, region, jobs), and pays 100 for each job.
+
+    Returns the jobs in each cover: a cell that's hidden, though it's safe by itself.
+    """
     write("industries.csv", "code,parent,name", [(*pair, "x") for pair in industries.items()])
     write("regions.csv", "code,parent,name", [(*pair, "x") for pair in regions.items()])
     write("reports.csv", "establishment,company,industry,region,jobs,wages",
@@ -49,21 +138,18 @@ def check(out, industries, regions, reports):
             for outer_region in enclosing_regions:
                 shares[outer_industry, outer_region][company] += jobs
 
-    cells = {(row["industry"], row["region"]): row for row in read(f"{out}/public/cells.csv")}
-    hidden = {place for place, row in cells.items() if row["status"] == "hidden"}
-    assert cells.keys() == shares.keys()
-    assert hidden == {(row["industry"], row["region"]) for row in read(f"{out}/private/blanks.csv")}
+    trees = (industries, regions)
+    sums = collections.defaultdict(list)
+    for place, axis in itertools.product(shares, [0, 1]):
+        if total := enclosing(trees, place, axis):
+            sums[total, axis].append(place)
 
-    for place in cells.keys() - hidden:
-        amounts = [jobs for jobs in shares[place].values() if jobs > 0]
-        total = sum(amounts)
-        assert (cells[place]["jobs"], cells[place]["wages"]) == (f"{total}", f"{100 * total}.00")
-        assert len(amounts) >= 3 and 100 * max(amounts) <= 80 * total, place
-
-    by_industry = collections.Counter((industries[industry], region) for industry, region in hidden)
-    by_region = collections.Counter((industry, regions[region]) for industry, region in hidden)
-    for place in cells.keys() - hidden:
-        assert by_industry[place] != 1 and by_region[place] != 1, place
+    hidden = check_tables(out, trees, shares)
+    for (total, axis), parts in sums.items():
+        assert sum(place in hidden for place in [total, *parts]) != 1, (total, axis)
+    check_remainders(shares, sums, hidden)
+    check_chains(sums, hidden)
+    return [sum(shares[place].values()) for place in hidden if is_safe(shares[place])]
 
 
 def state():
@@ -89,5 +175,8 @@ def giants():
     return industries, regions, reports
 
 
-check("state", *state())
-check("giants", *giants())
+# This is within 5% of what it takes today: 23,964 of the 135,909 safe cells, with 1,562,986 jobs.
+covers = check("state", *state())
+assert len(covers) <= 25_000 and sum(covers) <= 1_640_000, (len(covers), sum(covers))
+
+assert check("giants", *giants()) == [15] * 10 * 1667
