@@ -37,12 +37,16 @@ pub type Grid {
   pub readonly lines: List<Line>,
   pub readonly lines_through: List<List<Size>>,
 }
-  claim totals.are_distinct(@cells)
-  claim every cell in @cells { totals.is_exact(@survey, cell) }
+  claim totals.are_distinct(@cells) and totals.are_in_order(@cells)
+  claim every cell in @cells { totals.is_exact(@survey, cell) and cell.members.size > 0 }
   claim every place: Place {
     totals.has_no_reports(@survey, place) or any cell in @cells { cell.place == place }
   }
   claim every total in 0..@cells.size, axis: Axis { has_line(@survey, @cells, @lines, total, axis) }
+  claim every line in @lines { is_sum(@survey, @cells, line) }
+  claim every i in 0..@lines.size, j in 0..i { @lines[i].total <= @lines[j].total }
+  claim @lines_through.size == @cells.size
+  claim every cell, found in @lines_through { found == lines_with(@lines, cell, @lines.size) }
 
 // The total that this place is a part of. It's none at the top of the axis.
 fn enclosing(survey: Survey, place: Place, axis: Axis) -> Place? {
@@ -65,6 +69,10 @@ spec fn is_part_of(survey: Survey, part: Place, total: Place, axis: Axis) -> Boo
 pub spec fn parts_of(survey: Survey, cells: [Cell], total: Place, axis: Axis, count: Int) -> [Int] {
   decreases count
   claim every part in result { 0 <= part < cells.size }
+  claim every part: Int {
+    result.count_of(part)
+      == Int(0 <= part < count <= cells.size and is_part_of(survey, cells[part].place, total, axis))
+  }
 
   if count <= 0 or count > cells.size { return [] }
   earlier = parts_of(survey, cells, total, axis, count - 1)
@@ -82,6 +90,30 @@ pub spec fn has_line(survey: Survey, cells: [Cell], lines: [Line], total: Int, a
   parts.size == 0 or any line in lines {
     line.axis == axis and line.total == total and line.parts == parts
   }
+}
+
+// The line is a cell and all its parts.
+spec fn is_sum(survey: Survey, cells: [Cell], line: Line) -> Bool {
+  claim if result { line.has_no_repeats() }
+
+  line.total < cells.size
+    and line.parts.size > 0
+    and line.parts == parts_of(survey, cells, cells[line.total].place, line.axis, cells.size)
+}
+
+pub spec fn Line.has(self, cell: Size) -> Bool { @total == cell or @parts.has(cell) }
+
+pub spec fn Line.has_no_repeats(self) -> Bool {
+  not @parts.has(@total) and every cell: Size { @parts.count_of(cell) <= 1 }
+}
+
+// The positions of the lines that a cell is in, among the first `count`.
+pub spec fn lines_with(lines: [Line], cell: Size, count: Int) -> [Int] {
+  decreases count
+
+  if count <= 0 or count > lines.size { return [] }
+  earlier = lines_with(lines, cell, count - 1)
+  if lines[count - 1].has(cell) { earlier + [count - 1] } else { earlier }
 }
 
 fn positions_of(cells: [Cell]) -> Map<Place, Size> {
@@ -121,6 +153,7 @@ fn find_parts(survey: Survey, cells: [Cell], axis: Axis) -> List<List<Size>> {
 fn find_lines(survey: Survey, cells: [Cell], axis: Axis) -> List<Line> {
   proved require totals.are_distinct(cells)
   claim every total in 0..cells.size { has_line(survey, cells, result, total, axis) }
+  claim every line in result { is_sum(survey, cells, line) }
 
   var lines = List<Line>()
   for total, parts in find_parts(survey, cells, axis) {
@@ -132,17 +165,37 @@ fn find_lines(survey: Survey, cells: [Cell], axis: Axis) -> List<Line> {
   lines
 }
 
+fn find_lines_through(lines: [Line], cell_count: Size) -> List<List<Size>> {
+  proved require every line in lines { line.has_no_repeats() }
+  claim result.size == cell_count
+  claim every cell, found in result { found == lines_with(lines, cell, lines.size) }
+
+  var through = List.filled(cell_count, List<Size>())
+  for at, line in lines {
+    invariant through.size == cell_count
+    invariant every cell, found in through { found == lines_with(lines, cell, at) }
+
+    through[line.total].push(at)
+    for done, part in line.parts {
+      invariant through.size == cell_count
+      invariant every cell, found in through {
+        is_done = cell == line.total or line.parts[..done].has(cell)
+        found == lines_with(lines, cell, if is_done { at + 1 } else { at })
+      }
+
+      through[part].push(at)
+    }
+  }
+
+  through
+}
+
 pub fn Grid.of(take survey: Survey) -> Grid {
   cells = totals.cells(survey)
   var lines = find_lines(survey, cells, :industry) + find_lines(survey, cells, :region)
   lines.sort_by_int(line => -line.total)  // A total comes before its parts in `cells`.
 
-  var lines_through = List.filled(cells.size, List<Size>())
-  for at, line in lines {
-    lines_through[line.total].push(at)
-    for part in line.parts { lines_through[part].push(at) }
-  }
-
+  lines_through = find_lines_through(lines, cells.size)
   Grid { survey, cells, lines, lines_through }
 }
 

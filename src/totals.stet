@@ -77,6 +77,8 @@ fn find_members(survey: Survey) -> Map<Place, List<Size>> {
     listed(result, place) == members_of(survey, place, survey.reports.size)
   }
 
+  claim every _, found in result { found.size > 0 }
+
   var members = Map<Place, List<Size>>()
   for at, report in survey.reports {
     invariant every place: Place { listed(members, place) == members_of(survey, place, at) }
@@ -128,10 +130,18 @@ pub spec fn are_distinct(cells: [Cell]) -> Bool {
   every i in 0..cells.size, j in 0..i { cells[i].place != cells[j].place }
 }
 
+pub spec fn Place.is_before(self, other: Place) -> Bool {
+  @industry < other.industry or (@industry == other.industry and @region < other.region)
+}
+
+pub spec fn are_in_order(cells: [Cell]) -> Bool {
+  every i in 0..cells.size, j in 0..i { not cells[i].place.is_before(cells[j].place) }
+}
+
 // Returns the cells that have any reports, in order of industry and then region.
 pub fn cells(survey: Survey) -> List<Cell> {
-  claim are_distinct(result)
-  claim every cell in result { is_exact(survey, cell) }
+  claim are_distinct(result) and are_in_order(result)
+  claim every cell in result { is_exact(survey, cell) and cell.members.size > 0 }
   claim every place: Place {
     has_no_reports(survey, place) or any cell in result { cell.place == place }
   }
