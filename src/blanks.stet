@@ -25,6 +25,8 @@ pub spec fn Blanks.visible_count(self) -> Int { @reasons.count(reason => reason 
 
 pub fn Blanks.hide(edit self, grid: Grid, cell: Size, reason: Reason) {
   require cell < @reasons.size and not @has(cell)
+  claim @extends(old self)
+  claim every other: Int { @hides(other) == (other == cell or (old self).hides(other)) }
 
   @reasons[cell] = reason
   for line in grid.lines_through[cell] { @line_has_blank[line] = true }
@@ -47,6 +49,12 @@ pub fn Blanks.cost(self, grid: Grid, cell: Size) -> (i128, (Int, Int, Int)) {
 pub spec fn Blanks.extends(self, before: Blanks) -> Bool {
   @reasons.size == before.reasons.size
     and every cell, reason in before.reasons { reason is none or @reasons[cell] == reason }
+}
+
+pub spec fn Blanks.hides_all_sensitive(self, grid: Grid, rules: Rules) -> Bool {
+  @reasons.size == grid.cells.size and every at, cell in grid.cells {
+    @hides(at) or sensitivity.is_safe(grid.survey.reports, cell.members, rules)
+  }
 }
 
 // Hides just the cells that would expose a business by themselves.

@@ -1,4 +1,6 @@
 // The cells, and the sums that tie them together. Every table is a view of this one grid.
+part proofs/grid
+
 import ./reports { Survey }
 import ./totals { Cell, Place }
 
@@ -110,6 +112,10 @@ pub spec fn Line.has_no_repeats(self) -> Bool {
 // The positions of the lines that a cell is in, among the first `count`.
 pub spec fn lines_with(lines: [Line], cell: Size, count: Int) -> [Int] {
   decreases count
+  claim every at in result { 0 <= at < lines.size and lines[at].has(cell) }
+  claim every at, line in lines {
+    if at < count <= lines.size and line.has(cell) { result.has(at) }
+  }
 
   if count <= 0 or count > lines.size { return [] }
   earlier = lines_with(lines, cell, count - 1)
@@ -199,8 +205,19 @@ pub fn Grid.of(take survey: Survey) -> Grid {
   Grid { survey, cells, lines, lines_through }
 }
 
+// The positions of a cell's parts, which all come after it.
+pub spec fn Grid.parts(self, cell: Int, axis: Axis) -> [Int] {
+  claim every part in result { 0 <= cell < part < @cells.size }
+
+  total = @cells.get(cell) else return []
+  parts_of(@survey, @cells, total.place, axis, @cells.size)
+}
+
 // The line that has this cell as its total. It's none at the bottom of the axis.
 pub fn Grid.split(self, cell: Size, axis: Axis) -> read Line? {
+  claim (result is none) == (@parts(cell, axis).size == 0)
+  claim if result is some(line) { line.parts == @parts(cell, axis) }
+
   at = try @lines_through[cell].first_where(
     at => @lines[at].total == cell and @lines[at].axis == axis
   )

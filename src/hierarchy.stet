@@ -26,6 +26,11 @@ pub spec fn Hierarchy.is_within(self, node: Size, outer: Size) -> Bool {
     or (node < @nodes.size and @nodes[node].parent is some(parent) and @is_within(parent, outer))
 }
 
+pub proof fn Hierarchy.is_within_parent(self, node: Size, part: Size, parent: Size) {
+  require @is_within(node, part), @is_parent(parent, part)
+  claim @is_within(node, parent)
+}
+
 // Returns the node, its parent, and so on up to the top.
 pub fn Hierarchy.lineage(self, node: Size) -> List<Size> {
   claim every outer: Size {

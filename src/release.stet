@@ -41,6 +41,9 @@ fn entries_of(cells: [Cell], blanks: Blanks) -> Map<Place, Entry> {
 pub fn Release.of(grid: Grid, rules: Rules, blanks: Blanks) -> Release {
   proved require suppression.protects(grid, rules, blanks)
 
+  // It has just these blanks, so all that's proved of them is true of what's published.
+  claim every at in 0..grid.cells.size { result.hides(grid.cells, at) == blanks.hides(at) }
+
   // Every visible number is the exact total.
   claim every place: Place, measure: Measure {
     if result.amount(place, measure) is some(amount) {

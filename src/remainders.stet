@@ -4,11 +4,22 @@
 // Safe groups of reports are still safe when they're taken together. So a remainder that has
 // passed stays safe whatever else is hidden later, and one pass over the lines is enough.
 import ./blanks { Blanks }
-import ./grid { Axis, Grid, Line }
-import ./sensitivity { Rules, Tally }
+import ./grid { Axis, Grid, Line, stays_at_bottom }
+import ./sensitivity { Rules, Tally, is_harmless }
+import ./subtraction { left_of, left_over, next_below }
 
-// What a subtraction leaves. It goes on through hidden subtotals, since the published cells below
-// those can be subtracted too: first along `axis`, and from the bottom of that along the other.
+part proofs/remainders
+
+// Rule 3 of NOTES.md.
+pub spec fn are_harmless(grid: Grid, rules: Rules, blanks: Blanks) -> Bool {
+  opaque
+  every total in 0..grid.cells.size, axis: Axis {
+    left = left_over(grid, blanks, axis, grid.parts(total, axis))
+    blanks.hides(total) or is_harmless(grid.survey.reports, left, rules)
+  }
+}
+
+// What a subtraction leaves. It's kept up to date as cells are hidden.
 type Remainder {
   axis: Axis,
   // The reports in the hidden cells that have no parts.
@@ -19,25 +30,53 @@ type Remainder {
 }
 
 fn Remainder.absorb(edit self, grid: Grid, blanks: Blanks, cells: [Size]) {
+  proved require @tally.is_right(grid.survey.reports) and @is_empty == (@tally.members.size == 0)
+  claim @tally.is_right(grid.survey.reports) and @is_empty == (@tally.members.size == 0)
+  claim @axis == old @axis
+  claim refines(grid, blanks, @axis, @pieces([]), (old self).pieces(cells))
+  claim every cell in @cells() { (old self).cells().has(cell) or not blanks.hides(cell) }
+
   var waiting = copy cells, visible = List<Size>()
-  while waiting.pop() is some(cell) {
+  spec start = @pieces(cells)
+  proof refines_itself(grid, blanks, @axis, start)
+  loop {
+    invariant @tally.is_right(grid.survey.reports) and @is_empty == (@tally.members.size == 0)
+    invariant refines(grid, blanks, @axis, @pieces(visible + waiting), start)
+    invariant every cell in visible { not blanks.hides(cell) }
+
+    spec before = @pieces(visible + waiting)
+    cell = waiting.pop() else break
     if not blanks.has(cell) {
       visible.push(cell)
+      proof after_reordering(grid, blanks, @axis, start, before, @pieces(visible + waiting))
     } else if (grid.split(cell, @axis) else grid.split(cell, @axis.other())) is some(line) {
       waiting.extend(line.parts)
+      proof after_opening(grid, blanks, @axis, start, before, cell, @pieces(visible + waiting))
     } else {
       @is_empty = false
-      for at in grid.cells[cell].members { @tally.add(grid.survey.reports[at]) }
+      @tally.add(grid.survey.reports, grid.cells[cell].members)
+      proof after_opening(grid, blanks, @axis, start, before, cell, @pieces(visible + waiting))
     }
   }
 
+  spec last = @pieces(visible + waiting)
   @subtracted.push(visible)
+  proof after_reordering(grid, blanks, @axis, start, last, @pieces([]))
 }
 
 // Picks the smallest cell that's large enough to end any company's dominance by itself, or failing
 // that the smallest of all. The latest group goes first, because hiding a subtotal does no good
 // until some of its parts are hidden too.
 fn Remainder.take_cover(edit self, grid: Grid, rules: Rules, blanks: Blanks) -> Size {
+  claim is_permutation(@cells() + [result], (old self).cells()) by {
+    prove every cell in @cells() + [result] + (old self).cells() {
+      @cells().count_of(cell) + Int(cell == result) == (old self).cells().count_of(cell)
+    } by {
+      counted_by_group(@subtracted, cell)
+      counted_by_group(old @subtracted, cell)
+    }
+  }
+
   edit group = @subtracted.last_where(cells => not cells.is_empty())
     else panic("with nothing subtracted, the remainder is the published total, which is safe")
   at = group.find_min_by(cell => {
@@ -48,22 +87,55 @@ fn Remainder.take_cover(edit self, grid: Grid, rules: Rules, blanks: Blanks) -> 
 }
 
 fn cover_line(grid: Grid, rules: Rules, line: Line, edit blanks: Blanks) {
+  proved require blanks.hides_all_sensitive(grid, rules)
+  proved require line.parts == grid.parts(line.total, line.axis)
+  proved require is_done_after(grid, rules, blanks, line.total)
+  claim blanks.extends(old blanks)
+  claim stays_harmless(grid, rules, blanks, line)
+
   if blanks.has(line.total) { return }
 
   var remainder = Remainder { axis: line.axis, tally: Tally.of(grid.survey.reports, []) }
+  spec whole = remainder.pieces(line.parts)
   remainder.absorb(grid, blanks, line.parts)
-  if remainder.is_empty { return }
+  while not remainder.is_empty {
+    invariant blanks.extends(old blanks) and remainder.axis == line.axis
+    invariant remainder.tally.is_right(grid.survey.reports)
+      and remainder.is_empty == (remainder.tally.members.size == 0)
+    invariant refines(grid, blanks, line.axis, remainder.pieces([]), whole)
+    invariant every cell in remainder.cells() { not (old blanks).hides(cell) }
 
-  while remainder.tally.risk(rules) is some(risk) {
+    risk = remainder.tally.risk(proof_only(grid.survey.reports), rules) else break
+    spec before = remainder.pieces([])
+    spec earlier = blanks
     cell = remainder.take_cover(grid, rules, blanks)
+    spec middle = remainder.pieces([cell])
+    proof after_reordering(grid, blanks, line.axis, whole, before, middle)
     blanks.hide(grid, cell, :exposed_remainder(line.total, line.axis, risk))
     remainder.absorb(grid, blanks, [cell])
+    proof refines_further(grid, earlier, blanks, line.axis, whole, middle, remainder.pieces([]))
   }
+
+  proof one_pass_is_enough(grid, rules, old blanks, blanks, line, remainder.pieces([]), whole)
 }
 
-// The sensitive cells have to be hidden already.
 pub fn cover(grid: Grid, rules: Rules, edit blanks: Blanks) {
+  proved require blanks.hides_all_sensitive(grid, rules)
   claim blanks.extends(old blanks)
+  claim every later: Blanks {
+    if later.extends(blanks) { are_harmless(grid, rules, later) }
+  } by {
+    every_total_has_a_line(grid, rules, blanks, later)
+  }
 
-  for line in grid.lines { cover_line(grid, rules, line, edit blanks) }
+  for at, line in grid.lines {
+    invariant blanks.extends(old blanks)
+    invariant every done in 0..at { stays_harmless(grid, rules, blanks, grid.lines[done]) }
+
+    spec before = blanks
+    cover_line(grid, rules, line, edit blanks)
+    prove every done in 0..at { stays_harmless(grid, rules, blanks, grid.lines[done]) } by {
+      still_stays_harmless(grid, rules, before, blanks, grid.lines[done])
+    }
+  }
 }

@@ -1,4 +1,6 @@
 // Decides whether publishing the total of some reports would expose a business.
+part proofs/sensitivity
+
 import ./figures { Amount, Figures, Measure }
 import ./reports { Report, sum_of }
 
@@ -50,6 +52,11 @@ pub spec fn is_safe(reports: [Report], members: [Int], rules: Rules) -> Bool {
   }
 }
 
+// A sum of no reports is 0, which exposes nobody.
+pub spec fn is_harmless(reports: [Report], members: [Int], rules: Rules) -> Bool {
+  members.size == 0 or is_safe(reports, members, rules)
+}
+
 // How one measure is split between companies. `leader` has the `largest` amount.
 type Shares {
   by_company: Map<Size, Amount> = Map(),
@@ -68,7 +75,19 @@ spec fn Shares.describes(self, reports: [Report], members: [Int], measure: Measu
     }
 }
 
-fn Shares.add(edit self, company: Size, amount: Amount) {
+fn Shares.add(
+  edit self,
+  reports: [Report],
+  at: Size,
+  measure: Measure,
+  members: ProofOnly<List<Int>>,
+) {
+  proved require @describes(reports, members, measure)
+  claim @describes(reports, members + [at], measure)
+
+  company = reports[at].company
+  amount = reports[at].figures.get(measure)
+  prove (members + [at])[..members.size] == members
   if amount == 0 { return }
   edit share = @by_company.get_or_insert(company, 0)
   share += amount
@@ -84,26 +103,38 @@ fn Shares.is_dominated(self, rules: Rules, diluted_by: Amount = 0) -> Bool {
 }
 
 // The reports of a cell, or of several cells taken together, by company.
-pub type Tally { jobs: Shares = Shares {}, wages: Shares = Shares {} }
+pub type Tally {
+  jobs: Shares = Shares {},
+  wages: Shares = Shares {},
+  pub readonly members: ProofOnly<List<Int>> = proof_only([]),
+}
+
+pub spec fn Tally.is_right(self, reports: [Report]) -> Bool {
+  opaque
+  @jobs.describes(reports, @members, :jobs) and @wages.describes(reports, @members, :wages)
+}
 
 pub fn Tally.of(reports: [Report], members: [Size]) -> Tally {
-  claim result.jobs.describes(reports, members, :jobs)
-  claim result.wages.describes(reports, members, :wages)
+  claim result.is_right(reports) and result.members == members
 
   var tally = Tally {}
-  for done, at in members {
-    invariant tally.jobs.describes(reports, members[..done], :jobs)
-    invariant tally.wages.describes(reports, members[..done], :wages)
-
-    tally.add(reports[at])
-  }
-
+  tally.add(reports, members)
   tally
 }
 
-pub fn Tally.add(edit self, report: Report) {
-  @jobs.add(report.company, report.figures.jobs)
-  @wages.add(report.company, report.figures.wages)
+pub fn Tally.add(edit self, reports: [Report], members: [Size]) {
+  proved require @is_right(reports)
+  claim @is_right(reports) and @members == old @members + members
+
+  for done, at in members {
+    invariant @members == old @members + members[..done]
+    invariant @jobs.describes(reports, @members, :jobs)
+    invariant @wages.describes(reports, @members, :wages)
+
+    @jobs.add(reports, at, :jobs, @members)
+    @wages.add(reports, at, :wages, @members)
+    @members = proof_only(@members + [at])
+  }
 }
 
 fn Tally.shares(self, measure: Measure) -> read Shares {
@@ -113,7 +144,10 @@ fn Tally.shares(self, measure: Measure) -> read Shares {
   }
 }
 
-pub fn Tally.risk(self, rules: Rules) -> Risk? {
+pub fn Tally.risk(self, reports: ProofOnly<List<Report>>, rules: Rules) -> Risk? {
+  proved require @is_right(reports)
+  claim (result is none) == is_safe(reports, @members, rules)
+
   for measure in Measure.all {
     count = @shares(measure).by_company.size
     if count < rules.min_employers { return :too_few_employers(measure, count) }
@@ -143,7 +177,9 @@ pub fn risk_of(reports: [Report], members: [Size], rules: Rules) -> Risk? {
     every measure: Measure, company: Size {
       company_sum(reports, members, measure, company) < sum_of(reports, members, measure)
     }
+  } by {
+    nobody_has_it_all(reports, members, rules)
   }
 
-  Tally.of(reports, members).risk(rules)
+  Tally.of(reports, members).risk(proof_only(reports), rules)
 }

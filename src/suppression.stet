@@ -6,13 +6,11 @@ import ./lone_blanks
 import ./remainders
 import ./sensitivity { Rules }
 
-// Every sensitive cell is hidden, and no sum has just one blank.
+// Rules 1 to 3 of NOTES.md.
 pub spec fn protects(grid: Grid, rules: Rules, blanks: Blanks) -> Bool {
-  blanks.reasons.size == grid.cells.size
-    and (every at, cell in grid.cells {
-      blanks.hides(at) or sensitivity.is_safe(grid.survey.reports, cell.members, rules)
-    })
+  blanks.hides_all_sensitive(grid, rules)
     and (every line in grid.lines { lone_blanks.is_covered(line, blanks) })
+    and remainders.are_harmless(grid, rules, blanks)
 }
 
 pub fn choose_blanks(grid: Grid, rules: Rules) -> Blanks {

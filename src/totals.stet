@@ -8,7 +8,7 @@ pub data Place { industry: Size, region: Size }
 // `members` has the reports that were added up, as positions in `Survey.reports`.
 pub data Cell { place: Place, members: List<Size>, figures: Figures }
 
-spec fn falls_in(survey: Survey, report: Report, place: Place) -> Bool {
+pub spec fn falls_in(survey: Survey, report: Report, place: Place) -> Bool {
   survey.industries.is_within(report.industry, place.industry)
     and survey.regions.is_within(report.region, place.region)
 }
@@ -16,6 +16,13 @@ spec fn falls_in(survey: Survey, report: Report, place: Place) -> Bool {
 // The positions of the reports that fall in a cell, among the survey's first `count`.
 pub spec fn members_of(survey: Survey, place: Place, count: Int) -> [Int] {
   decreases count
+  claim every at in result {
+    survey.reports.get(at) is some(report) and falls_in(survey, report, place)
+  }
+
+  claim every at, report in survey.reports {
+    if at < count <= survey.reports.size and falls_in(survey, report, place) { result.size > 0 }
+  }
 
   if count <= 0 or count > survey.reports.size { return [] }
   earlier = members_of(survey, place, count - 1)

@@ -1,0 +1,342 @@
+part of remainders
+
+// A total that's been taken apart into some loose reports and some whole cells.
+spec data Pieces { reports: List<Int>, cells: List<Int> }
+
+spec fn Remainder.cells(self) -> [Int] { @subtracted.flat_map(group => group) }
+
+proof fn counted_by_group(groups: [List<Int>], cell: Int) {
+  claim groups.flat_map(group => group).count_of(cell) == groups.sum(group => group.count_of(cell))
+
+  if groups.size > 0 { counted_by_group(groups[..groups.size - 1], cell) }
+}
+
+spec fn Remainder.pieces(self, more: [Int]) -> Pieces {
+  Pieces { reports: @tally.members, cells: @cells() + more }
+}
+
+proof fn left_of_a_total(grid: Grid, blanks: Blanks, axis: Axis, cell: Int) {
+  claim if blanks.hides(cell) and next_below(grid, cell, axis).size > 0 {
+    left_of(grid, blanks, axis, cell) == left_over(grid, blanks, axis, next_below(grid, cell, axis))
+  }
+
+  left_below_is_left_over(grid, blanks, axis, cell, next_below(grid, cell, axis).size)
+}
+
+proof fn left_below_is_left_over(grid: Grid, blanks: Blanks, axis: Axis, cell: Int, count: Int) {
+  require 0 <= count <= next_below(grid, cell, axis).size
+  claim subtraction.left_below(grid, blanks, axis, cell, count)
+    == left_over(grid, blanks, axis, next_below(grid, cell, axis)[..count])
+
+  if count > 0 { left_below_is_left_over(grid, blanks, axis, cell, count - 1) }
+}
+
+spec fn times_left(grid: Grid, blanks: Blanks, axis: Axis, cells: [Int], report: Int) -> Int {
+  cells.sum(cell => left_of(grid, blanks, axis, cell).count_of(report))
+}
+
+proof fn times_left_counts(grid: Grid, blanks: Blanks, axis: Axis, cells: [Int], report: Int) {
+  claim left_over(grid, blanks, axis, cells).count_of(report)
+    == times_left(grid, blanks, axis, cells, report)
+
+  if cells.size > 0 {
+    times_left_counts(grid, blanks, axis, cells[..cells.size - 1], report)
+  }
+}
+
+spec fn Pieces.times_left(self, grid: Grid, blanks: Blanks, axis: Axis, report: Int) -> Int {
+  @reports.count_of(report) + times_left(grid, blanks, axis, @cells, report)
+}
+
+// A position that, unlike an Int, has no limit.
+spec data Position { at: Int }
+
+// `finer` is `whole` with some of its hidden cells opened up. The same reports are left of both,
+// whatever else is hidden later.
+spec fn refines(grid: Grid, blanks: Blanks, axis: Axis, finer: Pieces, whole: Pieces) -> Bool {
+  opaque
+  (every cell in finer.cells {
+    any outer in whole.cells { outer <= cell }
+  })
+    and every later: Blanks, report: Position {
+      if later.extends(blanks) {
+        finer.times_left(grid, later, axis, report.at)
+          == whole.times_left(grid, later, axis, report.at)
+      }
+    }
+}
+
+proof fn refines_itself(grid: Grid, blanks: Blanks, axis: Axis, whole: Pieces) {
+  claim refines(grid, blanks, axis, whole, whole)
+}
+
+proof fn refines_further(
+  grid: Grid,
+  earlier: Blanks,
+  blanks: Blanks,
+  axis: Axis,
+  whole: Pieces,
+  before: Pieces,
+  after: Pieces,
+) {
+  require blanks.extends(earlier)
+  require refines(grid, earlier, axis, before, whole), refines(grid, blanks, axis, after, before)
+  claim refines(grid, blanks, axis, after, whole)
+
+  prove every later: Blanks {
+    if later.extends(blanks) { later.extends(earlier) }
+  }
+}
+
+proof fn after_reordering(
+  grid: Grid,
+  blanks: Blanks,
+  axis: Axis,
+  whole: Pieces,
+  before: Pieces,
+  after: Pieces,
+) {
+  require refines(grid, blanks, axis, before, whole)
+  require after.reports == before.reports, is_permutation(after.cells, before.cells)
+  claim refines(grid, blanks, axis, after, whole)
+
+  prove every later: Blanks, report: Position {
+    after.times_left(grid, later, axis, report.at)
+      == before.times_left(grid, later, axis, report.at)
+  } by {
+    permutation_sum(
+      after.cells,
+      before.cells,
+      cell => left_of(grid, later, axis, cell).count_of(report.at),
+    )
+  }
+}
+
+// A hidden cell can be replaced by its parts, or by its reports if it has none.
+proof fn after_opening(
+  grid: Grid,
+  blanks: Blanks,
+  axis: Axis,
+  whole: Pieces,
+  before: Pieces,
+  cell: Int,
+  after: Pieces,
+) {
+  require refines(grid, blanks, axis, before, whole),
+    0 <= cell < grid.cells.size,
+    blanks.hides(cell)
+  require before.cells.has(cell)
+  require is_permutation(after.cells + [cell], before.cells + next_below(grid, cell, axis))
+  require after.reports
+    == if next_below(grid, cell, axis).size == 0 {
+      before.reports + grid.cells[cell].members
+    } else {
+      before.reports
+    }
+
+  claim refines(grid, blanks, axis, after, whole)
+
+  below = next_below(grid, cell, axis)
+  prove every later: Blanks, report: Position {
+    if later.extends(blanks) {
+      after.times_left(grid, later, axis, report.at)
+        == before.times_left(grid, later, axis, report.at)
+    }
+  } by {
+    prove later.hides(cell)
+    left_of_a_total(grid, later, axis, cell)
+    times_left_counts(grid, later, axis, below, report.at)
+    permutation_sum(
+      after.cells + [cell],
+      before.cells + below,
+      each => left_of(grid, later, axis, each).count_of(report.at),
+    )
+  }
+
+  prove every each in after.cells { before.cells.has(each) or below.has(each) }
+}
+
+// What's left of the line's total exposes nobody, whatever else is hidden later.
+spec fn stays_harmless(grid: Grid, rules: Rules, blanks: Blanks, line: Line) -> Bool {
+  opaque
+  blanks.hides(line.total) or every later: Blanks {
+    if later.extends(blanks) {
+      is_harmless(grid.survey.reports, left_over(grid, later, line.axis, line.parts), rules)
+    }
+  }
+}
+
+proof fn every_total_has_a_line(grid: Grid, rules: Rules, blanks: Blanks, later: Blanks) {
+  require later.extends(blanks),
+    every line in grid.lines { stays_harmless(grid, rules, blanks, line) }
+  claim are_harmless(grid, rules, later)
+
+  prove every total in 0..grid.cells.size, axis: Axis {
+    left = left_over(grid, later, axis, grid.parts(total, axis))
+    later.hides(total) or is_harmless(grid.survey.reports, left, rules)
+  } by {
+    prove grid.parts(total, axis).size == 0
+      or any line in grid.lines { line.total == total and line.axis == axis }
+    if grid.lines.first_where(line => line.total == total and line.axis == axis) is some(line) {
+      prove line.parts == grid.parts(total, axis)
+      prove stays_harmless(grid, rules, blanks, line)
+    }
+  }
+}
+
+// The lines of all the cells after this one have been covered.
+spec fn is_done_after(grid: Grid, rules: Rules, blanks: Blanks, cell: Int) -> Bool {
+  every line in grid.lines {
+    if line.total > cell { stays_harmless(grid, rules, blanks, line) }
+  }
+}
+
+proof fn still_stays_harmless(
+  grid: Grid,
+  rules: Rules,
+  earlier: Blanks,
+  blanks: Blanks,
+  line: Line,
+) {
+  require stays_harmless(grid, rules, earlier, line), blanks.extends(earlier)
+  claim stays_harmless(grid, rules, blanks, line)
+
+  prove every later: Blanks {
+    if later.extends(blanks) { later.extends(earlier) }
+  }
+}
+
+// At the bottom of one axis, it makes no difference which axis goes first.
+proof fn either_axis(grid: Grid, blanks: Blanks, axis: Axis, cell: Int) {
+  require grid.parts(cell, axis).size == 0
+  decreases grid.cells.size - cell
+  claim left_of(grid, blanks, axis, cell) == left_of(grid, blanks, axis.other(), cell)
+
+  below = grid.parts(cell, axis.other())
+  left_of_a_total(grid, blanks, axis, cell)
+  left_of_a_total(grid, blanks, axis.other(), cell)
+  prove next_below(grid, cell, axis) == below and next_below(grid, cell, axis.other()) == below
+  prove every part in below {
+    left_of(grid, blanks, axis, part) == left_of(grid, blanks, axis.other(), part)
+  } by {
+    stays_at_bottom(grid, cell, part, axis)
+    either_axis(grid, blanks, axis, part)
+  }
+
+  flat_map_same(
+    below,
+    part => left_of(grid, blanks, axis, part),
+    below,
+    part => left_of(grid, blanks, axis.other(), part),
+  )
+}
+
+// If a published cell is hidden after its own lines were covered, what's left of it is harmless.
+proof fn harmless_if_hidden_later(
+  grid: Grid,
+  rules: Rules,
+  blanks: Blanks,
+  later: Blanks,
+  axis: Axis,
+  cell: Int,
+) {
+  require blanks.hides_all_sensitive(grid, rules), is_done_after(grid, rules, blanks, cell - 1)
+  require later.extends(blanks), not blanks.hides(cell)
+  claim is_harmless(grid.survey.reports, left_of(grid, later, axis, cell), rules)
+
+  along = if grid.parts(cell, axis).size > 0 { axis } else { axis.other() }
+  left_of_a_total(grid, later, along, cell)
+  if along != axis { either_axis(grid, later, axis, cell) }
+  if grid.parts(cell, along).size > 0 {
+    prove any line in grid.lines { line.total == cell and line.axis == along }
+    if grid.lines.first_where(line => line.total == cell and line.axis == along) is some(line) {
+      prove line.parts == grid.parts(cell, along)
+      prove stays_harmless(grid, rules, blanks, line)
+      prove is_harmless(grid.survey.reports, left_over(grid, later, along, line.parts), rules)
+    }
+  }
+}
+
+proof fn all_harmless(grid: Grid, rules: Rules, blanks: Blanks, axis: Axis, cells: [Int]) {
+  require every cell in cells {
+    is_harmless(grid.survey.reports, left_of(grid, blanks, axis, cell), rules)
+  }
+
+  claim is_harmless(grid.survey.reports, left_over(grid, blanks, axis, cells), rules)
+
+  if cells.last() is some(last) {
+    others = cells[..cells.size - 1]
+    all_harmless(grid, rules, blanks, axis, others)
+    sensitivity.harmless_together(
+      grid.survey.reports,
+      left_over(grid, blanks, axis, others),
+      left_of(grid, blanks, axis, last),
+      left_over(grid, blanks, axis, cells),
+      rules,
+    )
+  }
+}
+
+// Hiding more can only add what's left of the cells that were subtracted, and each of those is
+// harmless.
+proof fn one_pass_is_enough(
+  grid: Grid,
+  rules: Rules,
+  earlier: Blanks,
+  blanks: Blanks,
+  line: Line,
+  pieces: Pieces,
+  whole: Pieces,
+) {
+  require earlier.hides_all_sensitive(grid, rules), is_done_after(grid, rules, earlier, line.total)
+  require line.parts == grid.parts(line.total, line.axis), blanks.extends(earlier)
+  require whole.reports.size == 0, whole.cells == line.parts
+  require refines(grid, blanks, line.axis, pieces, whole)
+  require is_harmless(grid.survey.reports, pieces.reports, rules)
+  require every cell in pieces.cells { not earlier.hides(cell) }
+  claim stays_harmless(grid, rules, blanks, line)
+
+  prove every cell in pieces.cells { cell > line.total }
+  prove every later: Blanks {
+    if later.extends(blanks) {
+      is_harmless(grid.survey.reports, left_over(grid, later, line.axis, line.parts), rules)
+    }
+  } by {
+    added = left_over(grid, later, line.axis, pieces.cells)
+    left = left_over(grid, later, line.axis, line.parts)
+    prove every cell in pieces.cells {
+      is_harmless(grid.survey.reports, left_of(grid, later, line.axis, cell), rules)
+    } by {
+      harmless_if_hidden_later(grid, rules, earlier, later, line.axis, cell)
+    }
+
+    all_harmless(grid, rules, later, line.axis, pieces.cells)
+    same_reports_are_left(grid, blanks, later, line.axis, pieces, whole)
+    sensitivity.harmless_together(grid.survey.reports, pieces.reports, added, left, rules)
+  }
+}
+
+proof fn same_reports_are_left(
+  grid: Grid,
+  blanks: Blanks,
+  later: Blanks,
+  axis: Axis,
+  pieces: Pieces,
+  whole: Pieces,
+) {
+  require refines(grid, blanks, axis, pieces, whole), later.extends(blanks), whole.reports.size == 0
+  claim is_permutation(
+    left_over(grid, later, axis, whole.cells),
+    pieces.reports + left_over(grid, later, axis, pieces.cells),
+  )
+
+  left = left_over(grid, later, axis, whole.cells)
+  found = pieces.reports + left_over(grid, later, axis, pieces.cells)
+  prove every at in left + found { left.count_of(at) == found.count_of(at) } by {
+    report = Position { at }
+    prove pieces.times_left(grid, later, axis, report.at)
+      == whole.times_left(grid, later, axis, report.at)
+    times_left_counts(grid, later, axis, whole.cells, at)
+    times_left_counts(grid, later, axis, pieces.cells, at)
+  }
+}
