@@ -1,0 +1,150 @@
+part of elimination
+
+// The square of this is more than the prime.
+const divisor_limit = 46_341
+
+// This halves the range so that the prover can work it out without recursing deeply.
+spec fn has_no_divisor_in(from: Int, count: Int) -> Bool {
+  decreases count
+  claim if result {
+    every divisor in from..from + count { divisor > 0 and prime % divisor != 0 }
+  }
+
+  if count <= 1 { return count <= 0 or (from > 0 and prime % from != 0) }
+  half = count / 2
+  has_no_divisor_in(from, half) and has_no_divisor_in(from + half, count - half)
+}
+
+proof fn is_prime(divisor: Int) {
+  require 2 <= divisor < prime
+  claim prime % divisor != 0
+
+  prove has_no_divisor_in(2, divisor_limit)
+  prove every small in 2..divisor_limit { prime % small != 0 }
+
+  if divisor >= divisor_limit and prime % divisor == 0 {
+    other = prime / divisor
+    prove other * divisor == prime
+    prove 2 <= other < divisor_limit
+    prove prime % other == 0
+  }
+}
+
+proof fn multiple_is_zero(factor: Int, number: Int) {
+  require is_zero(number)
+  claim is_zero(factor * number)
+
+  prove factor * number == prime * (factor * (number / prime))
+}
+
+// This is Euclid's lemma.
+proof fn cancels(factor: Int, number: Int) {
+  require 0 < factor < prime, is_zero(factor * number)
+  decreases factor
+  claim is_zero(number)
+
+  if factor > 1 {
+    is_prime(factor)
+    multiple_is_zero(prime / factor, factor * number)
+    prove (prime % factor) * number == prime * number - (prime / factor) * (factor * number)
+    cancels(prime % factor, number)
+  }
+}
+
+// `after` is `before`, perhaps with one more term, at this index.
+spec fn is_step(before: [Term], after: [Term], index: Int) -> Bool {
+  after == before
+    or (after.size == before.size + 1
+      and after[..before.size] == before
+      and after[before.size].index == index)
+}
+
+spec fn added_factor(before: [Term], after: [Term]) -> Int { after.get(before.size)?.factor else 0 }
+
+proof fn weight_of_step(before: [Term], after: [Term], index: Int, weights: Weights) {
+  require is_step(before, after, index)
+  claim weights.of(after) == weights.of(before) + added_factor(before, after) * weights.at(index)
+}
+
+proof fn one_more_term(
+  sum: [Term],
+  next_sum: [Term],
+  a: [Term],
+  next_a: [Term],
+  a_times: Int,
+  b: [Term],
+  next_b: [Term],
+  b_times: Int,
+  index: Int,
+) {
+  require is_difference(sum, a, a_times, b, b_times)
+  require is_step(sum, next_sum, index), is_step(a, next_a, index), is_step(b, next_b, index)
+  require is_zero(
+    added_factor(sum, next_sum)
+      - a_times * added_factor(a, next_a)
+      + b_times * added_factor(b, next_b)
+  )
+  claim is_difference(next_sum, next_a, a_times, next_b, b_times)
+
+  error = added_factor(sum, next_sum)
+    - a_times * added_factor(a, next_a)
+    + b_times * added_factor(b, next_b)
+  prove every weights: Weights {
+    is_zero(weights.of(next_sum) - a_times * weights.of(next_a) + b_times * weights.of(next_b))
+  } by {
+    weight_of_step(sum, next_sum, index, weights)
+    weight_of_step(a, next_a, index, weights)
+    weight_of_step(b, next_b, index, weights)
+    multiple_is_zero(weights.at(index), error)
+    prove is_zero(weights.of(sum) - a_times * weights.of(a) + b_times * weights.of(b))
+    prove weights.of(next_sum) - a_times * weights.of(next_a) + b_times * weights.of(next_b)
+      == weights.of(sum)
+        - a_times * weights.of(a)
+        + b_times * weights.of(b)
+        + weights.at(index) * error
+  }
+}
+
+proof fn difference_agrees(
+  sum: Combination,
+  a: Combination,
+  a_times: Int,
+  b: Combination,
+  b_times: Int,
+) {
+  require is_difference(sum.terms, a.terms, a_times, b.terms, b_times)
+  require is_difference(sum.sources, a.sources, a_times, b.sources, b_times)
+  claim every by_index: Weights, by_id: Weights {
+    if a.agrees(by_index, by_id) and b.agrees(by_index, by_id) { sum.agrees(by_index, by_id) }
+  } by {
+    a_gap = by_index.of(a.terms) - by_id.of(a.sources)
+    b_gap = by_index.of(b.terms) - by_id.of(b.sources)
+    terms_gap =
+      by_index.of(sum.terms) - a_times * by_index.of(a.terms) + b_times * by_index.of(b.terms)
+    sources_gap =
+      by_id.of(sum.sources) - a_times * by_id.of(a.sources) + b_times * by_id.of(b.sources)
+    multiple_is_zero(a_times, a_gap)
+    multiple_is_zero(b_times, b_gap)
+    prove is_zero(terms_gap) and is_zero(sources_gap)
+    prove by_index.of(sum.terms) - by_id.of(sum.sources)
+      == terms_gap - sources_gap + a_times * a_gap - b_times * b_gap
+  }
+}
+
+// If a vector weighs nothing, one of its terms can't have all the weight.
+proof fn no_term_is_alone(terms: [Term], positions: [Int], weights: Weights) {
+  require is_vector(terms), is_zero(weights.of(terms))
+  require positions.size == terms.size, every i, term in terms { positions[i] == term.index }
+  claim weights.singles_out_none(positions)
+
+  prove every i, position in positions {
+    if every other in positions { other == position or weights.at(other) == 0 } {
+      is_zero(weights.at(position))
+    }
+  } by {
+    prove every j in 0..terms.size { j == i or weights.at(positions[j]) == 0 }
+    sum_without(terms, i, term => term.factor * weights.at(term.index))
+    sum_bounds(terms.without(i), term => term.factor * weights.at(term.index), 0, 0)
+    cancels(terms[i].factor, weights.at(position))
+  }
+}
