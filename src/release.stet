@@ -63,7 +63,8 @@ pub fn Release.of(grid: Grid, rules: Rules, blanks: Blanks) -> Release {
   }
 
   // No published total has exactly one hidden part, and a hidden one can't be added up.
-  claim every cell in grid.cells, axis: Axis {
+  claim every at in 0..grid.cells.size, axis: Axis {
+    cell = grid.cells[at]
     parts = parts_of(grid.survey, grid.cells, cell.place, axis, grid.cells.size)
     hidden = parts.count(part => result.hides(grid.cells, part))
     if result.entries.get(cell.place) is some(:hidden) {
@@ -71,6 +72,10 @@ pub fn Release.of(grid: Grid, rules: Rules, blanks: Blanks) -> Release {
     } else {
       hidden != 1
     }
+  } by {
+    parts = grid.parts(at, axis)
+    count_same(parts, part => result.hides(grid.cells, part), part => blanks.hides(part))
+    prove result.hides(grid.cells, at) == blanks.hides(at)
   }
 
   entries = entries_of(grid.cells, blanks)

@@ -6,11 +6,12 @@ import ./lone_blanks
 import ./remainders
 import ./sensitivity { Rules }
 
-// Rules 1 to 3 of NOTES.md.
+// Rules 1 to 4 of NOTES.md.
 pub spec fn protects(grid: Grid, rules: Rules, blanks: Blanks) -> Bool {
   blanks.hides_all_sensitive(grid, rules)
     and (every line in grid.lines { lone_blanks.is_covered(line, blanks) })
     and remainders.are_harmless(grid, rules, blanks)
+    and chains.reveal_nothing(grid, blanks)
 }
 
 pub fn choose_blanks(grid: Grid, rules: Rules) -> Blanks {
@@ -20,9 +21,5 @@ pub fn choose_blanks(grid: Grid, rules: Rules) -> Blanks {
   remainders.cover(grid, rules, edit blanks)
   lone_blanks.cover(grid, edit blanks)
   chains.cover(grid, edit blanks)
-
-  // A circuit never leaves a lone blank, so this finds nothing. It's here so that the claim
-  // doesn't rest on the algebra in chains.stet, which isn't proved.
-  lone_blanks.cover(grid, edit blanks)
   blanks
 }
