@@ -1,4 +1,5 @@
 // Which cells are hidden, and why.
+import ./causes
 import ./grid { Axis, Grid }
 import ./sensitivity { Risk, Rules }
 
@@ -14,7 +15,11 @@ pub type Reason =
 
 // There's one reason for each hidden cell, so a blank can't be left unexplained. A cell can be
 // hidden but never shown again, so no later step can undo an earlier one.
-pub type Blanks { pub readonly reasons: List<Reason?>, line_has_blank: List<Bool> }
+pub type Blanks {
+  pub readonly reasons: List<Reason?>,
+  pub readonly rules: ProofOnly<Rules>,  // the thresholds that the reasons go by
+  line_has_blank: List<Bool>,
+}
 
 pub fn Blanks.has(self, cell: Size) -> Bool { @reasons[cell] is not none }
 
@@ -23,8 +28,10 @@ pub spec fn Blanks.hides(self, cell: Int) -> Bool { @reasons.get(cell) is some(s
 
 pub spec fn Blanks.visible_count(self) -> Int { @reasons.count(reason => reason is none) }
 
+// This is the only way to hide a cell, so every blank has a cause.
 pub fn Blanks.hide(edit self, grid: Grid, cell: Size, reason: Reason) {
   require cell < @reasons.size and not @has(cell)
+  proved require causes.is_cause(grid, self, cell, reason)
   claim @extends(old self)
   claim every other: Int { @hides(other) == (other == cell or (old self).hides(other)) }
 
@@ -47,25 +54,27 @@ pub fn Blanks.cost(self, grid: Grid, cell: Size) -> (i128, (Int, Int, Int)) {
 
 // Everything that was hidden `before` still is, for the same reason.
 pub spec fn Blanks.extends(self, before: Blanks) -> Bool {
-  @reasons.size == before.reasons.size
+  @rules == before.rules
+    and @reasons.size == before.reasons.size
     and every cell, reason in before.reasons { reason is none or @reasons[cell] == reason }
 }
 
 pub spec fn Blanks.hides_all_sensitive(self, grid: Grid, rules: Rules) -> Bool {
-  @reasons.size == grid.cells.size and every at, cell in grid.cells {
+  @rules == rules and @reasons.size == grid.cells.size and every at, cell in grid.cells {
     @hides(at) or sensitivity.is_safe(grid.survey.reports, cell.members, rules)
   }
 }
 
 // Hides just the cells that would expose a business by themselves.
 pub fn Blanks.of_sensitive(grid: Grid, rules: Rules) -> Blanks {
-  claim result.reasons.size == grid.cells.size
+  claim result.reasons.size == grid.cells.size and result.rules == rules
   claim every at, cell in grid.cells {
     result.has(at) == not sensitivity.is_safe(grid.survey.reports, cell.members, rules)
   }
 
   var blanks = Blanks {
     reasons: List.filled(grid.cells.size, none),
+    rules: proof_only(rules),
     line_has_blank: List.filled(grid.lines.size, false),
   }
 

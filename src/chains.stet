@@ -67,6 +67,7 @@ fn hide_circuit(
   edit blanks: Blanks,
   edit exposed: Set<Size>,
 ) {
+  proved require blanks.reasons.size == grid.cells.size and blanks.hides(protected)
   proved require is_circuit(grid, circuit) and has_all_exposed(grid, blanks, exposed)
   claim blanks.extends(old blanks) and has_all_exposed(grid, blanks, exposed)
 
@@ -87,6 +88,7 @@ fn hide_circuit(
 
 // Puts every blank in a circuit of blanks.
 pub fn cover(grid: Grid, edit blanks: Blanks) {
+  proved require blanks.reasons.size == grid.cells.size
   claim blanks.extends(old blanks)
   claim reveal_nothing(grid, blanks)
 
@@ -104,7 +106,7 @@ pub fn cover(grid: Grid, edit blanks: Blanks) {
   var basis = Basis.new(grid.lines.size), exposed = Set.of(hidden)
   for cell in hidden + visible {
     invariant holds_cells(grid, basis) and has_all_exposed(grid, blanks, exposed)
-    invariant blanks.extends(old blanks)
+    invariant blanks.extends(old blanks) and every blank in exposed { blanks.hides(blank) }
 
     if exposed.is_empty() { break }
     circuit = find_circuit(grid, edit basis, cell)

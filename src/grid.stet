@@ -213,6 +213,13 @@ pub spec fn Grid.parts(self, cell: Int, axis: Axis) -> [Int] {
   parts_of(@survey, @cells, total.place, axis, @cells.size)
 }
 
+// Whether the place is this cell, or is inside it at any depth.
+pub spec fn Grid.contains(self, cell: Int, place: Place) -> Bool {
+  @cells.get(cell) is some(outer)
+    and @survey.industries.is_within(place.industry, outer.place.industry)
+    and @survey.regions.is_within(place.region, outer.place.region)
+}
+
 // The line that has this cell as its total. It's none at the bottom of the axis.
 pub fn Grid.split(self, cell: Size, axis: Axis) -> read Line? {
   claim (result is none) == (@parts(cell, axis).size == 0)

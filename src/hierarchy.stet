@@ -31,6 +31,16 @@ pub proof fn Hierarchy.is_within_parent(self, node: Size, part: Size, parent: Si
   claim @is_within(node, parent)
 }
 
+pub proof fn Hierarchy.is_within_one_part(self, node: Size, a: Size, b: Size, parent: Size) {
+  require @is_within(node, a), @is_within(node, b), @is_parent(parent, a), @is_parent(parent, b)
+  decreases node
+  claim a == b
+
+  if node != a and node != b and @nodes[node].parent is some(above) {
+    @is_within_one_part(above, a, b, parent)
+  }
+}
+
 // Returns the node, its parent, and so on up to the top.
 pub fn Hierarchy.lineage(self, node: Size) -> List<Size> {
   claim every outer: Size {

@@ -1,5 +1,6 @@
 // A sum with one blank in it gives that blank away, so this hides a second cell.
 import ./blanks { Blanks }
+import ./causes
 import ./grid { Grid, Line }
 
 pub spec fn is_covered(line: Line, blanks: Blanks) -> Bool {
@@ -10,6 +11,7 @@ pub spec fn is_covered(line: Line, blanks: Blanks) -> Bool {
 // Returns the line's blank, if it has exactly one. That may be its total.
 fn lone_blank(line: Line, blanks: Blanks) -> Size? {
   claim (result is none) == is_covered(line, blanks)
+  claim if result is some(alone) { causes.is_only_blank(blanks, alone, line.total, line.parts) }
 
   match (blanks.has(line.total), line.parts.count(part => blanks.has(part))) {
     (true, 0) => line.total
@@ -20,6 +22,9 @@ fn lone_blank(line: Line, blanks: Blanks) -> Size? {
 
 // The total is only hidden if it has no other part to give.
 fn best_cover(grid: Grid, line: Line, blanks: Blanks) -> Size {
+  claim line.parts.has(result)
+    or (result == line.total and every part in line.parts { blanks.hides(part) })
+
   visible = line.parts.filter(part => not blanks.has(part))
   visible.min_by(part => blanks.cost(grid, part)) else line.total
 }
@@ -43,6 +48,7 @@ pub fn cover(grid: Grid, edit blanks: Blanks) {
       }
 
       protected = lone_blank(line, blanks) else continue
+      prove line.parts == grid.parts(line.total, line.axis)
       blanks.hide(
         grid,
         best_cover(grid, line, blanks),

@@ -4,8 +4,10 @@
 // Safe groups of reports are still safe when they're taken together. So a remainder that has
 // passed stays safe whatever else is hidden later, and one pass over the lines is enough.
 import ./blanks { Blanks }
-import ./grid { Axis, Grid, Line, stays_at_bottom }
-import ./sensitivity { Rules, Tally, is_harmless }
+import ./causes
+import ./grid { Axis, Grid, Line, parts_are_apart, stays_at_bottom }
+import ./sensitivity { Risk, Rules, Tally, is_harmless }
+import ./totals { Place }
 import ./subtraction { left_of, left_over, next_below }
 
 part proofs/remainders
@@ -103,7 +105,7 @@ fn cover_line(grid: Grid, rules: Rules, line: Line, edit blanks: Blanks) {
     invariant remainder.tally.is_right(grid.survey.reports)
       and remainder.is_empty == (remainder.tally.members.size == 0)
     invariant refines(grid, blanks, line.axis, remainder.pieces([]), whole)
-    invariant every cell in remainder.cells() { not (old blanks).hides(cell) }
+    invariant every cell in remainder.cells() { not blanks.hides(cell) }
 
     risk = remainder.tally.risk(proof_only(grid.survey.reports), rules) else break
     spec before = remainder.pieces([])
@@ -111,6 +113,7 @@ fn cover_line(grid: Grid, rules: Rules, line: Line, edit blanks: Blanks) {
     cell = remainder.take_cover(grid, rules, blanks)
     spec middle = remainder.pieces([cell])
     proof after_reordering(grid, blanks, line.axis, whole, before, middle)
+    proof cover_has_cause(grid, blanks, line, whole, middle, risk)
     blanks.hide(grid, cell, :exposed_remainder(line.total, line.axis, risk))
     remainder.absorb(grid, blanks, [cell])
     proof refines_further(grid, earlier, blanks, line.axis, whole, middle, remainder.pieces([]))

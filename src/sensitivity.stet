@@ -57,6 +57,19 @@ pub spec fn is_harmless(reports: [Report], members: [Int], rules: Rules) -> Bool
   members.size == 0 or is_safe(reports, members, rules)
 }
 
+// All that the risk says is true of these reports, and it breaks a rule.
+pub spec fn Risk.is_true_of(self, reports: [Report], members: [Int], rules: Rules) -> Bool {
+  opaque
+  match self {
+    :too_few_employers(measure, count) =>
+      count == employers(reports, members, measure).size and count < rules.min_employers
+    :dominant_employer(measure, company, amount, total) => amount
+        == company_sum(reports, members, measure, company)
+      and total == sum_of(reports, members, measure)
+      and 100 * amount > rules.max_share * total
+  }
+}
+
 // How one measure is split between companies. `leader` has the `largest` amount.
 type Shares {
   by_company: Map<Size, Amount> = Map(),
@@ -147,6 +160,7 @@ fn Tally.shares(self, measure: Measure) -> read Shares {
 pub fn Tally.risk(self, reports: ProofOnly<List<Report>>, rules: Rules) -> Risk? {
   proved require @is_right(reports)
   claim (result is none) == is_safe(reports, @members, rules)
+  claim if result is some(risk) { risk.is_true_of(reports, @members, rules) }
 
   for measure in Measure.all {
     count = @shares(measure).by_company.size
@@ -171,6 +185,7 @@ pub fn Tally.stays_dominated(self, rules: Rules, added: Figures) -> Bool {
 // Returns none if the total of these reports may be published.
 pub fn risk_of(reports: [Report], members: [Size], rules: Rules) -> Risk? {
   claim (result is none) == is_safe(reports, members, rules)
+  claim if result is some(risk) { risk.is_true_of(reports, members, rules) }
 
   // Whatever the thresholds are, a total that passes is never one company's own figure.
   claim if result is none {

@@ -36,3 +36,43 @@ pub proof fn stays_at_bottom(grid: Grid, cell: Int, part: Int, axis: Axis) {
     }
   }
 }
+
+// A cell's parts are inside it, and don't overlap.
+pub proof fn parts_are_apart(grid: Grid, cell: Int, axis: Axis, place: Place) {
+  claim grid.parts(cell, axis).count(part => grid.contains(part, place))
+    <= Int(grid.contains(cell, place))
+
+  parts = grid.parts(cell, axis)
+  if parts.find_where(part => grid.contains(part, place)) is some(at) {
+    outer = grid.cells[cell].place
+    first = grid.cells[parts[at]].place
+    prove parts.count_of(parts[at]) == 1
+    prove is_part_of(grid.survey, first, outer, axis)
+    if axis == :industry {
+      grid.survey.industries.is_within_parent(place.industry, first.industry, outer.industry)
+    } else {
+      grid.survey.regions.is_within_parent(place.region, first.region, outer.region)
+    }
+
+    prove every part in parts {
+      if grid.contains(part, place) { part == parts[at] }
+    } by {
+      other = grid.cells[part].place
+      prove parts.count_of(part) > 0
+      prove is_part_of(grid.survey, other, outer, axis)
+      if axis == :industry {
+        grid.survey.industries.is_within_one_part(
+          place.industry, first.industry, other.industry, outer.industry,
+        )
+      } else {
+        grid.survey.regions.is_within_one_part(
+          place.region, first.region, other.region, outer.region,
+        )
+      }
+
+      prove other == first
+    }
+
+    count_same(parts, part => grid.contains(part, place), part => part == parts[at])
+  }
+}

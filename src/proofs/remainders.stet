@@ -48,6 +48,11 @@ spec fn Pieces.times_left(self, grid: Grid, blanks: Blanks, axis: Axis, report: 
   @reports.count_of(report) + times_left(grid, blanks, axis, @cells, report)
 }
 
+// How many of the cells contain this place.
+spec fn Pieces.depth(self, grid: Grid, place: Place) -> Int {
+  @cells.count(cell => grid.contains(cell, place))
+}
+
 // A position that, unlike an Int, has no limit.
 spec data Position { at: Int }
 
@@ -58,6 +63,7 @@ spec fn refines(grid: Grid, blanks: Blanks, axis: Axis, finer: Pieces, whole: Pi
   (every cell in finer.cells {
     any outer in whole.cells { outer <= cell }
   })
+    and (every place: Place { finer.depth(grid, place) <= whole.depth(grid, place) })
     and every later: Blanks, report: Position {
       if later.extends(blanks) {
         finer.times_left(grid, later, axis, report.at)
@@ -100,6 +106,7 @@ proof fn after_reordering(
   require after.reports == before.reports, is_permutation(after.cells, before.cells)
   claim refines(grid, blanks, axis, after, whole)
 
+  prove every place: Place { after.depth(grid, place) == before.depth(grid, place) }
   prove every later: Blanks, report: Position {
     after.times_left(grid, later, axis, report.at)
       == before.times_left(grid, later, axis, report.at)
@@ -137,6 +144,13 @@ proof fn after_opening(
   claim refines(grid, blanks, axis, after, whole)
 
   below = next_below(grid, cell, axis)
+  prove every place: Place { after.depth(grid, place) <= before.depth(grid, place) } by {
+    parts_are_apart(grid, cell, axis, place)
+    parts_are_apart(grid, cell, axis.other(), place)
+    prove (after.cells + [cell]).count(each => grid.contains(each, place))
+      == (before.cells + below).count(each => grid.contains(each, place))
+  }
+
   prove every later: Blanks, report: Position {
     if later.extends(blanks) {
       after.times_left(grid, later, axis, report.at)
@@ -339,4 +353,40 @@ proof fn same_reports_are_left(
     times_left_counts(grid, later, axis, whole.cells, at)
     times_left_counts(grid, later, axis, pieces.cells, at)
   }
+}
+
+// A risk in the loose reports is a cause to hide any of the cells, and none is listed twice.
+proof fn cover_has_cause(
+  grid: Grid,
+  blanks: Blanks,
+  line: Line,
+  whole: Pieces,
+  pieces: Pieces,
+  risk: Risk,
+) {
+  require line.parts == grid.parts(line.total, line.axis), not blanks.hides(line.total)
+  require whole.reports.size == 0, whole.cells == line.parts
+  require refines(grid, blanks, line.axis, pieces, whole)
+  require every cell in pieces.cells { not blanks.hides(cell) }
+  require pieces.reports.size > 0,
+    risk.is_true_of(grid.survey.reports, pieces.reports, blanks.rules)
+  claim every cell in pieces.cells {
+    if 0 <= cell < grid.cells.size {
+      pieces.cells.count_of(cell) == 1
+        and causes.is_cause(grid, blanks, cell, :exposed_remainder(line.total, line.axis, risk))
+    }
+  } by {
+    place = grid.cells[cell].place
+    parts_are_apart(grid, line.total, line.axis, place)
+    prove grid.contains(cell, place)
+    prove 1 <= pieces.cells.count_of(cell) <= pieces.depth(grid, place) <= whole.depth(grid, place)
+    prove cell > line.total
+  }
+
+  left = left_over(grid, blanks, line.axis, line.parts)
+  same_reports_are_left(grid, blanks, blanks, line.axis, pieces, whole)
+  prove left_over(grid, blanks, line.axis, pieces.cells).size == 0
+  prove is_permutation(left, pieces.reports)
+  permutation_size(left, pieces.reports)
+  sensitivity.true_in_any_order(risk, grid.survey.reports, pieces.reports, left, blanks.rules)
 }
