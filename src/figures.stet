@@ -23,7 +23,21 @@ pub fn Figures.checked_add(self, other: Figures) -> Figures? {
   Figures { jobs: try @jobs.checked_add(other.jobs), wages: try @wages.checked_add(other.wages) }
 }
 
-pub fn Measure.format(self, amount: Amount) -> Text { decimal.text(amount, @places) }
+pub spec fn Measure.numeral(self, amount: Int) -> [u8] {
+  match self {
+    :jobs => signed_decimal(amount)
+    :wages => signed_decimal(amount / 100)
+      + "."
+      + signed_decimal(amount / 10 % 10)
+      + signed_decimal(amount % 10)
+  }
+}
+
+pub fn Measure.format(self, amount: Amount) -> Text {
+  claim result == @numeral(amount)
+
+  decimal.text(amount, @places)
+}
 
 // Takes only digits and a point. A number such as 1.2E+7 has been rounded by a spreadsheet.
 pub fn Measure.parse(self, text: Str) -> Amount? {

@@ -1,7 +1,7 @@
 // All that the public may know. The public tables are written from a Release and nothing else, so
 // they can't disagree about a cell, show a hidden figure or say why it's hidden.
 import ./blanks { Blanks }
-import ./figures { Figures, Measure }
+import ./figures { Amount, Figures, Measure }
 import ./grid { Axis, Grid, parts_of }
 import ./hierarchy { Hierarchy }
 import ./sensitivity { Rules }
@@ -41,8 +41,15 @@ fn entries_of(cells: [Cell], blanks: Blanks) -> Map<Place, Entry> {
 pub fn Release.of(grid: Grid, rules: Rules, blanks: Blanks) -> Release {
   proved require suppression.protects(grid, rules, blanks)
 
+  claim result.industries.nodes == grid.survey.industries.nodes
+  claim result.regions.nodes == grid.survey.regions.nodes
+
   // It has just these blanks, so all that's proved of them is true of what's published.
   claim every at in 0..grid.cells.size { result.hides(grid.cells, at) == blanks.hides(at) }
+
+  claim every place: Place {
+    result.entries.has(place) != totals.has_no_reports(grid.survey, place)
+  }
 
   // Every visible number is the exact total.
   claim every place: Place, measure: Measure {
@@ -83,7 +90,7 @@ pub fn Release.of(grid: Grid, rules: Rules, blanks: Blanks) -> Release {
 }
 
 // Returns none if the cell is hidden.
-pub fn Release.amount(self, place: Place, measure: Measure) -> Int? {
+pub fn Release.amount(self, place: Place, measure: Measure) -> Amount? {
   match @entries.get(place) {
     some(:visible(figures)) => figures.get(measure)
     some(:hidden) => none

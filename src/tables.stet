@@ -1,11 +1,14 @@
 // The public tables, as CSV.
-import csv
 import ./figures { Measure }
 import ./hierarchy { Hierarchy }
-import ./release { Release }
+import ./layout
+import ./release { Entry, Release }
+import ./sheet { Sheet }
 import ./totals { Place }
 
 fn printed(release: Release, place: Place, measure: Measure) -> Text {
+  claim result == layout.figure(release, place, measure)
+
   if release.amount(place, measure) is some(amount) { measure.format(amount) } else { "" }
 }
 
@@ -15,40 +18,70 @@ fn heading(tree: Hierarchy, at: Size) -> List<Text> {
   [node.code, node.name, if node.parent is some(parent) { tree.nodes[parent].code } else { "" }]
 }
 
-// One measure, with a row for each industry and a column for each region.
-pub fn cross_table(release: Release, measure: Measure) -> Text {
-  var out = csv.Writer.for_people(',', line_ending: :lf)
-  for title in ["industry", "industry_name"] { out.write_cell(title) }
-  for region in release.regions.nodes { out.write_cell(region.code) }
-  out.end_row()
+fn cross_header(release: Release) -> List<Text> {
+  claim layout.cross_header(release).is_spelled_by(result)
 
-  for industry, node in release.industries.nodes {
-    out.write_cell(node.code)
-    out.write_cell(node.name)
-    for region in 0..release.regions.nodes.size {
-      out.write_cell(printed(release, Place { industry, region }, measure))
+  titles: List<Text> = ["industry", "industry_name"]
+  titles + release.regions.nodes.map(region => region.code)
+}
+
+fn cross_row(release: Release, measure: Measure, industry: Size) -> List<Text> {
+  claim result.size > 0 and layout.cross_row(release, measure, industry).is_spelled_by(result)
+
+  node = release.industries.nodes[industry]
+  var row: List<Text> = [node.code, node.name]
+  for region in 0..release.regions.nodes.size {
+    invariant row.size == 2 + region and row[0] == node.code and row[1] == node.name
+    invariant every done in 0..region {
+      row[2 + done] == layout.figure(release, Place { industry, region: done }, measure)
     }
 
-    out.end_row()
+    row.push(printed(release, Place { industry, region }, measure))
   }
 
-  out.take_text()
+  row
+}
+
+// One measure, with a row for each industry and a column for each region.
+pub fn cross_table(release: Release, measure: Measure) -> Text {
+  claim sheet.reads_as(result, layout.cross_table(release, measure))
+
+  var out = Sheet()
+  out.add(cross_header(release))
+  for industry in 0..release.industries.nodes.size {
+    invariant out.has(layout.cross_table(release, measure)[..1 + industry])
+
+    out.add(cross_row(release, measure, industry))
+  }
+
+  out.into_text(proof_only(layout.cross_table(release, measure)))
+}
+
+fn list_row(release: Release, place: Place, entry: Entry) -> List<Text> {
+  proved require release.entries.get(place) == entry
+  claim result.size > 0 and layout.list_row(release, place).is_spelled_by(result)
+
+  var row = heading(release.industries, place.industry) + heading(release.regions, place.region)
+  for measure in Measure.all { row.push(printed(release, place, measure)) }
+  row.push(if entry is :hidden { "hidden" } else { "published" })
+  row
 }
 
 // Both measures, with a row for each cell that has any reports.
 pub fn cell_list(release: Release) -> Text {
-  var out = csv.Writer.for_people(',', line_ending: :lf)
-  out.write_row([
+  claim sheet.reads_as(result, layout.cell_list(release))
+
+  var out = Sheet()
+  out.add([
     "industry", "industry_name", "industry_parent", "region", "region_name", "region_parent",
     "jobs", "wages", "status",
   ])
 
   for place, entry in release.entries {
-    var row = heading(release.industries, place.industry) + heading(release.regions, place.region)
-    for measure in Measure.all { row.push(printed(release, place, measure)) }
-    row.push(if entry is :hidden { "hidden" } else { "published" })
-    out.write_row(row)
+    invariant out.has(layout.cell_list(release)[..1 + release.entries.size - _rest.size()])
+
+    out.add(list_row(release, place, entry))
   }
 
-  out.take_text()
+  out.into_text(proof_only(layout.cell_list(release)))
 }

@@ -1,3 +1,6 @@
+import csv
+import ./grid { Grid }
+import ./reports
 import ./samples
 import ./suppression
 
@@ -35,4 +38,18 @@ test "the list marks every hidden cell alike" {
     a,,all,2,,state,,,hidden
 
     """
+}
+
+test "a name can't shift a figure into another column, or run as a formula" {
+  industries = hierarchy.parse("code,parent,name\n=1+1,,\"Odds, \"\"ends\"\"\nand more\"\n")
+  regions = hierarchy.parse("code,parent,name\n@home,,-cmd\n")
+  filed = samples.reports_file(samples.cell("=1+1", "@home", "50"))
+  grid = Grid.of(reports.parse(industries, regions, filed))
+  release = Release.of(grid, samples.rules, suppression.choose_blanks(grid, samples.rules))
+
+  name = "Odds, \"ends\"\nand more"
+  expect csv.rows(cross_table(release, :jobs), ',')
+    == [["industry", "industry_name", "'@home"], ["'=1+1", name, "50"]]
+  expect csv.rows(cell_list(release), ',')[1]
+    == ["'=1+1", name, "", "'@home", "'-cmd", "", "50", "50.00", "published"]
 }
