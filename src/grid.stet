@@ -1,7 +1,7 @@
 // The cells, and the sums that tie them together. Every table is a view of this one grid.
 part proofs/grid
 
-import ./reports { Survey }
+import ./reports { Report, Survey }
 import ./totals { Cell, Place }
 
 pub type Axis = industry | region
@@ -211,6 +211,15 @@ pub spec fn Grid.parts(self, cell: Int, axis: Axis) -> [Int] {
 
   total = @cells.get(cell) else return []
   parts_of(@survey, @cells, total.place, axis, @cells.size)
+}
+
+// A cell's reports, as positions in `Survey.reports`.
+pub spec fn Grid.members(self, cell: Int) -> [Int] {
+  if @cells.get(cell) is some(found) { found.members } else { [] }
+}
+
+pub spec fn Grid.members_of_all(self, cells: [Int]) -> [Int] {
+  cells.flat_map(cell => @members(cell))
 }
 
 // Whether the place is this cell, or is inside it at any depth.

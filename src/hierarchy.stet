@@ -1,4 +1,6 @@
 // A tree of nested codes: the industries, or the regions.
+part proofs/hierarchy
+
 import ./input { InputError }
 
 // A node is known by its position in `Hierarchy.nodes`.
@@ -7,7 +9,7 @@ pub data Node { code: Text, name: Text, parent: Size?, has_parts: Bool }
 // The top comes first, and each node is followed by all that's inside it.
 pub type Hierarchy { pub readonly nodes: List<Node> = [], positions: Map<Text, Size> = Map() }
   claim every at, node in @nodes {
-    if node.parent is some(parent) { parent < at }
+    if node.parent is some(parent) { parent < at and @nodes[parent].has_parts }
   }
   claim every _, at in @positions { at < @nodes.size }
 
@@ -17,6 +19,10 @@ pub spec fn Hierarchy.is_parent(self, parent: Size, node: Size) -> Bool {
   node < @nodes.size and @nodes[node].parent == parent
 }
 
+pub spec fn Hierarchy.is_finest(self, node: Size) -> Bool {
+  node < @nodes.size and not @nodes[node].has_parts
+}
+
 // Whether `node` is `outer`, or is nested in it at any depth.
 pub spec fn Hierarchy.is_within(self, node: Size, outer: Size) -> Bool {
   decreases node
@@ -24,21 +30,6 @@ pub spec fn Hierarchy.is_within(self, node: Size, outer: Size) -> Bool {
 
   node == outer
     or (node < @nodes.size and @nodes[node].parent is some(parent) and @is_within(parent, outer))
-}
-
-pub proof fn Hierarchy.is_within_parent(self, node: Size, part: Size, parent: Size) {
-  require @is_within(node, part), @is_parent(parent, part)
-  claim @is_within(node, parent)
-}
-
-pub proof fn Hierarchy.is_within_one_part(self, node: Size, a: Size, b: Size, parent: Size) {
-  require @is_within(node, a), @is_within(node, b), @is_parent(parent, a), @is_parent(parent, b)
-  decreases node
-  claim a == b
-
-  if node != a and node != b and @nodes[node].parent is some(above) {
-    @is_within_one_part(above, a, b, parent)
-  }
 }
 
 // Returns the node, its parent, and so on up to the top.
@@ -66,8 +57,9 @@ pub fn Hierarchy.lineage(self, node: Size) -> List<Size> {
 }
 
 // The parent has to have been added already.
-fn Hierarchy.add(edit self, entry: Entry, has_parts: Bool) {
-  node = Node { code: entry.code, name: entry.name, parent: @find(entry.parent), has_parts }
+fn Hierarchy.add(edit self, entry: Entry) {
+  node = Node { code: entry.code, name: entry.name, parent: @find(entry.parent), has_parts: false }
+  if node.parent is some(parent) { @nodes[parent].has_parts = true }
   @positions[entry.code] = @nodes.size
   @nodes.push(node)
 }
@@ -114,7 +106,7 @@ pub fn parse(text: Str) -> Hierarchy {
 
   var tree = Hierarchy {}, waiting: List<Entry> = [find_top(entries)]
   while waiting.pop() is some(entry) {
-    tree.add(entry, parts.has(entry.code))
+    tree.add(entry)
     if parts.get(entry.code) is some(inside) { waiting.append(inside.reversed()) }
   }
 

@@ -5,19 +5,23 @@
 // passed stays safe whatever else is hidden later, and one pass over the lines is enough.
 import ./blanks { Blanks }
 import ./causes
-import ./grid { Axis, Grid, Line, parts_are_apart, stays_at_bottom }
-import ./sensitivity { Risk, Rules, Tally, is_harmless }
+import ./grid { Axis, Grid, Line, parts_add_up, parts_are_apart, stays_at_bottom }
+import ./sensitivity { Risk, Rules, Tally, harmless_together, is_harmless }
 import ./totals { Place }
 import ./subtraction { left_of, left_over, next_below }
 
 part proofs/remainders
 
-// Rule 3 of NOTES.md.
+// Rule 3 of NOTES.md, for a reader who stops at a total's own parts and for one who goes on down.
 pub spec fn are_harmless(grid: Grid, rules: Rules, blanks: Blanks) -> Bool {
   opaque
   every total in 0..grid.cells.size, axis: Axis {
     left = left_over(grid, blanks, axis, grid.parts(total, axis))
-    blanks.hides(total) or is_harmless(grid.survey.reports, left, rules)
+    hidden_parts = grid.parts(total, axis).filter(part => blanks.hides(part))
+    if not blanks.hides(total) {
+      is_harmless(grid.survey.reports, grid.members_of_all(hidden_parts), rules)
+        and is_harmless(grid.survey.reports, left, rules)
+    }
   }
 }
 

@@ -9,12 +9,15 @@ import ./input { Row }
 pub data Report { company: Size, industry: Size, region: Size, figures: Figures }
 
 // Everything that was read. `companies` has each name as it was first spelled.
-pub data Survey {
-  industries: Hierarchy,
-  regions: Hierarchy,
-  companies: List<Text>,
-  reports: List<Report>,
+pub type Survey {
+  pub readonly industries: Hierarchy,
+  pub readonly regions: Hierarchy,
+  pub readonly companies: List<Text>,
+  pub readonly reports: List<Report>,
 }
+  claim every report in @reports {
+    @industries.is_finest(report.industry) and @regions.is_finest(report.region)
+  }
 
 // What the reports at these positions add up to.
 pub spec fn sum_of(reports: [Report], members: [Int], measure: Measure) -> Int {

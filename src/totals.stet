@@ -16,12 +16,10 @@ pub spec fn falls_in(survey: Survey, report: Report, place: Place) -> Bool {
 // The positions of the reports that fall in a cell, among the survey's first `count`.
 pub spec fn members_of(survey: Survey, place: Place, count: Int) -> [Int] {
   decreases count
-  claim every at in result {
-    survey.reports.get(at) is some(report) and falls_in(survey, report, place)
-  }
-
+  claim every at in result { 0 <= at < survey.reports.size }
   claim every at, report in survey.reports {
-    if at < count <= survey.reports.size and falls_in(survey, report, place) { result.size > 0 }
+    result.count_of(at)
+      == Int(at < count <= survey.reports.size and falls_in(survey, report, place))
   }
 
   if count <= 0 or count > survey.reports.size { return [] }

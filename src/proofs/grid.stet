@@ -15,6 +15,7 @@ pub proof fn stays_at_bottom(grid: Grid, cell: Int, part: Int, axis: Axis) {
     prove is_part_of(grid.survey, inner, middle, axis)
     prove is_part_of(grid.survey, middle, outer, axis.other())
     report = grid.survey.reports[grid.cells[finer].members[0]]
+    prove grid.cells[finer].members.count_of(grid.cells[finer].members[0]) > 0
     prove totals.falls_in(grid.survey, report, inner)
     corner = if axis == :industry {
       Place { ..inner, region: outer.region }
@@ -74,5 +75,69 @@ pub proof fn parts_are_apart(grid: Grid, cell: Int, axis: Axis, place: Place) {
     }
 
     count_same(parts, part => grid.contains(part, place), part => part == parts[at])
+  }
+}
+
+spec fn place_of(report: Report) -> Place {
+  Place { industry: report.industry, region: report.region }
+}
+
+// No report is filed under a subtotal, so one that's in a total is in one of its parts.
+proof fn is_in_a_part(grid: Grid, cell: Int, axis: Axis, at: Int) {
+  require 0 <= at < grid.survey.reports.size, grid.parts(cell, axis).size > 0
+  require grid.contains(cell, place_of(grid.survey.reports[at]))
+  claim grid.parts(cell, axis).any(part => grid.contains(part, place_of(grid.survey.reports[at])))
+
+  report = grid.survey.reports[at]
+  outer = grid.cells[cell].place
+  parts = grid.parts(cell, axis)
+  prove parts.count_of(parts[0]) > 0
+  prove is_part_of(grid.survey, grid.cells[parts[0]].place, outer, axis)
+  inner = match axis {
+    :industry => Place {
+      ..outer,
+      industry: grid.survey.industries.part_with(report.industry, outer.industry),
+    }
+    :region => Place { ..outer, region: grid.survey.regions.part_with(report.region, outer.region) }
+  }
+
+  prove is_part_of(grid.survey, inner, outer, axis) and totals.falls_in(grid.survey, report, inner)
+  prove totals.members_of(grid.survey, inner, grid.survey.reports.size).count_of(at) == 1
+  prove not totals.has_no_reports(grid.survey, inner)
+  if grid.cells.find_where(each => each.place == inner) is some(part) {
+    prove parts.count_of(part) == 1 and grid.contains(part, place_of(report))
+  }
+}
+
+proof fn counted_once_a_cell(grid: Grid, cells: [Int], at: Int) {
+  claim grid.members_of_all(cells).count_of(at)
+    == if grid.survey.reports.get(at) is some(report) {
+      cells.count(cell => grid.contains(cell, place_of(report)))
+    } else {
+      0
+    }
+
+  if cells.last() is some(last) {
+    counted_once_a_cell(grid, cells[..cells.size - 1], at)
+    prove grid.members(last).count_of(at)
+      == Int(grid.survey.reports.get(at) is some(report) and grid.contains(last, place_of(report)))
+  }
+}
+
+// A total has just the reports that its parts have.
+pub proof fn parts_add_up(grid: Grid, cell: Int, axis: Axis) {
+  require grid.parts(cell, axis).size > 0
+  claim is_permutation(grid.members(cell), grid.members_of_all(grid.parts(cell, axis)))
+
+  in_parts = grid.members_of_all(grid.parts(cell, axis))
+  prove every at in grid.members(cell) + in_parts {
+    grid.members(cell).count_of(at) == in_parts.count_of(at)
+  } by {
+    counted_once_a_cell(grid, grid.parts(cell, axis), at)
+    counted_once_a_cell(grid, [cell], at)
+    if grid.survey.reports.get(at) is some(report) {
+      parts_are_apart(grid, cell, axis, place_of(report))
+      if grid.contains(cell, place_of(report)) { is_in_a_part(grid, cell, axis, at) }
+    }
   }
 }

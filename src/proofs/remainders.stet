@@ -183,6 +183,7 @@ spec fn stays_harmless(grid: Grid, rules: Rules, blanks: Blanks, line: Line) -> 
 proof fn every_total_has_a_line(grid: Grid, rules: Rules, blanks: Blanks, later: Blanks) {
   require later.extends(blanks),
     every line in grid.lines { stays_harmless(grid, rules, blanks, line) }
+  require later.hides_all_sensitive(grid, rules)
   claim are_harmless(grid, rules, later)
 
   prove every total in 0..grid.cells.size, axis: Axis {
@@ -195,6 +196,79 @@ proof fn every_total_has_a_line(grid: Grid, rules: Rules, blanks: Blanks, later:
       prove line.parts == grid.parts(total, axis)
       prove stays_harmless(grid, rules, blanks, line)
     }
+  }
+
+  prove every total in 0..grid.cells.size, axis: Axis {
+    hidden_parts = grid.parts(total, axis).filter(part => later.hides(part))
+    if not later.hides(total) {
+      is_harmless(grid.survey.reports, grid.members_of_all(hidden_parts), rules)
+    }
+  } by {
+    parts = grid.parts(total, axis)
+    filter_flat_map(parts, part => later.hides(part), part => left_of(grid, later, axis, part))
+    harmless_to_subtract_less(
+      grid,
+      rules,
+      later,
+      axis,
+      total,
+      parts.filter(part => later.hides(part)),
+      [],
+    )
+  }
+}
+
+// What's put back is published, and so is harmless. The cells all come after `total`.
+proof fn harmless_to_subtract_less(
+  grid: Grid,
+  rules: Rules,
+  blanks: Blanks,
+  axis: Axis,
+  total: Int,
+  cells: [Int],
+  others: [Int],
+) {
+  require blanks.hides_all_sensitive(grid, rules), total < grid.cells.size
+  require every cell in cells { 0 <= total < cell < grid.cells.size }
+  require is_harmless(grid.survey.reports, left_over(grid, blanks, axis, cells) + others, rules)
+  decreases (grid.cells.size - total, cells.size)
+  claim is_harmless(grid.survey.reports, grid.members_of_all(cells) + others, rules)
+
+  if cells.last() is some(last) {
+    reports = grid.survey.reports
+    earlier = cells[..cells.size - 1]
+    rest = left_over(grid, blanks, axis, earlier) + others
+    below = next_below(grid, last, axis)
+    widened = left_over(grid, blanks, axis, earlier) + (grid.members(last) + others)
+    prove left_over(grid, blanks, axis, cells)
+      == left_over(grid, blanks, axis, earlier) + left_of(grid, blanks, axis, last)
+    if not blanks.hides(last) {
+      harmless_together(reports, rest, grid.members(last), widened, rules)
+    } else if below.size > 0 {
+      left_of_a_total(grid, blanks, axis, last)
+      harmless_together(
+        reports,
+        left_over(grid, blanks, axis, cells) + others,
+        [],
+        left_over(grid, blanks, axis, below) + rest,
+        rules,
+      )
+      harmless_to_subtract_less(grid, rules, blanks, axis, last, below, rest)
+      parts_add_up(grid, last, if grid.parts(last, axis).size > 0 { axis } else { axis.other() })
+      harmless_together(reports, grid.members_of_all(below) + rest, [], widened, rules)
+    }
+
+    harmless_to_subtract_less(
+      grid,
+      rules,
+      blanks,
+      axis,
+      total,
+      earlier,
+      grid.members(last) + others,
+    )
+    prove grid.members_of_all(cells) + others
+      == grid.members_of_all(earlier) + (grid.members(last) + others)
   }
 }
 
@@ -281,7 +355,7 @@ proof fn all_harmless(grid: Grid, rules: Rules, blanks: Blanks, axis: Axis, cell
   if cells.last() is some(last) {
     others = cells[..cells.size - 1]
     all_harmless(grid, rules, blanks, axis, others)
-    sensitivity.harmless_together(
+    harmless_together(
       grid.survey.reports,
       left_over(grid, blanks, axis, others),
       left_of(grid, blanks, axis, last),
@@ -326,7 +400,7 @@ proof fn one_pass_is_enough(
 
     all_harmless(grid, rules, later, line.axis, pieces.cells)
     same_reports_are_left(grid, blanks, later, line.axis, pieces, whole)
-    sensitivity.harmless_together(grid.survey.reports, pieces.reports, added, left, rules)
+    harmless_together(grid.survey.reports, pieces.reports, added, left, rules)
   }
 }
 
