@@ -53,6 +53,7 @@ fn combine(a: [Term], a_times: Factor, b: [Term], b_times: Factor) -> List<Term>
   var sum = List<Term>(), i = 0, j = 0
   sum.reserve(a.size + b.size)
   while i < a.size or j < b.size {
+    // The sum is right for the terms that have been used.
     invariant is_difference(sum, a[..i], a_times, b[..j], b_times)
     invariant if is_vector(a) and is_vector(b) {
       is_vector(sum) and every term in sum {
@@ -136,7 +137,6 @@ pub fn Basis.add(edit self, id: Size, take terms: List<Term>) -> List<Size> {
 
   var left = Combination { terms, sources: [Term.plus(id)] }
   while left.terms.first() is some(first) {
-    invariant is_vector(left.sources) and identical(self, old self)
     invariant every by_index: Weights, by_id: Weights {
       if @agrees(by_index, by_id) and is_zero(by_index.of(old terms) - by_id.at(id)) {
         left.agrees(by_index, by_id)
@@ -149,13 +149,10 @@ pub fn Basis.add(edit self, id: Size, take terms: List<Term>) -> List<Size> {
     }
 
     scale = known.terms[0].factor
-    spec before = left
     left = Combination {
       terms: combine(left.terms, scale, known.terms, first.factor),
       sources: combine(left.sources, scale, known.sources, first.factor),
     }
-
-    proof difference_agrees(left, before, scale, known, before.terms[0].factor)
   }
 
   ids = left.sources.map(source => source.index)

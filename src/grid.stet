@@ -141,8 +141,6 @@ fn find_parts(survey: Survey, cells: [Cell], axis: Axis) -> List<List<Size>> {
   positions = positions_of(cells)
   var parts = List.filled(cells.size, List<Size>())
   for at, cell in cells {
-    invariant parts.size == cells.size
-
     // Each total has its parts among the cells that are done.
     invariant every total, found in parts {
       found == parts_of(survey, cells, cells[total].place, axis, at)
@@ -178,12 +176,10 @@ fn find_lines_through(lines: [Line], cell_count: Size) -> List<List<Size>> {
 
   var through = List.filled(cell_count, List<Size>())
   for at, line in lines {
-    invariant through.size == cell_count
     invariant every cell, found in through { found == lines_with(lines, cell, at) }
 
     through[line.total].push(at)
     for done, part in line.parts {
-      invariant through.size == cell_count
       invariant every cell, found in through {
         is_done = cell == line.total or line.parts[..done].has(cell)
         found == lines_with(lines, cell, if is_done { at + 1 } else { at })

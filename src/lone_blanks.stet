@@ -48,7 +48,6 @@ pub fn cover(grid: Grid, edit blanks: Blanks) {
       }
 
       protected = lone_blank(line, blanks) else continue
-      prove line.parts == grid.parts(line.total, line.axis)
       blanks.hide(
         grid,
         best_cover(grid, line, blanks),

@@ -80,6 +80,7 @@ pub fn Release.of(grid: Grid, rules: Rules, blanks: Blanks) -> Release {
       hidden != 1
     }
   } by {
+    // These steps spare the prover a long search.
     parts = grid.parts(at, axis)
     count_same(parts, part => result.hides(grid.cells, part), part => blanks.hides(part))
     prove result.hides(grid.cells, at) == blanks.hides(at)

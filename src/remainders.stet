@@ -105,22 +105,15 @@ fn cover_line(grid: Grid, rules: Rules, line: Line, edit blanks: Blanks) {
   spec whole = remainder.pieces(line.parts)
   remainder.absorb(grid, blanks, line.parts)
   while not remainder.is_empty {
-    invariant blanks.extends(old blanks) and remainder.axis == line.axis
-    invariant remainder.tally.is_right(grid.survey.reports)
-      and remainder.is_empty == (remainder.tally.members.size == 0)
     invariant refines(grid, blanks, line.axis, remainder.pieces([]), whole)
     invariant every cell in remainder.cells() { not blanks.hides(cell) }
 
     risk = remainder.tally.risk(proof_only(grid.survey.reports), rules) else break
-    spec before = remainder.pieces([])
-    spec earlier = blanks
     cell = remainder.take_cover(grid, rules, blanks)
     spec middle = remainder.pieces([cell])
-    proof after_reordering(grid, blanks, line.axis, whole, before, middle)
     proof cover_has_cause(grid, blanks, line, whole, middle, risk)
     blanks.hide(grid, cell, :exposed_remainder(line.total, line.axis, risk))
     remainder.absorb(grid, blanks, [cell])
-    proof refines_further(grid, earlier, blanks, line.axis, whole, middle, remainder.pieces([]))
   }
 
   proof one_pass_is_enough(grid, rules, old blanks, blanks, line, remainder.pieces([]), whole)
@@ -136,7 +129,7 @@ pub fn cover(grid: Grid, rules: Rules, edit blanks: Blanks) {
   }
 
   for at, line in grid.lines {
-    invariant blanks.extends(old blanks)
+    // A line that's been covered never needs another look.
     invariant every done in 0..at { stays_harmless(grid, rules, blanks, grid.lines[done]) }
 
     spec before = blanks

@@ -139,11 +139,7 @@ pub fn Tally.add(edit self, reports: [Report], members: [Size]) {
   proved require @is_right(reports)
   claim @is_right(reports) and @members == old @members + members
 
-  for done, at in members {
-    invariant @members == old @members + members[..done]
-    invariant @jobs.describes(reports, @members, :jobs)
-    invariant @wages.describes(reports, @members, :wages)
-
+  for at in members {
     @jobs.add(reports, at, :jobs, @members)
     @wages.add(reports, at, :wages, @members)
     @members = proof_only(@members + [at])

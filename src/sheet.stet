@@ -53,27 +53,8 @@ pub fn Sheet.into_text(take self, expected: ProofOnly<List<Row>>) -> Text {
   claim reads_as(result, expected)
 
   proof csv.written_table_reads_back(@out.pending_text(), @rows, ',', true)
-  prove every at, row in expected {
-    row.is_read_from(csv.table_of(@out.pending_text(), ',')[at])
-  } by {
-    row_reads_back(row, @rows[at], csv.table_of(@out.pending_text(), ',')[at])
-  }
+  prove every at, row in expected { row.is_read_from(csv.table_of(@out.pending_text(), ',')[at]) }
 
   var out = take @out
   out.take_text()
-}
-
-proof fn row_reads_back(row: Row, texts: [Text], found: [List<u8>]) {
-  require row.is_spelled_by(texts), found.size == texts.size
-  require every at, text in texts {
-    text.size <= Size.max_items() and csv.reads_back_as(found[at], text, true)
-  }
-
-  claim row.is_read_from(found)
-
-  prove every at, cell in row.cells {
-    any text: Text { text == cell and csv.reads_back_as(found[at], text, true) }
-  } by {
-    prove texts[at] == cell and csv.reads_back_as(found[at], texts[at], true)
-  }
 }

@@ -48,9 +48,6 @@ proof fn terms_add_up(grid: Grid, times: Weights, cell: Size, lines: [Int], term
   if lines.size > 0 {
     last = lines.size - 1
     terms_add_up(grid, times, cell, lines[..last], terms[..last])
-    prove is_zero(
-      terms[last].factor * times.at(terms[last].index) - factor_in(grid, times, lines[last], cell)
-    )
   }
 }
 
@@ -70,18 +67,6 @@ proof fn circuit_protects(grid: Grid, circuit: [Int], before: Blanks, blanks: Bl
   claim every cell in 0..grid.cells.size {
     if circuit.has(cell) or is_never_isolated(grid, before, cell) {
       is_never_isolated(grid, blanks, cell)
-    }
-  } by {
-    prove every other in 0..grid.cells.size {
-      if before.hides(other) { blanks.hides(other) }
-    }
-
-    prove every times: Weights {
-      is_zero(factor(grid, times, cell)) or any other in 0..grid.cells.size {
-        other != cell and blanks.hides(other) and factor(grid, times, other) != 0
-      }
-    } by {
-      prove factors(grid, times).singles_out_none(circuit)
     }
   }
 }
@@ -103,18 +88,13 @@ proof fn no_blank_is_alone(grid: Grid, blanks: Blanks, at: Int) {
     )
   }
 
-  prove line.has_no_repeats()
   prove every cell in 0..grid.cells.size {
     if line.has(cell) and blanks.hides(cell) {
       any other in 0..grid.cells.size { other != cell and blanks.hides(other) and line.has(other) }
     }
-  } by {
-    prove is_never_isolated(grid, blanks, cell) and not is_zero(factor(grid, once, cell))
   }
 
   if line.parts.find_where(part => blanks.hides(part)) is some(first) {
-    prove line.parts.count(part => blanks.hides(part))
-      == 1 + line.parts.without(first).count(part => blanks.hides(part))
     prove blanks.hides(line.total) or line.parts.without(first).any(part => blanks.hides(part))
   }
 }

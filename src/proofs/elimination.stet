@@ -20,21 +20,11 @@ proof fn is_prime(divisor: Int) {
   claim prime % divisor != 0
 
   prove has_no_divisor_in(2, divisor_limit)
-  prove every small in 2..divisor_limit { prime % small != 0 }
 
   if divisor >= divisor_limit and prime % divisor == 0 {
     other = prime / divisor
-    prove other * divisor == prime
-    prove 2 <= other < divisor_limit
     prove prime % other == 0
   }
-}
-
-proof fn multiple_is_zero(factor: Int, number: Int) {
-  require is_zero(number)
-  claim is_zero(factor * number)
-
-  prove factor * number == prime * (factor * (number / prime))
 }
 
 // This is Euclid's lemma.
@@ -45,8 +35,6 @@ proof fn cancels(factor: Int, number: Int) {
 
   if factor > 1 {
     is_prime(factor)
-    multiple_is_zero(prime / factor, factor * number)
-    prove (prime % factor) * number == prime * number - (prime / factor) * (factor * number)
     cancels(prime % factor, number)
   }
 }
@@ -86,48 +74,11 @@ proof fn one_more_term(
   )
   claim is_difference(next_sum, next_a, a_times, next_b, b_times)
 
-  error = added_factor(sum, next_sum)
-    - a_times * added_factor(a, next_a)
-    + b_times * added_factor(b, next_b)
   prove every weights: Weights {
     is_zero(weights.of(next_sum) - a_times * weights.of(next_a) + b_times * weights.of(next_b))
   } by {
     weight_of_step(sum, next_sum, index, weights)
-    weight_of_step(a, next_a, index, weights)
-    weight_of_step(b, next_b, index, weights)
-    multiple_is_zero(weights.at(index), error)
     prove is_zero(weights.of(sum) - a_times * weights.of(a) + b_times * weights.of(b))
-    prove weights.of(next_sum) - a_times * weights.of(next_a) + b_times * weights.of(next_b)
-      == weights.of(sum)
-        - a_times * weights.of(a)
-        + b_times * weights.of(b)
-        + weights.at(index) * error
-  }
-}
-
-proof fn difference_agrees(
-  sum: Combination,
-  a: Combination,
-  a_times: Int,
-  b: Combination,
-  b_times: Int,
-) {
-  require is_difference(sum.terms, a.terms, a_times, b.terms, b_times)
-  require is_difference(sum.sources, a.sources, a_times, b.sources, b_times)
-  claim every by_index: Weights, by_id: Weights {
-    if a.agrees(by_index, by_id) and b.agrees(by_index, by_id) { sum.agrees(by_index, by_id) }
-  } by {
-    a_gap = by_index.of(a.terms) - by_id.of(a.sources)
-    b_gap = by_index.of(b.terms) - by_id.of(b.sources)
-    terms_gap =
-      by_index.of(sum.terms) - a_times * by_index.of(a.terms) + b_times * by_index.of(b.terms)
-    sources_gap =
-      by_id.of(sum.sources) - a_times * by_id.of(a.sources) + b_times * by_id.of(b.sources)
-    multiple_is_zero(a_times, a_gap)
-    multiple_is_zero(b_times, b_gap)
-    prove is_zero(terms_gap) and is_zero(sources_gap)
-    prove by_index.of(sum.terms) - by_id.of(sum.sources)
-      == terms_gap - sources_gap + a_times * a_gap - b_times * b_gap
   }
 }
 
@@ -142,9 +93,6 @@ proof fn no_term_is_alone(terms: [Term], positions: [Int], weights: Weights) {
       is_zero(weights.at(position))
     }
   } by {
-    prove every j in 0..terms.size { j == i or weights.at(positions[j]) == 0 }
-    sum_without(terms, i, term => term.factor * weights.at(term.index))
-    sum_bounds(terms.without(i), term => term.factor * weights.at(term.index), 0, 0)
     cancels(terms[i].factor, weights.at(position))
   }
 }

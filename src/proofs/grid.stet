@@ -49,9 +49,7 @@ pub proof fn parts_are_apart(grid: Grid, cell: Int, axis: Axis, place: Place) {
     first = grid.cells[parts[at]].place
     prove parts.count_of(parts[at]) == 1
     prove is_part_of(grid.survey, first, outer, axis)
-    if axis == :industry {
-      grid.survey.industries.is_within_parent(place.industry, first.industry, outer.industry)
-    } else {
+    if axis == :industry {} else {
       grid.survey.regions.is_within_parent(place.region, first.region, outer.region)
     }
 
@@ -60,7 +58,6 @@ pub proof fn parts_are_apart(grid: Grid, cell: Int, axis: Axis, place: Place) {
     } by {
       other = grid.cells[part].place
       prove parts.count_of(part) > 0
-      prove is_part_of(grid.survey, other, outer, axis)
       if axis == :industry {
         grid.survey.industries.is_within_one_part(
           place.industry, first.industry, other.industry, outer.industry,
@@ -70,11 +67,7 @@ pub proof fn parts_are_apart(grid: Grid, cell: Int, axis: Axis, place: Place) {
           place.region, first.region, other.region, outer.region,
         )
       }
-
-      prove other == first
     }
-
-    count_same(parts, part => grid.contains(part, place), part => part == parts[at])
   }
 }
 
@@ -91,7 +84,6 @@ proof fn is_in_a_part(grid: Grid, cell: Int, axis: Axis, at: Int) {
   report = grid.survey.reports[at]
   outer = grid.cells[cell].place
   parts = grid.parts(cell, axis)
-  prove parts.count_of(parts[0]) > 0
   prove is_part_of(grid.survey, grid.cells[parts[0]].place, outer, axis)
   inner = match axis {
     :industry => Place {
@@ -103,7 +95,6 @@ proof fn is_in_a_part(grid: Grid, cell: Int, axis: Axis, at: Int) {
 
   prove is_part_of(grid.survey, inner, outer, axis) and totals.falls_in(grid.survey, report, inner)
   prove totals.members_of(grid.survey, inner, grid.survey.reports.size).count_of(at) == 1
-  prove not totals.has_no_reports(grid.survey, inner)
   if grid.cells.find_where(each => each.place == inner) is some(part) {
     prove parts.count_of(part) == 1 and grid.contains(part, place_of(report))
   }

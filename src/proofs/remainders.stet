@@ -1,3 +1,4 @@
+// The lemmas for rule 3. The main ones are `one_pass_is_enough` and `cover_has_cause`.
 part of remainders
 
 // A total that's been taken apart into some loose reports and some whole cells.
@@ -76,24 +77,6 @@ proof fn refines_itself(grid: Grid, blanks: Blanks, axis: Axis, whole: Pieces) {
   claim refines(grid, blanks, axis, whole, whole)
 }
 
-proof fn refines_further(
-  grid: Grid,
-  earlier: Blanks,
-  blanks: Blanks,
-  axis: Axis,
-  whole: Pieces,
-  before: Pieces,
-  after: Pieces,
-) {
-  require blanks.extends(earlier)
-  require refines(grid, earlier, axis, before, whole), refines(grid, blanks, axis, after, before)
-  claim refines(grid, blanks, axis, after, whole)
-
-  prove every later: Blanks {
-    if later.extends(blanks) { later.extends(earlier) }
-  }
-}
-
 proof fn after_reordering(
   grid: Grid,
   blanks: Blanks,
@@ -105,18 +88,6 @@ proof fn after_reordering(
   require refines(grid, blanks, axis, before, whole)
   require after.reports == before.reports, is_permutation(after.cells, before.cells)
   claim refines(grid, blanks, axis, after, whole)
-
-  prove every place: Place { after.depth(grid, place) == before.depth(grid, place) }
-  prove every later: Blanks, report: Position {
-    after.times_left(grid, later, axis, report.at)
-      == before.times_left(grid, later, axis, report.at)
-  } by {
-    permutation_sum(
-      after.cells,
-      before.cells,
-      cell => left_of(grid, later, axis, cell).count_of(report.at),
-    )
-  }
 }
 
 // A hidden cell can be replaced by its parts, or by its reports if it has none.
@@ -146,9 +117,6 @@ proof fn after_opening(
   below = next_below(grid, cell, axis)
   prove every place: Place { after.depth(grid, place) <= before.depth(grid, place) } by {
     parts_are_apart(grid, cell, axis, place)
-    parts_are_apart(grid, cell, axis.other(), place)
-    prove (after.cells + [cell]).count(each => grid.contains(each, place))
-      == (before.cells + below).count(each => grid.contains(each, place))
   }
 
   prove every later: Blanks, report: Position {
@@ -157,7 +125,6 @@ proof fn after_opening(
         == before.times_left(grid, later, axis, report.at)
     }
   } by {
-    prove later.hides(cell)
     left_of_a_total(grid, later, axis, cell)
     times_left_counts(grid, later, axis, below, report.at)
     permutation_sum(
@@ -240,8 +207,6 @@ proof fn harmless_to_subtract_less(
     rest = left_over(grid, blanks, axis, earlier) + others
     below = next_below(grid, last, axis)
     widened = left_over(grid, blanks, axis, earlier) + (grid.members(last) + others)
-    prove left_over(grid, blanks, axis, cells)
-      == left_over(grid, blanks, axis, earlier) + left_of(grid, blanks, axis, last)
     if not blanks.hides(last) {
       harmless_together(reports, rest, grid.members(last), widened, rules)
     } else if below.size > 0 {
@@ -267,8 +232,6 @@ proof fn harmless_to_subtract_less(
       earlier,
       grid.members(last) + others,
     )
-    prove grid.members_of_all(cells) + others
-      == grid.members_of_all(earlier) + (grid.members(last) + others)
   }
 }
 
@@ -288,10 +251,6 @@ proof fn still_stays_harmless(
 ) {
   require stays_harmless(grid, rules, earlier, line), blanks.extends(earlier)
   claim stays_harmless(grid, rules, blanks, line)
-
-  prove every later: Blanks {
-    if later.extends(blanks) { later.extends(earlier) }
-  }
 }
 
 // At the bottom of one axis, it makes no difference which axis goes first.
@@ -302,8 +261,6 @@ proof fn either_axis(grid: Grid, blanks: Blanks, axis: Axis, cell: Int) {
 
   below = grid.parts(cell, axis.other())
   left_of_a_total(grid, blanks, axis, cell)
-  left_of_a_total(grid, blanks, axis.other(), cell)
-  prove next_below(grid, cell, axis) == below and next_below(grid, cell, axis.other()) == below
   prove every part in below {
     left_of(grid, blanks, axis, part) == left_of(grid, blanks, axis.other(), part)
   } by {
@@ -337,11 +294,6 @@ proof fn harmless_if_hidden_later(
   if along != axis { either_axis(grid, later, axis, cell) }
   if grid.parts(cell, along).size > 0 {
     prove any line in grid.lines { line.total == cell and line.axis == along }
-    if grid.lines.first_where(line => line.total == cell and line.axis == along) is some(line) {
-      prove line.parts == grid.parts(cell, along)
-      prove stays_harmless(grid, rules, blanks, line)
-      prove is_harmless(grid.survey.reports, left_over(grid, later, along, line.parts), rules)
-    }
   }
 }
 
@@ -384,7 +336,6 @@ proof fn one_pass_is_enough(
   require every cell in pieces.cells { not earlier.hides(cell) }
   claim stays_harmless(grid, rules, blanks, line)
 
-  prove every cell in pieces.cells { cell > line.total }
   prove every later: Blanks {
     if later.extends(blanks) {
       is_harmless(grid.survey.reports, left_over(grid, later, line.axis, line.parts), rules)
@@ -424,7 +375,6 @@ proof fn same_reports_are_left(
     report = Position { at }
     prove pieces.times_left(grid, later, axis, report.at)
       == whole.times_left(grid, later, axis, report.at)
-    times_left_counts(grid, later, axis, whole.cells, at)
     times_left_counts(grid, later, axis, pieces.cells, at)
   }
 }
@@ -454,13 +404,10 @@ proof fn cover_has_cause(
     parts_are_apart(grid, line.total, line.axis, place)
     prove grid.contains(cell, place)
     prove 1 <= pieces.cells.count_of(cell) <= pieces.depth(grid, place) <= whole.depth(grid, place)
-    prove cell > line.total
   }
 
   left = left_over(grid, blanks, line.axis, line.parts)
   same_reports_are_left(grid, blanks, blanks, line.axis, pieces, whole)
   prove left_over(grid, blanks, line.axis, pieces.cells).size == 0
-  prove is_permutation(left, pieces.reports)
-  permutation_size(left, pieces.reports)
   sensitivity.true_in_any_order(risk, grid.survey.reports, pieces.reports, left, blanks.rules)
 }

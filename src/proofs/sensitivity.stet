@@ -53,20 +53,12 @@ proof fn nobody_has_it_all(reports: [Report], members: [Int], rules: Rules) {
     employers_are_distinct(reports, members, measure)
     first = employers(reports, members, measure)[0]
     prove company_sum(reports, members, measure, first) > 0
-    prove sum_of(reports, members, measure) > 0
-    prove rules.max_share * sum_of(reports, members, measure)
-      < 100 * sum_of(reports, members, measure)
   }
 }
 
 pub proof fn true_in_any_order(risk: Risk, reports: [Report], a: [Int], b: [Int], rules: Rules) {
   require risk.is_true_of(reports, a, rules), is_permutation(b, a)
   claim risk.is_true_of(reports, b, rules)
-
-  prove every measure: Measure { sum_of(reports, a, measure) == sum_of(reports, b, measure) }
-  prove every measure: Measure, company: Size {
-    company_sum(reports, a, measure, company) == company_sum(reports, b, measure, company)
-  }
 
   prove every measure: Measure {
     employers(reports, a, measure).size == employers(reports, b, measure).size
