@@ -28,6 +28,10 @@
 - A report of no jobs and no wages makes no employer, so a cell that has only those is hidden.
 - Rule 3 subtracts down through hidden subtotals, first along one axis and then along the other, in
   both orders.
+- Covers are chosen for remainders, then for lone blanks, and then for chains. The first two go through
+  the totals from the end of the tables to the start, by industry before region.
+- An explanation describes the tables as they stood when its cell was chosen. A total that it names,
+  or more of that total's parts, may have been hidden afterward.
 - A cover's size counts its own jobs, and those of the smallest cells that it would force to be
   hidden next. Ties go to the smaller cell, and then to the later one in the tables.
 - A remainder is covered by the smallest cell that's large enough alone, or else by several small ones.

@@ -54,16 +54,37 @@ alone, so don't publish two from the same reports with different thresholds or g
 counties take about 30 seconds and 2.5 GB.
 
 ## What's proved, and what's tested
-These are proved of the release that all the public tables are printed from, for any reports:
-- Every visible number is the exact total of the reports in that cell.
-- No visible cell has too few employers or a dominant one, with a company's branches counted
-  together. Matching up the spellings of a company's name is only tested.
-- No published total has exactly one hidden part, by industry or by region, and no hidden total has
-  all its parts published.
+These are proved for any reports, from the point where they've been read to the text of the three
+public tables. The numbers are those of the rules in NOTES.md.
 
-It's also proved that the first two reasons hide only the cells that break those rules.
+1. No visible cell has too few employers or a dominant one, with a company's branches counted
+   together. A cell with no reports is published as 0. Matching up the spellings of a company's name
+   is only tested.
+2. No published total has exactly one hidden part, by industry or by region, and no hidden total has
+   all its parts published.
+3. The hidden parts of a published total have enough employers between them, and no dominant one. So
+   does whatever is left after also subtracting the published cells below those parts, down one axis
+   and then the other.
+4. No adding and subtracting of totals gives a blank by itself, or a multiple of it. The proof leaves
+   out multiples of 2,147,483,647, the prime that the search works with. That the search has covered
+   every blank is checked on each run, and if it hadn't, the run would stop before writing anything.
+5. Every visible number is the exact total of the reports in that cell, digit for digit.
+6. Each table, read as CSV, has its headings, its figures, in cells.csv a status, and nothing else. A
+   figure is empty exactly when its cell is hidden, so the tables agree, and none says why.
+7. No cell is hidden without a reason, and each reason is true when its cell is chosen:
+   - A count of employers, or a dominant company and its share, is right and breaks a threshold.
+   - An exposed_remainder is inside a published total, whose remainder on that axis had that risk.
+   - A lone_blank is in the sum that it names, where the cell that it protects was the only blank.
+   - Of a chain_of_sums, it's only proved that the cell that it protects is a blank.
 
-The rest is only tested: reading the files and printing them, that the tables agree on their blanks,
-that each blank is explained, that remainders are safe, that no chain of totals reveals a blank, and
-that small cells are preferred. Most of that is checked against a slow, separate model on random
-surveys. Simulated crashes and simultaneous runs test that the folder appears whole or not at all.
+It isn't proved that a run finishes. These are only tested:
+- **The choice of covers, and the text of blanks.csv.** On random surveys, a slow model chooses the
+  covers again and has to give the same rows, word for word. For a chain_of_sums it checks instead
+  that the blank could have been worked out, that each cover is needed, and that cells smaller than
+  the largest cover wouldn't have done.
+- **Reading the files and options, and saving each table under its name.** Another model checks the
+  rules against the files of a whole run. Its surveys mix up spellings and the order of the codes, and
+  some are built around a chain of sums.
+- **A real size.** test/large.py checks rules 1 to 6 on 300,000 reports, that each blank is listed, and
+  that the covers stay within 5% of what they take today.
+- **Crashes and simultaneous runs,** in simulation. The folder appears whole or not at all.

@@ -1,4 +1,4 @@
-// A slow, plain version of how covers are chosen and explained, written from README.md and
+// A slow, plain version of how covers are chosen and explained, which follows README.md and
 // NOTES.md. It calls nothing of the program's, and works everything out afresh at each step. So
 // each row of blanks.csv has to be the cell that those pages prefer, with a reason that's true word
 // for word.
