@@ -28,6 +28,22 @@ test "nor does a Turkish capital, or a character that can't be seen" {
   expect samples.survey(names.map(name => "{name},cafes,ash,1,1")).companies == ["Işık ipek"]
 }
 
+test "nor does a control character, or something invisible between a letter and its accent" {
+  (name, other) = each(
+    ("Acme", "Acme\u{0}"),
+    ("Acme", "Ac\u{7f}me\u{1f}"),
+    ("Acme", "Acme\u{2800}"),
+    ("Café", "Cafe\u{200b}\u{301}"),
+    ("Kı\u{301}r", "KÍR"),
+  )
+  expect samples.survey(["{name},cafes,ash,1,1", "{other},cafes,ash,1,1"]).companies == [name]
+}
+
+test "a name that can't be seen is blank, and isn't one more employer" {
+  expect refusal("1,{each("\u{200b}", "\u{0}", "\u{feff} \u{ad}")},mills,ash,1,1")
+    == "2: the company is blank"
+}
+
 test "no letter makes a new company by changing its case" {
   var split = ""
   for code in 0..0x1_f000 {
