@@ -1,3 +1,4 @@
+import random
 import ./hierarchy
 import ./samples
 
@@ -55,6 +56,61 @@ test "no letter makes a new company by changing its case" {
   }
 
   expect split == ""
+}
+
+test "no invisible character changes a name, or is a name by itself" {
+  for code in 0..0xe_1000 {
+    letter = Char.of(u32(code)) else continue
+    is_invisible = letter.is_space()
+      or unicode.is_default_ignorable(letter)
+      or unicode.category(letter) == :control
+      or letter == '\u{2800}'  // the Braille cell with no dots
+    if not is_invisible { continue }
+
+    expect company_key("{letter}Cafe{letter}\u{301}{letter}") == company_key("Café")
+    expect refusal("1,\"{letter}\",mills,ash,1,1") == "2: the company is blank"
+  }
+}
+
+const invisible: List<Char> = [' ', '\t', '\u{0}', '\u{a0}', '\u{ad}', '\u{34f}', '\u{200b}']
+
+// Each row is one letter, in all the ways that it can be typed.
+const letters: List<List<Text>> = [
+  ["e", "E"],
+  ["é", "É", "e\u{301}", "E\u{301}"],
+  ["ệ", "Ệ", "e\u{323}\u{302}", "E\u{302}\u{323}", "ê\u{323}"],
+  ["ż", "Ż", "z\u{307}"],
+  ["z", "Z"],
+  ["i", "I", "ı", "İ", "I\u{307}"],
+  ["í", "Í", "ı\u{301}", "İ\u{301}"],
+  ["ị", "Ị", "ı\u{323}", "İ\u{323}"],
+  ["ß", "ẞ", "ss", "SS"],
+  ["σ", "ς", "Σ"],
+  ["한", "\u{1112}\u{1161}\u{11ab}"],
+]
+
+// Types these letters in any way, with invisible characters anywhere among them.
+fn typed(name: [Int], edit rng: random.Rng) -> Text {
+  var text = ""
+  for at in name {
+    for part in letters[at][rng.below(letters[at].size)].chars {
+      text.push_char(part)
+      if rng.below(3) == 0 { text.push_char(invisible[rng.below(invisible.size)]) }
+    }
+  }
+
+  text
+}
+
+test "two names are one company just when they have the same letters" (seed: u32) {
+  var rng = random.new(seed)
+  names = List.filled_by(20, _ => List.filled_by(1 + rng.below(2), _ => rng.below(letters.size)))
+  survey = samples.survey(names.map(name => "\"{typed(name, edit rng)}\",cafes,ash,1,1"))
+  for i, one in survey.reports {
+    for j, other in survey.reports {
+      expect (one.company == other.company) == (names[i] == names[j])
+    }
+  }
 }
 
 test "a report that can't be counted is refused" {
