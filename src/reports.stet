@@ -24,15 +24,27 @@ pub spec fn sum_of(reports: [Report], members: [Int], measure: Measure) -> Int {
   members.sum(at => if reports.get(at) is some(report) { report.figures.get(measure) } else { 0 })
 }
 
+fn is_visible(letter: Char) -> Bool {
+  not letter.is_space()
+    and not unicode.is_default_ignorable(letter)
+    and unicode.category(letter) != :control
+    and letter != '\u{2800}'  // the Braille cell with no dots
+}
+
 // Two spellings of one company would pass for two employers, so case, spacing and invisible
 // characters don't count.
 fn company_key(name: Str) -> Text {
-  var key = ""
-  for letter in unicode.name_key(name).chars {
-    if letter.is_space() or unicode.is_default_ignorable(letter) { continue }
+  // These go first, since one could keep a letter from its accent.
+  var visible = ""
+  for letter in name.chars {
+    if is_visible(letter) { visible.push_char(letter) }
+  }
 
-    // Turkish pairs ı with I, and i with İ, so the dot on an i doesn't count either.
-    if letter == '\u{307}' and key.ends_with("i") { continue }
+  // Turkish pairs ı with I, and i with İ, so the dot on an i doesn't count either.
+  var key = "", is_on_i = false
+  for letter in unicode.nfd(unicode.name_key(visible)).chars {
+    if unicode.category(letter) != :nonspacing_mark { is_on_i = letter is 'i' | 'ı' }
+    if is_on_i and letter == '\u{307}' { continue }
     key.push_char(if letter == 'ı' { 'i' } else { letter })
   }
 
@@ -61,8 +73,9 @@ pub fn parse(take industries: Hierarchy, take regions: Hierarchy, text: Str) -> 
       fail row.error("the establishment \"{establishment}\" has already reported")
     }
 
-    if name.is_empty() { fail row.error("the company is blank") }
-    company = company_by_key.get_or_insert(company_key(name), companies.size)
+    key = company_key(name)
+    if key.is_empty() { fail row.error("the company is blank") }
+    company = company_by_key.get_or_insert(key, companies.size)
     if company == companies.size { companies.push(name) }
 
     figures = Figures {
