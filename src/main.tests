@@ -126,8 +126,13 @@ test "every rule holds of a survey that's built around a chain" (seed: u32) with
   with_tool(() => { _ = check_run(World.bridged(seed).untidy(seed)) })
 }
 
+test "every rule holds of a survey whose companies have cells to themselves" (seed: u32)
+    with scenarios {
+  with_tool(() => { _ = check_run(World.branched(seed).untidy(seed)) })
+}
+
 test "the order of the reports doesn't change the public tables" (seed: u32) with scenarios {
-  world = World.random(seed).untidy(seed)
+  world = each(World.random(seed), World.branched(seed)).untidy(seed)
   rows = world.report_rows()
   with_tool(() => {
     expect published(world, rows, "a")[..3] == published(world, rows.reversed(), "b")[..3]

@@ -109,6 +109,33 @@ pub fn World.bridged(seed: u32) -> World {
   World { industries, regions, filings, min_employers: 2, max_share: 95 }
 }
 
+// A few companies each have several cells to themselves, among cells that are safe or empty. Now
+// and then a branch is dormant, or has a dormant neighbor.
+pub fn World.branched(seed: u32) -> World {
+  var rng = random.new(seed), filings = List<Filing>()
+  industries = random_tree("i", edit rng)
+  regions = random_tree("r", edit rng)
+  companies = 1 + rng.below(4)
+  for industry in leaves(industries) {
+    for region in leaves(regions) {
+      dormant = Filing { company: 100 + filings.size, industry, region, jobs: 0, cents: 0 }
+      kind = rng.below(20)
+      if kind < 4 {
+        jobs = rng.below(12)
+        filings.push(Filing { ..dormant, company: rng.below(companies), jobs, cents: 70 * jobs })
+        if kind == 0 { filings.push(dormant) }
+      } else if kind >= 7 {
+        for _ in 0..4 {
+          (jobs, cents) = (3 + rng.below(7), 300 + rng.below(700))
+          filings.push(Filing { ..dormant, company: 100 + filings.size, jobs, cents })
+        }
+      }
+    }
+  }
+
+  World { industries, regions, filings, min_employers: 2 + rng.below(2), max_share: 80 }
+}
+
 // The same survey, with each company spelled in several ways, and the codes listed in any order.
 pub fn World.untidy(take self, seed: u32) -> World {
   var rng = random.new(~seed)
@@ -190,15 +217,8 @@ pub fn World.left_over(self, spot: Spot, by_industry: Bool, hidden: Set<Spot>) -
   inside.filter(part => hidden.has(part)).flat_map(part => @left_over(part, by_industry, hidden))
 }
 
-// Writes a cell as a sum of the finest cells, and takes out what the `known` sums account for.
-fn World.unexplained(self, spot: Spot, known: [List<F64>]) -> List<F64> {
-  var row = List<F64>()
-  for industry in leaves(@industries) {
-    for region in leaves(@regions) {
-      row.push(if covers(spot, industry, region) { 1.0 } else { 0.0 })
-    }
-  }
-
+// Takes out of a row what the `known` rows account for.
+fn reduced(take row: List<F64>, known: [List<F64>]) -> List<F64> {
   for other in known {
     lead = other.find_where(x => x.abs() > 1e-9) else continue
     factor = row[lead] / other[lead]
@@ -208,14 +228,51 @@ fn World.unexplained(self, spot: Spot, known: [List<F64>]) -> List<F64> {
   row
 }
 
-// The blanks that follow from the published cells, by any amount of algebra.
-pub fn World.revealed(self, hidden: Set<Spot>) -> List<Spot> {
-  var known = List<List<F64>>()
+fn is_zero(row: [F64]) -> Bool { row.all(x => x.abs() <= 1e-9) }
+
+// Writes each blank as a sum of the finest cells, and takes out what the published cells account
+// for.
+pub fn World.unknowns(self, hidden: Set<Spot>) -> Map<Spot, List<F64>> {
+  finest = leaves(@industries).flat_map(i => leaves(@regions).map(r => (i, r)))
+  var known = List<List<F64>>(), rows = Map<Spot, List<F64>>()
   for spot in @spots() {
-    if not hidden.has(spot) { known.push(@unexplained(spot, known)) }
+    row = finest.map(((i, r)) => if covers(spot, i, r) { 1.0 } else { 0.0 })
+    if hidden.has(spot) { rows[spot] = row } else { known.push(reduced(row, known)) }
   }
 
-  hidden.keys().filter(spot => @unexplained(spot, known).all(x => x.abs() <= 1e-9))
+  Map.of(rows.entry_list(), entry => (entry.key, reduced(entry.value, known)))
+}
+
+// The blanks that follow from the published cells, by any amount of algebra.
+pub fn World.revealed(self, hidden: Set<Spot>) -> List<Spot> {
+  @unknowns(hidden).filter_map((spot, row) => if is_zero(row) { spot } else { none })
+}
+
+// Whether the cell's figures are just this company's. Others may only have filed zeros there, and
+// only if it filed more.
+fn World.is_alone_in(self, company: Int, spot: Spot) -> Bool {
+  filings = @filed_in([spot])
+  others = filings.filter(f => f.company != company)
+  if others.is_empty() { return not filings.is_empty() }
+  others.all(f => f.jobs + f.cents == 0) and filings.any(f => f.jobs + f.cents > 0)
+}
+
+// The finest cells that a company has to itself.
+pub fn World.own_spots(self, company: Int) -> List<Spot> {
+  spots = Set.of(@filings.filter(f => f.company == company).map(f => (f.industry, f.region)))
+  spots.keys().filter(spot => @is_alone_in(company, spot))
+}
+
+pub fn World.companies(self) -> List<Int> { Set.of(@filings.map(f => f.company)).keys() }
+
+// Whether a blank follows from the published cells, and the other blanks that are given.
+pub fn follows(blank: Spot, given: [Spot], unknowns: Map<Spot, List<F64>>) -> Bool {
+  var known = List<List<F64>>()
+  for spot in given.filter(spot => spot != blank) + [blank] {
+    known.push(reduced(unknowns.get(spot) else panic("it's a blank"), known))
+  }
+
+  is_zero(known[known.size - 1])
 }
 
 // Checks every figure in the two cross tables, and returns the cells that are blank.
@@ -284,6 +341,14 @@ fn World.check_secrets(self, hidden: Set<Spot>) {
   }
 
   expect @revealed(hidden).is_empty()
+
+  unknowns = @unknowns(hidden)
+  for company in @companies() {
+    own = @own_spots(company)
+
+    // If one did follow from the others, a reader would have a figure that's only this company's.
+    for spot in own { expect not follows(spot, own, unknowns) }
+  }
 }
 
 // Takes the text of jobs.csv, wages.csv, cells.csv and blanks.csv.
