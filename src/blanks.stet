@@ -12,6 +12,8 @@ pub type Reason =
   | lone_blank(protected: Size, total: Size, axis: Axis)
   // `protected` could be worked out from several sums together.
   | chain_of_sums(protected: Size)
+  // Several sums together left only cells that `company` has to itself, and `protected` was one.
+  | exposed_company(company: Size, protected: Size)
 
 // There's one reason for each hidden cell, so a blank can't be left unexplained. A cell can be
 // hidden but never shown again, so no later step can undo an earlier one.

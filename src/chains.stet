@@ -4,7 +4,7 @@
 // larger or smaller with every sum still right, as the corners of a rectangle could. With each cell
 // written as a vector of the sums that it's in, a circuit is a set of vectors that cancel out.
 import ./blanks { Blanks }
-import ./elimination { Basis, Term, Weights, is_zero }
+import ./elimination { Basis, Term, Weights, indexes, is_zero }
 import ./grid { Grid, Line, lines_with }
 import ./lone_blanks
 
@@ -47,9 +47,9 @@ fn term(grid: Grid, line: Size, cell: Size) -> Term {
 }
 
 // Adds the cell, and returns the circuit that it closes, if there is one.
-fn find_circuit(grid: Grid, edit basis: Basis, cell: Size) -> List<Size> {
+pub fn find_circuit(grid: Grid, edit basis: Basis, cell: Size) -> List<Term> {
   proved require holds_cells(grid, basis)
-  claim holds_cells(grid, basis) and is_circuit(grid, result)
+  claim holds_cells(grid, basis) and is_circuit(grid, indexes(result))
 
   terms = grid.lines_through[cell].map(line => term(grid, line, cell))
   prove every times: Weights { is_zero(times.of(terms) - factors(grid, times).at(cell)) } by {
@@ -92,24 +92,19 @@ pub fn cover(grid: Grid, edit blanks: Blanks) {
   claim blanks.extends(old blanks)
   claim reveal_nothing(grid, blanks)
 
-  // One sum is the shortest chain.
-  claim every at, line in grid.lines { lone_blanks.is_covered(line, blanks) } by {
-    no_blank_is_alone(grid, blanks, at)
-  }
-
   var smallest_first = List.filled_by(grid.cells.size, cell => Size(cell))
   smallest_first.sort_by(cell => grid.size_key(cell))
   hidden = smallest_first.filter(cell => blanks.has(cell))
   visible = smallest_first.filter(cell => not blanks.has(cell))
 
   // The blanks go first, so a circuit is closed by the smallest published cell that could close it.
-  var basis = Basis.new(grid.lines.size), exposed = Set.of(hidden)
+  var basis = Basis.new(), exposed = Set.of(hidden)
   for cell in hidden + visible {
     invariant holds_cells(grid, basis) and has_all_exposed(grid, blanks, exposed)
     invariant blanks.extends(old blanks) and every blank in exposed { blanks.hides(blank) }
 
     if exposed.is_empty() { break }
-    circuit = find_circuit(grid, edit basis, cell)
+    circuit = indexes(find_circuit(grid, edit basis, cell))
     protected = circuit.first_where(member => exposed.has(member)) else continue
     hide_circuit(grid, circuit, protected, edit blanks, edit exposed)
   }

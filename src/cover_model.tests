@@ -3,7 +3,7 @@
 // each row of blanks.csv has to be the cell that those pages prefer, with a reason that's true word
 // for word.
 import csv
-import ./model { Filing, Spot, World, money }
+import ./model { Filing, Spot, World, follows, money }
 
 type Measure = jobs | wages
 
@@ -150,7 +150,7 @@ fn Plan.cover_lone_blank(edit self, sum: Sum) {
   @reasons[cover] = ["lone_blank", "{danger} by {sum.axis()}."]
 }
 
-// Hides all but the covers for chains of sums.
+// Hides the sensitive cells, and the covers for remainders and lone blanks.
 fn Plan.hide_cells(edit self) {
   @hide_sensitive()
   for sum in copy @sums {
@@ -184,21 +184,55 @@ fn Plan.is_revealed(self, blank: Spot, also_hidden: [Spot]) -> Bool {
   @world.revealed(@hidden().union(Set.of(also_hidden))).has(blank)
 }
 
+// The company and the blank that an explanation names.
+fn Plan.named_in(self, row: [Text]) -> (Int, Spot) {
+  for company in @world.companies() {
+    name = @world.first_spelling(company)
+    for spot in @world.own_spots(company) {
+      explanation = "Adding and subtracting several totals would have left only cells that {name} "
+        + "has to itself, such as {label(spot)}."
+      if row == ["exposed_company", explanation] { return (company, spot) }
+    }
+  }
+
+  panic("the explanation names a company and a blank")
+}
+
+// The blank follows from the company's own cells, and it takes all of these covers to stop that.
+fn Plan.check_leak(self, reason: [Text], covers: [Spot]) {
+  (company, blank) = @named_in(reason)
+  own = @world.own_spots(company)
+
+  // The largest cover couldn't be spared by hiding everything that's smaller.
+  smaller = @sizes.keys().filter(spot => @size(spot) < @largest(covers))
+  expect follows(blank, own, @unknowns(smaller))
+  for cover in covers {
+    unknowns = @unknowns(covers.filter(other => other != cover))
+    expect ([blank] + own).any(spot => follows(spot, own, unknowns))
+  }
+}
+
+fn Plan.unknowns(self, also_hidden: [Spot]) -> Map<Spot, List<F64>> {
+  @world.unknowns(@hidden().union(Set.of(also_hidden)))
+}
+
 fn Plan.largest(self, spots: [Spot]) -> CellSize {
   spots.map(spot => @size(spot)).max() else panic("there's a cover")
 }
 
 pub fn check(world: World, blank_list: Str) {
   var plan = Plan(world), chains = Map<Text, List<Spot>>(), matched = 0
+  var leaks = Map<List<Text>, List<Spot>>()
   plan.hide_cells()
   for row in csv.rows(blank_list, ',')[1..] {
     spot: Spot = (row[0], row[1])
     if plan.reasons.get(spot) is some(reason) {
       expect row[4..] == reason
       matched += 1
-    } else {
-      expect row[4] == "chain_of_sums"
+    } else if row[4] == "chain_of_sums" {
       chains.get_or_insert(row[5], []).push(spot)
+    } else {
+      leaks.get_or_insert(row[4..], []).push(spot)
     }
   }
 
@@ -207,4 +241,6 @@ pub fn check(world: World, blank_list: Str) {
     plan.check_chain(chain.key, chain.value)
     for cover in chain.value { plan.reasons[cover] = ["chain_of_sums", chain.key] }
   }
+
+  for reason, covers in leaks { plan.check_leak(reason, covers) }
 }

@@ -14,6 +14,8 @@ pub data Term { index: Size, factor: Factor }
 pub fn Term.plus(index: Size) -> Term { Term { index, factor: 1 } }
 pub fn Term.minus(index: Size) -> Term { Term { index, factor: prime - 1 } }
 
+pub fn indexes(terms: [Term]) -> List<Size> { terms.map(term => term.index) }
+
 pub spec fn is_zero(number: Int) -> Bool { number % prime == 0 }
 
 // Claims describe vectors by what they weigh, for every choice of a weight for each position.
@@ -99,14 +101,23 @@ fn combine(a: [Term], a_times: Factor, b: [Term], b_times: Factor) -> List<Term>
   sum
 }
 
+// Whether the products of two vectors' terms add up to 0.
+pub fn are_orthogonal(a: [Term], b: [Term]) -> Bool {
+  var sum = 0
+  for term in a {
+    other = b.get(b.partition_point(each => each.index < term.index)) else break
+    if other.index == term.index { sum = (sum + term.factor * other.factor) % prime }
+  }
+
+  sum == 0
+}
+
 // A combination of the vectors that were added. `sources` says how much of each is in it, by id.
 data Combination { terms: List<Term>, sources: List<Term> }
 
 // Each combination is filed under the index of its first term.
-pub type Basis { by_first_index: List<Combination?> }
-  claim every slot in @by_first_index {
-    if slot is some(known) { is_vector(known.sources) }
-  }
+pub type Basis { by_first_index: Map<Size, Combination> }
+  claim every _, known in @by_first_index { is_vector(known.sources) }
 
 spec fn Combination.agrees(self, by_index: Weights, by_id: Weights) -> Bool {
   opaque
@@ -115,23 +126,21 @@ spec fn Combination.agrees(self, by_index: Weights, by_id: Weights) -> Bool {
 
 // This holds as long as each id that's added weighs the same as its vector.
 pub spec fn Basis.agrees(self, by_index: Weights, by_id: Weights) -> Bool {
-  every slot in @by_first_index {
-    if slot is some(known) { known.agrees(by_index, by_id) }
-  }
+  every _, known in @by_first_index { known.agrees(by_index, by_id) }
 }
 
-pub fn Basis.new(dimensions: Size) -> Basis {
+pub fn Basis.new() -> Basis {
   claim every by_index: Weights, by_id: Weights { result.agrees(by_index, by_id) }
 
-  Basis { by_first_index: List.filled(dimensions, none) }
+  Basis { by_first_index: Map() }
 }
 
-// Adds a vector. If it can be made from earlier ones, this returns their ids and its own, and every
-// one of them is needed for that. Otherwise it returns no ids.
-pub fn Basis.add(edit self, id: Size, take terms: List<Term>) -> List<Size> {
+// Adds a vector. If it can be made from earlier ones, this returns how much of them and of it
+// cancel out, by id, and every one of them is needed for that. Otherwise it returns no terms.
+pub fn Basis.add(edit self, id: Size, take terms: List<Term>) -> List<Term> {
   claim every by_index: Weights, by_id: Weights {
     if (old self).agrees(by_index, by_id) and is_zero(by_index.of(old terms) - by_id.at(id)) {
-      @agrees(by_index, by_id) and by_id.singles_out_none(result)
+      @agrees(by_index, by_id) and by_id.singles_out_none(indexes(result))
     }
   }
 
@@ -143,7 +152,7 @@ pub fn Basis.add(edit self, id: Size, take terms: List<Term>) -> List<Size> {
       }
     }
 
-    known = @by_first_index[first.index] else {
+    known = @by_first_index.get(first.index) else {
       @by_first_index[first.index] = left
       return []
     }
@@ -155,12 +164,12 @@ pub fn Basis.add(edit self, id: Size, take terms: List<Term>) -> List<Size> {
     }
   }
 
-  ids = left.sources.map(source => source.index)
+  spec ids = indexes(left.sources)
   prove every by_index: Weights, by_id: Weights {
     if left.agrees(by_index, by_id) { by_id.singles_out_none(ids) }
   } by {
     no_term_is_alone(left.sources, ids, by_id)
   }
 
-  ids
+  left.sources
 }

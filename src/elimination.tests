@@ -1,20 +1,20 @@
 test "the edges of a cycle cancel out, and one that hangs from it isn't among them" {
-  var basis = Basis.new(4)
+  var basis = Basis.new()
   expect basis.add(0, [Term.plus(0), Term.minus(1)]).is_empty()
   expect basis.add(1, [Term.plus(1), Term.minus(2)]).is_empty()
   expect basis.add(2, [Term.plus(2), Term.minus(3)]).is_empty()
-  expect basis.add(3, [Term.minus(0), Term.plus(2)]) == [0, 1, 3]
+  expect indexes(basis.add(3, [Term.minus(0), Term.plus(2)])) == [0, 1, 3]
 }
 
 test "signs count, and so do factors other than 1" {
-  var basis = Basis.new(3)
+  var basis = Basis.new()
   expect basis.add(0, [Term.plus(0), Term.plus(1)]).is_empty()
   expect basis.add(1, [Term.plus(1), Term.plus(2)]).is_empty()
   expect basis.add(2, [Term.plus(0), Term.plus(2)]).is_empty()
-  expect basis.add(3, [Term.plus(2)]) == [0, 1, 2, 3]
+  expect indexes(basis.add(3, [Term.plus(2)])) == [0, 1, 2, 3]
 }
 
 test "an empty vector cancels by itself" {
-  var basis = Basis.new(0)
-  expect basis.add(7, []) == [7]
+  var basis = Basis.new()
+  expect indexes(basis.add(7, [])) == [7]
 }

@@ -13,6 +13,7 @@ fn kind(reason: Reason) -> Str {
     :exposed_remainder(..) => "exposed_remainder"
     :lone_blank(..) => "lone_blank"
     :chain_of_sums(_) => "chain_of_sums"
+    :exposed_company(..) => "exposed_company"
   }
 }
 
@@ -40,6 +41,9 @@ fn explain(grid: Grid, rules: Rules, reason: Reason) -> Text {
         + "{axis.name}."
     :chain_of_sums(protected) =>
       "{grid.label(protected)} could have been worked out by adding and subtracting several totals."
+    :exposed_company(company, protected) =>
+      "Adding and subtracting several totals would have left only cells that "
+        + "{grid.survey.companies[company]} has to itself, such as {grid.label(protected)}."
   }
 }
 

@@ -3,6 +3,7 @@ import ./blanks { Blanks }
 import ./chains
 import ./grid { Grid }
 import ./lone_blanks
+import ./lone_employers
 import ./remainders
 import ./sensitivity { Rules }
 
@@ -21,5 +22,12 @@ pub fn choose_blanks(grid: Grid, rules: Rules) -> Blanks {
   remainders.cover(grid, rules, edit blanks)
   lone_blanks.cover(grid, edit blanks)
   chains.cover(grid, edit blanks)
+  lone_employers.cover(grid, edit blanks)
+
+  // One sum is the shortest chain.
+  prove every at, line in grid.lines { lone_blanks.is_covered(line, blanks) } by {
+    chains.no_blank_is_alone(grid, blanks, at)
+  }
+
   blanks
 }

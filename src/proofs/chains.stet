@@ -11,13 +11,13 @@ spec fn factors(grid: Grid, times: Weights) -> Weights {
 }
 
 // Each id in the basis is a cell, with that cell's vector.
-spec fn holds_cells(grid: Grid, basis: Basis) -> Bool {
+pub spec fn holds_cells(grid: Grid, basis: Basis) -> Bool {
   opaque
   every times: Weights { basis.agrees(times, factors(grid, times)) }
 }
 
 // No equation has just one of these cells.
-spec fn is_circuit(grid: Grid, cells: [Int]) -> Bool {
+pub spec fn is_circuit(grid: Grid, cells: [Int]) -> Bool {
   opaque
   every times: Weights { factors(grid, times).singles_out_none(cells) }
 }
@@ -60,7 +60,7 @@ proof fn vector_has_factor(grid: Grid, times: Weights, cell: Size, terms: [Term]
   terms_add_up(grid, times, cell, grid.lines_through[cell], terms)
 }
 
-proof fn circuit_protects(grid: Grid, circuit: [Int], before: Blanks, blanks: Blanks) {
+pub proof fn circuit_protects(grid: Grid, circuit: [Int], before: Blanks, blanks: Blanks) {
   require is_circuit(grid, circuit),
     blanks.extends(before),
     every cell in circuit { blanks.hides(cell) }
@@ -71,7 +71,7 @@ proof fn circuit_protects(grid: Grid, circuit: [Int], before: Blanks, blanks: Bl
   }
 }
 
-proof fn no_blank_is_alone(grid: Grid, blanks: Blanks, at: Int) {
+pub proof fn no_blank_is_alone(grid: Grid, blanks: Blanks, at: Int) {
   require reveal_nothing(grid, blanks), 0 <= at < grid.lines.size
   claim lone_blanks.is_covered(grid.lines[at], blanks)
 
