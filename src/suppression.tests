@@ -14,3 +14,8 @@ test "a company's total can't be had by subtracting along both axes" {
     ["all/2", "all/3", "a/state", "a/1"],
   )
 }
+
+test "an employer can't subtract its way to a rival's figures" {
+  // Acme knows a/1, and b/state - all/1 + a/1 is Bolt's 31 jobs.
+  expect not publishes_all(["28@Acme 20", "25 31@Bolt"], ["b/state", "all/1"])
+}
