@@ -187,8 +187,9 @@ fn World.breaks_a_rule(self, filings: [Filing], amount: fn(Filing) -> Int) -> Bo
     or sums.any(sum => sum * 100 > sums.sum() * @max_share)
 }
 
-fn World.is_sensitive(self, spots: [Spot]) -> Bool {
-  filings = @filed_in(spots)
+fn World.is_sensitive(self, spots: [Spot]) -> Bool { @is_exposing(@filed_in(spots)) }
+
+fn World.is_exposing(self, filings: [Filing]) -> Bool {
   not filings.is_empty()
     and (@breaks_a_rule(filings, f => f.jobs) or @breaks_a_rule(filings, f => f.cents))
 }
@@ -262,6 +263,16 @@ pub fn World.own_spots(self, company: Int) -> List<Spot> {
   spots = Set.of(@filings.filter(f => f.company == company).map(f => (f.industry, f.region)))
   spots.keys().filter(spot => @is_alone_in(company, spot))
 }
+
+// The sensitive cells that would tell this company too much about others.
+pub fn World.secrets_from(self, company: Int, sensitive: [Spot]) -> List<Spot> {
+  sensitive.filter(spot => {
+    not @is_alone_in(company, spot)
+      and @is_exposing(@filed_in([spot]).filter(f => f.company != company))
+  })
+}
+
+pub fn World.sensitive_spots(self) -> List<Spot> { @spots().filter(spot => @is_sensitive([spot])) }
 
 pub fn World.companies(self) -> List<Int> { Set.of(@filings.map(f => f.company)).keys() }
 
@@ -343,11 +354,16 @@ fn World.check_secrets(self, hidden: Set<Spot>) {
   expect @revealed(hidden).is_empty()
 
   unknowns = @unknowns(hidden)
+  sensitive = @sensitive_spots()
   for company in @companies() {
     own = @own_spots(company)
+    if own.is_empty() { continue }
 
     // If one did follow from the others, a reader would have a figure that's only this company's.
     for spot in own { expect not follows(spot, own, unknowns) }
+
+    // Nor can the company, which knows them all, work out anyone else's secret.
+    for spot in @secrets_from(company, sensitive) { expect not follows(spot, own, unknowns) }
   }
 }
 
