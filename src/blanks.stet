@@ -14,6 +14,8 @@ pub type Reason =
   | chain_of_sums(protected: Size)
   // Several sums together left only cells that `company` has to itself, and `protected` was one.
   | exposed_company(company: Size, protected: Size)
+  // `company` could work out `protected` from the sums and the cells that it has to itself.
+  | inside_knowledge(company: Size, protected: Size)
 
 // There's one reason for each hidden cell, so a blank can't be left unexplained. A cell can be
 // hidden but never shown again, so no later step can undo an earlier one.

@@ -193,6 +193,13 @@ fn Plan.named_in(self, row: [Text]) -> (Int, Spot) {
         + "has to itself, such as {label(spot)}."
       if row == ["exposed_company", explanation] { return (company, spot) }
     }
+
+    if not row[1].starts_with(name) { continue }
+    for spot in @world.secrets_from(company, @world.sensitive_spots()) {
+      explanation =
+        "{name} could have worked out {label(spot)} from its own figures and several totals."
+      if row == ["inside_knowledge", explanation] { return (company, spot) }
+    }
   }
 
   panic("the explanation names a company and a blank")

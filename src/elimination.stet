@@ -135,12 +135,12 @@ pub fn Basis.new() -> Basis {
   Basis { by_first_index: Map() }
 }
 
-// Adds a vector. If it can be made from earlier ones, this returns how much of them and of it
-// cancel out, by id, and every one of them is needed for that. Otherwise it returns no terms.
-pub fn Basis.add(edit self, id: Size, take terms: List<Term>) -> List<Term> {
+// Takes earlier vectors away from this one, for as long as one can remove its first term.
+fn Basis.reduce(self, id: Size, take terms: List<Term>) -> Combination {
+  claim is_vector(result.sources)
   claim every by_index: Weights, by_id: Weights {
-    if (old self).agrees(by_index, by_id) and is_zero(by_index.of(old terms) - by_id.at(id)) {
-      @agrees(by_index, by_id) and by_id.singles_out_none(indexes(result))
+    if @agrees(by_index, by_id) and is_zero(by_index.of(old terms) - by_id.at(id)) {
+      result.agrees(by_index, by_id)
     }
   }
 
@@ -152,16 +152,30 @@ pub fn Basis.add(edit self, id: Size, take terms: List<Term>) -> List<Term> {
       }
     }
 
-    known = @by_first_index.get(first.index) else {
-      @by_first_index[first.index] = left
-      return []
-    }
-
+    known = @by_first_index.get(first.index) else break
     scale = known.terms[0].factor
     left = Combination {
       terms: combine(left.terms, scale, known.terms, first.factor),
       sources: combine(left.sources, scale, known.sources, first.factor),
     }
+  }
+
+  left
+}
+
+// Adds a vector. If it can be made from earlier ones, this returns how much of them and of it
+// cancel out, by id, and every one of them is needed for that. Otherwise it returns no terms.
+pub fn Basis.add(edit self, id: Size, take terms: List<Term>) -> List<Term> {
+  claim every by_index: Weights, by_id: Weights {
+    if (old self).agrees(by_index, by_id) and is_zero(by_index.of(old terms) - by_id.at(id)) {
+      @agrees(by_index, by_id) and by_id.singles_out_none(indexes(result))
+    }
+  }
+
+  left = @reduce(id, terms)
+  if left.terms.first() is some(first) {
+    @by_first_index[first.index] = left
+    return []
   }
 
   spec ids = indexes(left.sources)
@@ -173,3 +187,12 @@ pub fn Basis.add(edit self, id: Size, take terms: List<Term>) -> List<Term> {
 
   left.sources
 }
+
+// Returns what `add` would, without adding the vector.
+pub fn Basis.try_out(self, id: Size, take terms: List<Term>) -> List<Term> {
+  left = @reduce(id, terms)
+  if left.terms.is_empty() { left.sources } else { [] }
+}
+
+// A vector can only be made from the basis if its first term has one of these indexes.
+pub fn Basis.first_indexes(self) -> List<Size> { @by_first_index.keys() }

@@ -14,6 +14,7 @@ fn kind(reason: Reason) -> Str {
     :lone_blank(..) => "lone_blank"
     :chain_of_sums(_) => "chain_of_sums"
     :exposed_company(..) => "exposed_company"
+    :inside_knowledge(..) => "inside_knowledge"
   }
 }
 
@@ -44,6 +45,9 @@ fn explain(grid: Grid, rules: Rules, reason: Reason) -> Text {
     :exposed_company(company, protected) =>
       "Adding and subtracting several totals would have left only cells that "
         + "{grid.survey.companies[company]} has to itself, such as {grid.label(protected)}."
+    :inside_knowledge(company, protected) =>
+      "{grid.survey.companies[company]} could have worked out {grid.label(protected)} from its own "
+        + "figures and several totals."
   }
 }
 

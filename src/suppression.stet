@@ -22,7 +22,7 @@ pub fn choose_blanks(grid: Grid, rules: Rules) -> Blanks {
   remainders.cover(grid, rules, edit blanks)
   lone_blanks.cover(grid, edit blanks)
   chains.cover(grid, edit blanks)
-  lone_employers.cover(grid, edit blanks)
+  lone_employers.cover(grid, rules, edit blanks)
 
   // One sum is the shortest chain.
   prove every at, line in grid.lines { lone_blanks.is_covered(line, blanks) } by {

@@ -8,6 +8,7 @@ import random
 import subprocess
 
 rng = random.Random(1)
+prime = 2**61 - 1  # This isn't the one that the program uses.
 
 
 def tree(top, part_counts):
@@ -87,9 +88,8 @@ def check_remainders(shares, sums, hidden):
             assert not left or is_safe(left), (total, axis)
 
 
-def check_chains(sums, hidden):
-    """Rule 4: finds a way to change every blank at once that leaves every sum right."""
-    prime = 2**61 - 1  # This isn't the one that the program uses.
+def check_chains(sums, hidden, seed):
+    """Rule 4: returns a way to change every blank at once that leaves every sum right."""
     equations = [{place: -1 if place == total else 1 for place in [total, *parts] if place in hidden}
                  for (total, _), parts in sums.items()]
 
@@ -110,13 +110,40 @@ def check_chains(sums, hidden):
                 if not terms[at]:
                     del terms[at]
 
-    change = random.Random(2).sample(range(prime), len(hidden))
+    change = random.Random(seed).sample(range(prime), len(hidden))
     for first in sorted(solved, reverse=True):
         change[first] = sum(factor * change[at] for at, factor in solved[first].items()) % prime
     for equation in equations:
         assert sum(factor * change[position[place]] for place, factor in equation.items()) % prime == 0
     for place in hidden:
         assert change[position[place]] != 0, place
+    return dict(zip(hidden, change))
+
+
+def owner(by_company):
+    companies = [company for company, jobs in by_company.items() if jobs > 0] or list(by_company)
+    return companies[0] if len(companies) == 1 else None
+
+
+def check_lone_employers(shares, sums, change, other_change):
+    """Rule 8, for pairs of blanks. One gives the other away if they always change in step."""
+    in_step = collections.defaultdict(list)
+    for place in change:
+        in_step[change[place] * pow(other_change[place], -1, prime) % prime].append(place)
+
+    def is_finest(place):
+        return (place, 0) not in sums and (place, 1) not in sums
+
+    for places in in_step.values():
+        for known, place in itertools.permutations(places, 2):
+            company = owner(shares[known])
+            if company is None or not is_finest(known) or is_safe(shares[place]):
+                continue
+            if owner(shares[place]) == company:
+                assert not is_finest(place), (known, place)
+            else:
+                others = {other: jobs for other, jobs in shares[place].items() if other != company}
+                assert is_safe(others), (known, place)
 
 
 def check(out, industries, regions, reports):
@@ -148,7 +175,7 @@ def check(out, industries, regions, reports):
     for (total, axis), parts in sums.items():
         assert sum(place in hidden for place in [total, *parts]) != 1, (total, axis)
     check_remainders(shares, sums, hidden)
-    check_chains(sums, hidden)
+    check_lone_employers(shares, sums, check_chains(sums, hidden, 2), check_chains(sums, hidden, 3))
     return [sum(shares[place].values()) for place in hidden if is_safe(shares[place])]
 
 
@@ -175,8 +202,22 @@ def giants():
     return industries, regions, reports
 
 
-# This is within 5% of what it takes today: 23,964 of the 135,909 safe cells, with 1,562,986 jobs.
+def ring():
+    """One circuit runs through 1,000 lone employers, so at first each can work out all the rest."""
+    industries, trades = tree("i", [(1000, 1000)])
+    regions, towns = tree("r", [(1000, 1000)])
+    reports = []
+    for trade, home, neighbor in zip(trades, towns, towns[1:] + towns[:1]):
+        reports.append((f"lone {trade}", trade, home, 10))
+        reports += [(company, trade, neighbor, 5) for company in "abc"]
+    return industries, regions, reports
+
+
+# This is within 5% of what it takes today: 25,263 of the 135,909 safe cells, with 1,638,060 jobs.
 covers = check("state", *state())
-assert len(covers) <= 25_000 and sum(covers) <= 1_640_000, (len(covers), sum(covers))
+assert len(covers) <= 26_500 and sum(covers) <= 1_640_000, (len(covers), sum(covers))
 
 assert check("giants", *giants()) == [15] * 10 * 1667
+
+# Each lone employer needs the other cell in its industry hidden, and the industry's total too.
+assert sorted(check("ring", *ring())) == [15] * 1000 + [25] * 1000

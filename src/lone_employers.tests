@@ -1,0 +1,42 @@
+import ./samples
+import ./suppression
+
+// The cells that only this step hides, each with the company and the cell that it protects.
+fn added(grid: Grid) -> List<Text> {
+  var found = List<Text>()
+  for cell, reason in suppression.choose_blanks(grid, samples.rules).reasons {
+    some(:exposed_company(company, protected) | :inside_knowledge(company, protected)) =
+      reason else continue
+    found.push("{grid.label(cell)} for {grid.label(protected)}, {grid.survey.companies[company]}")
+  }
+
+  found
+}
+
+test "one company's cells aren't left in step with each other" {
+  grid = samples.flat_grid(["30 30 30", "25 32@Acme -", "9@Bolt - 39@Acme"])
+  expect added(grid) == ["a/1 for c/3, Acme"]
+}
+
+test "a company may work out the cells that only cover it" {
+  expect added(samples.flat_grid(["10@Acme 20", "30 40"])).is_empty()
+}
+
+test "a company may work out a subtotal that it dominates, if the others there are safe" {
+  filed = [("ash", "100@Acme"), ("birch", "10"), ("dale", "50"), ("elm", "60")].flat_map(
+    ((county, sketch)) => samples.cell("mills", county, sketch)
+  )
+  expect added(Grid.of(samples.survey(filed))).is_empty()
+}
+
+test "a report of nothing doesn't stop another company having a cell to itself" {
+  (rows, expected) = each(
+    (["A,5,5", "B,0,0", "A,0,1"], "A"),
+    (["B,0,0", "A,5,5"], "A"),
+    (["A,0,0"], "A"),
+    (["A,0,0", "B,0,0"], "nobody"),
+    (["A,5,5", "B,0,1"], "nobody"),
+  )
+  grid = Grid.of(samples.survey(rows.map(row => "{row[..1]},mills,ash{row[1..]}")))
+  expect (owner(grid, 0).map(company => grid.survey.companies[company]) else "nobody") == expected
+}
