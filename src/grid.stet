@@ -193,6 +193,8 @@ fn find_lines_through(lines: [Line], cell_count: Size) -> List<List<Size>> {
 }
 
 pub fn Grid.of(take survey: Survey) -> Grid {
+  claim identical(result.survey, old survey)
+
   cells = totals.cells(survey)
   var lines = find_lines(survey, cells, :industry) + find_lines(survey, cells, :region)
   lines.sort_by_int(line => -line.total)  // A total comes before its parts in `cells`.
