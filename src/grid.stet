@@ -7,6 +7,8 @@ import ./totals { Cell, Place }
 pub type Axis = industry | region
 
 pub fn Axis.other(self) -> Axis {
+  claim result != self
+
   if self == :industry { :region } else { :industry }
 }
 
