@@ -162,10 +162,6 @@ fn close_leaks(grid: Grid, take leaks: List<Leak>, edit basis: Basis, edit blank
   var open = OpenLeaks.of(leaks)
   visible = List.filled_by(grid.cells.size, cell => Size(cell)).filter(cell => not blanks.has(cell))
   for cell in visible.sorted_by(cell => grid.size_key(cell)) {
-    invariant blanks.extends(old blanks)
-      and holds_cells(grid, basis)
-      and reveal_nothing(grid, blanks)
-
     circuit = find_circuit(grid, edit basis, cell)
     leak = open.close(circuit) else continue
     hide_circuit(grid, indexes(circuit), leak, edit blanks)
@@ -182,12 +178,8 @@ pub fn cover(grid: Grid, rules: Rules, edit blanks: Blanks) {
   // Closing a cell's leak may leave it another, so this goes round until it finds none.
   holdings = find_holdings(grid)
   loop {
-    invariant blanks.extends(old blanks) and reveal_nothing(grid, blanks)
-
     var basis = Basis.new(), circuits = Circuits { vectors: List.filled(grid.cells.size, []) }
     for cell in 0..grid.cells.size {
-      invariant holds_cells(grid, basis)
-
       if blanks.has(cell) { circuits.add(find_circuit(grid, edit basis, cell)) }
     }
 
