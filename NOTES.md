@@ -1,26 +1,7 @@
 # Notes
 
 ## Open questions
-- **What are the office's thresholds?** SPEC.md gives none. A cell needs 3 employers, none of them
-  with more than 80% of its jobs or of its wages. Options change both numbers.
-- **Who is one company?** Whatever the reports' `company` column says. Nothing links a subsidiary to
-  its owner, so the office has to give them the same name or id. "Acme Inc" and "Acme Inc." are two
-  employers, and so are 7 and 007. Dropping punctuation would join those, and some that do differ.
-- **Is a cell with no reports a secret?** We assume that it's common knowledge. It's published as 0,
-  and is never hidden to protect another cell.
-- **Is rule 8 worth its cost?** We assume so, since without it an employer can get a rival's exact
-  figures. On made-up surveys it hides 1% of what would be published for 80 counties, and 16% for 3,000.
-- **How far does "simple subtraction" go?** We take it to cover rules 2 to 4 and 8. Closing these too
-  would hide more:
-  - Several totals can give a sum of blanks that one company dominates. A made-up survey of 370,000
-    reports had 33 such pairs of cells, with shares of 81% to 96%. Subtracting from one total, in
-    another order than rule 3's, can do the same.
-  - No figure is negative, so a blank has a range. If it's 1,000, its row and column are covered by 300
-    each, and the fourth corner is 5, a reader knows that it's from 995 to 1,300.
-  - Two releases of the same reports with different thresholds can fill in each other's blanks.
-- **Is one large cover better than several small ones?** We take one. So 100 jobs at a lone employer are
-  covered by a cell of 100,000, even where two cells of 15 would do.
-- **Is a reports file with only a header a mistake?** It's published, as tables of zeros.
+None.
 
 ## Rules that must always hold
 1. A cell with too few employers, or one dominant employer, is never published. Branches of the same
@@ -34,8 +15,19 @@
 7. Every blank has a private explanation.
 8. No adding and subtracting of totals leaves only cells that one company has to itself. Nor can that
    company, which knows those cells, work out a sensitive cell that would expose someone else.
+9. With `--protection`, no sensitive cell's margin in the final tables is below the percent. The option
+   only adds blanks, and rules 1 to 8 hold with those too.
+10. Every range in ranges.csv contains the true figure, and is exactly what README.md's steps give.
 
 ## Other rules
+- A company is whatever the reports' `company` column says. Nothing links a subsidiary to its owner, so
+  the office has to give them the same name or id. "Acme Inc" and "Acme Inc." are two employers, and so
+  are 7 and 007.
+- A cell with no reports is common knowledge, so it's never hidden to protect another cell. A reports
+  file with only a header is published, as tables of zeros.
+- "Simple subtraction" means rules 2 to 4 and 8. Several totals can still give a sum of blanks that one
+  company dominates: a made-up survey of 370,000 reports had 33 such pairs of cells, with shares of 81%
+  to 96%. Subtracting from one total, in another order than rule 3's, can do the same.
 - A cell's jobs and wages are hidden together, even if only one of them is sensitive.
 - Company names match whatever their case, spacing and invisible characters, and an i matches with or
   without its dot. A name with nothing visible is refused. Codes and establishments match exactly,
@@ -47,12 +39,18 @@
   or wages there. If nobody does at all, it has to be the only one that reported. A sensitive cell
   would expose someone else if the other companies' reports in it break rule 1 by themselves.
 - Covers are chosen for remainders, then lone blanks, then chains, and then rule 8. The first two go
-  through the totals from the end of the tables to the start, by industry before region.
+  through the totals from the end of the tables to the start, by industry before region. With
+  `--protection`, covers for narrow ranges come next, and then those for any chains that they make.
+- To widen ranges, all the cells that would be published are held back, and then let out from the
+  largest to the smallest, by jobs and then wages, and a total before its parts. One stays hidden only
+  if it would leave a margin too small. So many small cells are hidden sooner than one large one.
 - An explanation describes the tables as they stood when its cell was chosen. A total that it names,
-  or more of that total's parts, may have been hidden afterward.
+  or more of that total's parts, may have been hidden afterward. A narrow_range gives the range that
+  the sensitive cell has without the option. If the cover is needed for several, it names one.
 - A cover's size counts its own jobs, and those of the smallest cells that it would force to be
   hidden next. Ties go to the smaller cell, and then to the later one in the tables.
-- A remainder is covered by the smallest cell that's large enough alone, or else by several small ones.
+- A remainder is covered by the smallest cell that's large enough alone, or else by several small ones. So
+  100 jobs at a lone employer are covered by a cell of 100,000, even where two cells of 15 would do.
 - The order of the reports never changes the public tables. Rows and columns follow the order of the
   hierarchy files, with each total before its parts.
 - Wages are printed with two decimal places. Signs, separators and exponents are refused in the input,
