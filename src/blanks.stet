@@ -27,6 +27,8 @@ pub type Blanks {
 
 pub fn Blanks.has(self, cell: Size) -> Bool { @reasons[cell] is not none }
 
+pub fn Blanks.is_sensitive(self, cell: Size) -> Bool { @reasons[cell] is some(:sensitive(_)) }
+
 // `has`, for claims, which also need an answer for a position that isn't a cell.
 pub spec fn Blanks.hides(self, cell: Int) -> Bool { @reasons.get(cell) is some(some(_)) }
 

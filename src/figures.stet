@@ -3,6 +3,9 @@ import decimal
 
 pub type Amount = Int where it >= 0
 
+// An end of the range that a reader can put an amount in. A sum of those may not fit in an Amount.
+pub type Bound = i128 where it >= 0
+
 // Wages are counted in cents, so that they're exact and one rule can judge either measure.
 pub table Measure | places: decimal.Places {
   jobs            | 0
