@@ -1,6 +1,8 @@
 // Which cells are hidden, and why.
 import ./causes
+import ./figures { Measure }
 import ./grid { Axis, Grid }
+import ./ranges { Range }
 import ./sensitivity { Risk, Rules }
 
 // Cells are given by their positions in `Grid.cells`.
@@ -16,6 +18,8 @@ pub type Reason =
   | exposed_company(company: Size, protected: Size)
   // `company` could work out `protected` from the sums and the cells that it has to itself.
   | inside_knowledge(company: Size, protected: Size)
+  // Before any cell was hidden for this reason, a reader could put `protected` in this range.
+  | narrow_range(protected: Size, measure: Measure, range: Range)
 
 // There's one reason for each hidden cell, so a blank can't be left unexplained. A cell can be
 // hidden but never shown again, so no later step can undo an earlier one.

@@ -3,6 +3,7 @@ import csv
 import ./blanks { Blanks, Reason }
 import ./figures { Measure }
 import ./grid { Grid }
+import ./ranges { Range }
 import ./sensitivity { Risk, Rules }
 
 // A word to filter by.
@@ -15,6 +16,7 @@ fn kind(reason: Reason) -> Str {
     :chain_of_sums(_) => "chain_of_sums"
     :exposed_company(..) => "exposed_company"
     :inside_knowledge(..) => "inside_knowledge"
+    :narrow_range(..) => "narrow_range"
   }
 }
 
@@ -26,6 +28,15 @@ fn describe_risk(grid: Grid, rules: Rules, risk: Risk) -> Text {
     :dominant_employer(measure, company, amount, total) =>
       "{grid.survey.companies[company]} has {measure.format(amount)} of the "
         + "{measure.format(total)} {measure.name}, which is more than {rules.max_share}%"
+  }
+}
+
+fn describe_range(measure: Measure, range: Range) -> Text {
+  low = measure.format(range.low)
+  if range.high is some(high) {
+    "between {low} and {measure.format(high)}"
+  } else {
+    "at {low} or more"
   }
 }
 
@@ -48,6 +59,9 @@ fn explain(grid: Grid, rules: Rules, reason: Reason) -> Text {
     :inside_knowledge(company, protected) =>
       "{grid.survey.companies[company]} could have worked out {grid.label(protected)} from its own "
         + "figures and several totals."
+    :narrow_range(protected, measure, range) =>
+      "A reader could have put the {measure.name} of {grid.label(protected)} "
+        + "{describe_range(measure, range)}, which is too narrow a range."
   }
 }
 

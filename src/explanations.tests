@@ -32,3 +32,11 @@ test "a cover names the blank that it protects" {
   expect explain(grid, samples.rules, :chain_of_sums(3))
     == "a/1 could have been worked out by adding and subtracting several totals."
 }
+
+test "a cover for a margin names the range that was too narrow" {
+  grid = samples.flat_grid(["10"])
+  expect explain(grid, samples.rules, :narrow_range(3, :jobs, Range { low: 9, high: 12 }))
+    == "A reader could have put the jobs of a/1 between 9 and 12, which is too narrow a range."
+  expect explain(grid, samples.rules, :narrow_range(3, :wages, Range { low: 950 }))
+    == "A reader could have put the wages of a/1 at 9.50 or more, which is too narrow a range."
+}

@@ -36,7 +36,7 @@ pub spec fn Measure.numeral(self, amount: Int) -> [u8] {
   }
 }
 
-pub fn Measure.format(self, amount: Amount) -> Text {
+pub fn Measure.format(self, amount: Bound) -> Text {
   claim result == @numeral(amount)
 
   decimal.text(amount, @places)

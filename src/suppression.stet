@@ -4,6 +4,8 @@ import ./chains
 import ./grid { Grid }
 import ./lone_blanks
 import ./lone_employers
+import ./narrow_ranges
+import ./ranges { Margin, Ranges }
 import ./remainders
 import ./sensitivity { Rules }
 
@@ -30,4 +32,22 @@ pub fn choose_blanks(grid: Grid, rules: Rules) -> Blanks {
   }
 
   blanks
+}
+
+// Adds to the blanks of `choose_blanks` until each sensitive cell has this margin, and returns the
+// ranges that a reader is left with.
+pub fn widen_ranges(grid: Grid, protection: Margin, edit blanks: Blanks) -> Ranges {
+  before = Ranges.of(grid, blanks)
+  if before.narrowest_margin(grid, blanks) >= protection { return before }
+  narrow_ranges.cover(grid, before, protection, edit blanks)
+
+  // Several sums together may give a new blank away. No other rule can be broken by hiding more.
+  chains.cover(grid, edit blanks)
+
+  after = Ranges.of(grid, blanks)
+  if after.narrowest_margin(grid, blanks) < protection {
+    panic("no cell was published that would make a margin too small")
+  }
+
+  after
 }

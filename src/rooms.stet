@@ -1,0 +1,115 @@
+// Follows the ranges of one measure as cells are published, and can take a step back. Its answers
+// are those of ranges.stet, but it only visits the lines that a change could matter to.
+import ./figures { Amount, Measure }
+import ./grid { Grid, Line }
+
+// How far a range reaches below and above the true figure.
+data Room { below: Amount = 0, above: Amount = 0 }
+
+fn Room.width(self) -> i128 { i128(@below) + @above }
+
+// A line says that its parts less its total are 0, so the total counts the other way up.
+fn Room.as_term(self, line: Line, cell: Size) -> Room {
+  if cell == line.total { Room { below: @above, above: @below } } else { self }
+}
+
+// The rooms of a line's terms, added up. No term's room is wider than `widest`.
+data Slack { below: i128 = 0, above: i128 = 0, widest: i128 = 0, is_waiting: Bool = false }
+
+// A term can only fall as far as the others can rise, and rise as far as they can fall.
+fn Slack.narrow(self, term: Room) -> Room {
+  Room {
+    below: Amount(min(i128(term.below), @above - term.above)),
+    above: Amount(min(i128(term.above), @below - term.below)),
+  }
+}
+
+fn Slack.may_narrow(self) -> Bool { @widest > min(@below, @above) }
+
+pub type Rooms {
+  pub readonly measure: Measure,
+  needs: List<Amount>,  // for each cell, the room that it has to keep on both sides
+  rooms: List<Room>,
+  slacks: List<Slack>,
+  waiting: Deque<Size> = Deque(),    // the lines that may narrow something
+  history: List<(Size, Room)> = [],  // what was replaced since the last `keep` or `undo`
+}
+
+// Starts with every cell hidden.
+pub fn Rooms.new(grid: Grid, measure: Measure, take needs: List<Amount>) -> Rooms {
+  // Rooms only ever limit each other by being added up. So one that's more than any cell needs can
+  // be cut to that without changing an answer, and then most lines never have to be visited.
+  enough = needs.max() else 0
+  var rooms = Rooms {
+    measure,
+    needs,
+    rooms: List.filled(grid.cells.size, Room {}),
+    slacks: List.filled(grid.lines.size, Slack {}),
+  }
+
+  for at, cell in grid.cells {
+    rooms.set(grid, at, Room { below: min(cell.figures.get(measure), enough), above: enough })
+  }
+
+  rooms
+}
+
+fn Rooms.set(edit self, grid: Grid, cell: Size, room: Room) {
+  previous = replace(edit @rooms[cell], room)
+  for at in grid.lines_through[cell] {
+    before = previous.as_term(grid.lines[at], cell)
+    after = room.as_term(grid.lines[at], cell)
+    edit slack = @slacks[at]
+    slack.below += after.below - before.below
+    slack.above += after.above - before.above
+    slack.widest = max(slack.widest, room.width())
+  }
+}
+
+fn Rooms.shrink(edit self, grid: Grid, cell: Size, room: Room) {
+  if room == @rooms[cell] { return }
+  @history.push((cell, @rooms[cell]))
+  @set(grid, cell, room)
+  for at in grid.lines_through[cell] {
+    edit slack = @slacks[at]
+    if slack.is_waiting or not slack.may_narrow() { continue }
+    slack.is_waiting = true
+    @waiting.push_back(at)
+  }
+}
+
+// One visit leaves nothing more for this line to narrow, unless it stops at a cell that's in need.
+fn Rooms.visit(edit self, grid: Grid, at: Size) -> Size? {
+  line = grid.lines[at]
+  slack = @slacks[at]
+  var widest: i128 = 0
+  for position in 0..=line.parts.size {
+    cell = line.parts.get(position) else line.total
+    room = slack.narrow(@rooms[cell].as_term(line, cell)).as_term(line, cell)
+    if min(room.below, room.above) < @needs[cell] { return cell }
+    @shrink(grid, cell, room)
+    widest = max(widest, room.width())
+  }
+
+  @slacks[at].widest = widest
+  none
+}
+
+// If this would leave a cell with less room than it needs, it stops there and returns that cell.
+pub fn Rooms.publish(edit self, grid: Grid, cell: Size) -> Size? {
+  @shrink(grid, cell, Room {})
+  while @waiting.pop_front() is some(at) {
+    squeezed = @visit(grid, at)
+    @slacks[at].is_waiting = false
+    if squeezed is not none { return squeezed }
+  }
+
+  none
+}
+
+pub fn Rooms.keep(edit self) { @history.clear() }
+
+pub fn Rooms.undo(edit self, grid: Grid) {
+  while @history.pop() is some((cell, room)) { @set(grid, cell, room) }
+  while @waiting.pop_front() is some(at) { @slacks[at].is_waiting = false }
+}
