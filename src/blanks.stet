@@ -33,6 +33,8 @@ pub fn Blanks.has(self, cell: Size) -> Bool { @reasons[cell] is not none }
 
 pub fn Blanks.is_sensitive(self, cell: Size) -> Bool { @reasons[cell] is some(:sensitive(_)) }
 
+pub fn Blanks.count(self) -> Size { @reasons.count(reason => reason is not none) }
+
 // `has`, for claims, which also need an answer for a position that isn't a cell.
 pub spec fn Blanks.hides(self, cell: Int) -> Bool { @reasons.get(cell) is some(some(_)) }
 

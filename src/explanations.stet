@@ -3,7 +3,7 @@ import csv
 import ./blanks { Blanks, Reason }
 import ./figures { Measure }
 import ./grid { Grid }
-import ./ranges { Range }
+import ./ranges { Range, Ranges }
 import ./sensitivity { Risk, Rules }
 
 // A word to filter by.
@@ -81,10 +81,40 @@ pub fn blank_list(grid: Grid, rules: Rules, blanks: Blanks) -> Text {
   out.take_text()
 }
 
+pub fn range_list(grid: Grid, blanks: Blanks, ranges: Ranges) -> Text {
+  var out = csv.Writer.for_people(',', line_ending: :lf)
+  out.write_row([
+    "industry", "region", "sensitive", "jobs_low", "jobs", "jobs_high", "wages_low", "wages",
+    "wages_high", "margin",
+  ])
+
+  for at, cell in grid.cells {
+    if not blanks.has(at) { continue }
+    out.write_cell(grid.survey.industries.nodes[cell.place.industry].code)
+    out.write_cell(grid.survey.regions.nodes[cell.place.region].code)
+    out.write_cell(if blanks.is_sensitive(at) { "yes" } else { "no" })
+    for measure in Measure.all {
+      range = ranges.get(measure)[at]
+      out.write_cell(measure.format(range.low))
+      out.write_cell(measure.format(cell.figures.get(measure)))
+      out.write_cell(if range.high is some(high) { measure.format(high) } else { "" })
+    }
+
+    out.write_cell("{ranges.margin(grid, at)}")
+    out.end_row()
+  }
+
+  out.take_text()
+}
+
 // One line for the person who ran the command.
 pub fn summary(blanks: Blanks) -> Text {
-  hidden = blanks.reasons.count(reason => reason is not none)
+  hidden = blanks.count()
   sensitive = blanks.reasons.count(reason => reason is some(:sensitive(_)))
   "{blanks.reasons.size.with_noun("cell", "cells")} with reports: {blanks.reasons.size - hidden} published, "
     + "{sensitive} sensitive, {hidden - sensitive} hidden to protect those"
+}
+
+pub fn range_summary(grid: Grid, blanks: Blanks, ranges: Ranges, added: Int) -> Text {
+  "ranges: {added} more hidden, narrowest margin {ranges.narrowest_margin(grid, blanks)}%"
 }

@@ -10,6 +10,7 @@ import ./figures { Measure }
 import ./grid { Grid }
 import ./hierarchy
 import ./input { InputError }
+import ./ranges { Margin }
 import ./release { Release }
 import ./reports { Survey }
 import ./sensitivity { Rules }
@@ -24,10 +25,14 @@ data Options {
   out: cli.File,  // a new folder, for public/ and private/
   min_employers: sensitivity.EmployerCount = 3,  // hide a cell with fewer employers than this
   max_share: sensitivity.Percent = 80,  // hide a cell if one employer has more than this share
+  protection: Margin?,  // keep a reader's range for a sensitive cell this wide on both sides
 }
 
 Options is cli.Cli {
-  reports as "REPORTS", out as "--out FOLDER", max_share as "--max-share PERCENT"
+  reports as "REPORTS",
+  out as "--out FOLDER",
+  max_share as "--max-share PERCENT",
+  protection as "--protection PERCENT"
 }
 
 // The ways that a run can fail. Each one holds the message for the user.
@@ -48,7 +53,7 @@ fn load_survey(options: Options) -> Survey {
 
 // The folder appears whole or not at all, and never replaces one. Tables from two runs could hide
 // different cells, and give each other's secrets away if they were mixed.
-fn save(folder: Path, release: Release, explanation: Str) {
+fn save(folder: Path, release: Release, explanation: Str, range_list: Text?) {
   options = system.TreeOptions { max_total_bytes: Size.largest(), mode: 0o666 }
   file_trees.save_tree_with(folder, options, (edit tree) => {
     for measure in Measure.all {
@@ -61,19 +66,33 @@ fn save(folder: Path, release: Release, explanation: Str) {
     tree.add_file("public/cells.csv", fill: add => add(tables.cell_list(release)))
     tree.add_folder("private", mode: 0o700)
     tree.add_file("private/blanks.csv", mode: 0o600, fill: add => add(explanation))
+    if range_list is some(text) {
+      tree.add_file("private/ranges.csv", mode: 0o600, fill: add => add(text))
+    }
   })
 }
 
 fn run(options: Options) {
   rules = Rules { min_employers: options.min_employers, max_share: options.max_share }
   grid = Grid.of(load_survey(options))
-  blanks = suppression.choose_blanks(grid, rules)
+  var blanks = suppression.choose_blanks(grid, rules)
+  hidden_before = blanks.count()
+  found = if options.protection is some(protection) {
+    suppression.widen_ranges(grid, protection, edit blanks)
+  } else {
+    none
+  }
+
   explanation = explanations.blank_list(grid, rules, blanks)
-  save(options.out.path(), Release.of(grid, rules, blanks), explanation) catch e {
+  range_list = found.map(ranges => explanations.range_list(grid, blanks, ranges))
+  save(options.out.path(), Release.of(grid, rules, blanks), explanation, range_list) catch e {
     fail Failure.write_failed("{options.out.text()}: {e.text()}")
   }
 
   Console.print(explanations.summary(blanks))
+  if found is some(ranges) {
+    Console.print(explanations.range_summary(grid, blanks, ranges, blanks.count() - hidden_before))
+  }
 }
 
 // Prints the message on standard error, with any control characters escaped, and returns the code.

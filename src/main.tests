@@ -45,6 +45,7 @@ test "a run writes three public tables and the private list" with scenarios {
 
       """
     expect read_file("out/private/blanks.csv")?.lines().size == 3
+    expect read_file("out/private/ranges.csv") is none
   })
 }
 
@@ -84,11 +85,151 @@ test "an earlier release is never replaced" with scenarios {
 }
 
 test "whatever fails, there's a whole release or none" with scenarios {
-  with_tool(() => check_all_or_nothing(command))
+  with_tool(() => check_all_or_nothing(each(command, "{command} --protection 100")))
 }
 
 test "two runs at once don't mix their tables" with scenarios {
   with_tool(() => check_concurrent(command, "{command} --min-employers 7", busy: ["busy"]))
+}
+
+// Writes a survey's files. Codes are given as "code,parent", and each cell as its industry and
+// region and then the jobs and wages of each employer, none of which has another branch.
+fn write_survey(industries: Str, regions: Str, cells: [Text]) {
+  for (name, codes) in [("industries", industries), ("regions", regions)] {
+    rows = codes.words().map(row => "{row},\n")
+    write_file("{name}.csv", "code,parent,name\n{rows.join("")}")
+  }
+
+  var rows = List<Text>()
+  for cell in cells {
+    words = cell.words().list()
+    for figures in words[1..] { rows.push("Firm {rows.size},{words[0]},{figures}") }
+  }
+
+  write_file("reports.csv", samples.reports_file(rows))
+}
+
+fn write_three_counties() {
+  write_survey("all, mills,all farms,all", "state, ash,state birch,state cedar,state", [
+    "mills,ash 1000,1000000.00",
+    "mills,birch 100,100000.00 100,100000.00 100,100000.00",
+    "mills,cedar 134,133333.34 133,133333.33 133,133333.33",
+    "farms,ash 100,100000.00 100,100000.00 100,100000.00",
+    "farms,birch 18,16666.68 16,16666.66 16,16666.66",
+    "farms,cedar 68,66666.68 66,66666.66 66,66666.66",
+  ])
+}
+
+fn run_protected(percent: Int) -> CommandResult { run_command("{command} --protection {percent}") }
+
+fn summary(cells: Str, ranges: Str) -> CommandResult {
+  CommandResult { stdout: "{cells} hidden to protect those\nranges: {ranges}\n" }
+}
+
+test "margins that are already enough are only listed" with scenarios {
+  with_tool(() => {
+    write_three_counties()
+    expect run_command("{command}2").stdout
+      == "12 cells with reports: 8 published, 1 sensitive, 3 hidden to protect those\n"
+    expect run_protected(5) == summary(
+      "12 cells with reports: 8 published, 1 sensitive, 3",
+      "0 more hidden, narrowest margin 5%",
+    )
+    expect read_file("out/private/ranges.csv") == """
+      industry,region,sensitive,jobs_low,jobs,jobs_high,wages_low,wages,wages_high,margin
+      mills,ash,yes,950,1000,1300,950000.00,1000000.00,1300000.00,5
+      mills,birch,no,0,300,350,0.00,300000.00,350000.00,16
+      farms,ash,no,0,300,350,0.00,300000.00,350000.00,16
+      farms,birch,no,0,50,350,0.00,50000.00,350000.00,100
+
+      """
+  })
+}
+
+test "a margin that's too small is widened" with scenarios {
+  with_tool(() => {
+    write_three_counties()
+    expect run_protected(6) == summary(
+      "12 cells with reports: 6 published, 1 sensitive, 5",
+      "2 more hidden, narrowest margin 25%",
+    )
+    expect read_file("out/private/blanks.csv")?.lines().last()
+      == `farms,cedar,200,200000.00,narrow_range,"A reader could have put the jobs of mills/ash between 950 and 1300, which is too narrow a range."`
+  })
+}
+
+test "wages need a margin of their own" with scenarios {
+  with_tool(() => {
+    write_survey("all, mills,all farms,all shops,all clinics,all", "state,", [
+      "mills,state 100,1000.00",
+      "farms,state 20,166.67 20,166.66 20,166.66",
+      "shops,state 24,100.00 23,100.00 23,100.00",
+      "clinics,state 1668,30000.00 1666,30000.00 1666,30000.00",
+    ])
+    expect run_protected(50) == summary(
+      "5 cells with reports: 2 published, 1 sensitive, 2",
+      "1 more hidden, narrowest margin 79%",
+    )
+    expect read_file("out/private/blanks.csv")?.lines().last()
+      == `shops,state,70,300.00,narrow_range,"A reader could have put the wages of mills/state between 0.00 and 1499.99, which is too narrow a range."`
+  })
+}
+
+test "the overall total is hidden if nothing less will do" with scenarios {
+  with_tool(() => {
+    write_survey("all, mills,all farms,all", "state,", [
+      "mills,state 100,100000.00",
+      "farms,state 10,10000.00 10,10000.00 10,10000.00",
+    ])
+    expect run_protected(31) == summary(
+      "3 cells with reports: 0 published, 1 sensitive, 2",
+      "1 more hidden, narrowest margin 100%",
+    )
+    expect read_file("out/private/ranges.csv")?.lines().get(1)
+      == "all,state,no,0,130,,0.00,130000.00,,100"
+  })
+}
+
+test "ranges are followed through hidden totals" with scenarios {
+  with_tool(() => {
+    write_survey(
+      "all, goods,all mills,goods farms,goods services,all shops,services clinics,services",
+      "state,",
+      [
+        "mills,state 900,900000.00",
+        "farms,state 34,33333.34 33,33333.33 33,33333.33",
+        "shops,state 58,56666.68 56,56666.66 56,56666.66",
+        "clinics,state 1334,1333333.34 1333,1333333.33 1333,1333333.33",
+      ],
+    )
+    expect run_protected(0) == summary(
+      "7 cells with reports: 3 published, 2 sensitive, 2",
+      "0 more hidden, narrowest margin 90%",
+    )
+  })
+}
+
+test "with no sensitive cell, the narrowest margin is 100%" with scenarios {
+  with_tool(() => {
+    write_survey("all, mills,all farms,all", "state,", [
+      "mills,state 30,30000.00 30,30000.00 30,30000.00",
+      "farms,state 10,10000.00 10,10000.00 10,10000.00",
+    ])
+    expect run_protected(100) == summary(
+      "3 cells with reports: 3 published, 0 sensitive, 0",
+      "0 more hidden, narrowest margin 100%",
+    )
+    expect read_file("out/private/ranges.csv")?.lines().size == 1
+  })
+}
+
+test "the protection is a whole number from 0 to 100" with scenarios {
+  with_tool(() => {
+    result =
+      run_command("{command} --protection {each("101", "-1", "1.5", "15%", "1e1", "ten", "")}")
+    expect result.exit_code == 2 and result.stdout == "" and result.stderr.contains("protection")
+    expect read_file("out/public/jobs.csv") is none
+  })
 }
 
 // Runs the command on these reports, and returns the four files that it wrote.

@@ -6,10 +6,10 @@ umask 022
 
 publish() {
   "$PROGRAM" example/reports.csv --industries example/industries.csv \
-    --regions example/regions.csv --out release
+    --regions example/regions.csv --out "$@"
 }
 
-publish
+publish release
 diff - release/public/jobs.csv <<'END'
 industry,industry_name,state,ash,birch,cedar
 all,All industries,632,217,148,267
@@ -26,6 +26,9 @@ ls -ld release/private | grep -q '^drwx------'
 ls -l release/private/blanks.csv | grep -q '^-rw-------'
 ls -l release/public/jobs.csv | grep -q '^-rw-r--r--'
 
+publish protected --protection 15
+ls -l protected/private/ranges.csv | grep -q '^-rw-------'
+
 code=0
-publish || code=$?
+publish release || code=$?
 [ "$code" = 3 ]
