@@ -4,6 +4,7 @@ import server/scenarios {
 }
 import ./cover_model
 import ./model { World }
+import ./range_model
 import ./samples
 
 const command: Str = "reports.csv --industries industries.csv --regions regions.csv --out out"
@@ -232,16 +233,31 @@ test "the protection is a whole number from 0 to 100" with scenarios {
   })
 }
 
-// Runs the command on these reports, and returns the four files that it wrote.
-fn published(world: World, rows: [Text], folder: Str) -> List<Text> {
+// Runs the command on these reports, and returns what it printed.
+fn run_on(world: World, rows: [Text], folder: Str, option: Str = "") -> Text {
   write_file("industries.csv", world.industry_file())
   write_file("regions.csv", world.region_file())
   write_file("reports.csv", samples.reports_file(rows))
   thresholds = "--min-employers {world.min_employers} --max-share {world.max_share}"
-  expect run_command("{command.replace("out out", "out {folder}")} {thresholds}").exit_code == 0
+  result = run_command("{command.replace("out out", "out {folder}")} {thresholds} {option}")
+  expect result.exit_code == 0
+  result.stdout
+}
+
+fn written(folder: Str, name: Str) -> Text {
+  read_file("{folder}/{name}.csv") else panic("{name} wasn't written")
+}
+
+fn four_files(folder: Str) -> List<Text> {
   ["public/jobs", "public/wages", "public/cells", "private/blanks"].map(
-    name => read_file("{folder}/{name}.csv") else panic("{name} wasn't written")
+    name => written(folder, name)
   )
+}
+
+// Runs the command on these reports, and returns the four files that every run writes.
+fn published(world: World, rows: [Text], folder: Str, option: Str = "") -> List<Text> {
+  _ = run_on(world, rows, folder, option)
+  four_files(folder)
 }
 
 // Checks a run against both models, and returns its blanks.csv.
@@ -272,11 +288,43 @@ test "every rule holds of a survey whose companies have cells to themselves" (se
   with_tool(() => { _ = check_run(World.branched(seed).untidy(seed)) })
 }
 
+// Checks a run with --protection against the rules and the model of ranges, and returns the rows
+// that it added to blanks.csv.
+fn check_protected_run(world: World, percent: Int) -> List<Text> {
+  plain = published(world, world.report_rows(), "plain")[3]
+  printed = run_on(world, world.report_rows(), "out", "--protection {percent}")
+  world.check(four_files("out"))
+  output = range_model.Output {
+    blank_list: written("out", "private/blanks"),
+    range_list: written("out", "private/ranges"),
+    summary: printed,
+  }
+
+  range_model.check(world, percent, plain, output)
+  output.blank_list.lines().filter(row => not plain.lines().has(row)).map(row => "{row}")
+}
+
+test "every rule holds of a random survey with any protection" (seed: u32, percent: Margin)
+    with scenarios {
+  set_time_limit(120s)
+  world = each(World.random(seed), World.bridged(seed), World.branched(seed)).untidy(seed)
+  with_tool(() => { _ = check_protected_run(world, percent) })
+}
+
+// A range that's too narrow seldom has no high.
+test "every rule holds of a survey that has such a range" with scenarios {
+  with_tool(() => {
+    expect check_protected_run(World.random(145), 40).any(row => row.contains("or more"))
+  })
+}
+
 test "the order of the reports doesn't change the public tables" (seed: u32) with scenarios {
   world = each(World.random(seed), World.branched(seed)).untidy(seed)
   rows = world.report_rows()
+  option = each("", "--protection 60")
   with_tool(() => {
-    expect published(world, rows, "a")[..3] == published(world, rows.reversed(), "b")[..3]
+    expect published(world, rows, "a", option)[..3]
+      == published(world, rows.reversed(), "b", option)[..3]
   })
 }
 

@@ -33,6 +33,18 @@ test "a part is hidden sooner than its total, but even the overall one can be" {
   expect added(["100@Acme", "30", "40"], 71) == ("all/state all/1", 100)
 }
 
+test "a new blank that several sums would give away is covered too" {
+  grid = samples.flat_grid(["200 15 - 200", "- 10 200 -", "- 5 20 5", "15 15 - 100@Acme"])
+  var blanks = suppression.choose_blanks(grid, samples.rules)
+  expect not blanks.reasons.any(reason => reason is some(:chain_of_sums(_)))
+
+  _ = suppression.widen_ranges(grid, 80, edit blanks)
+  expect blanks.reasons.any(reason => {
+    reason is some(:chain_of_sums(protected))
+      and blanks.reasons[protected] is some(:narrow_range(..))
+  })
+}
+
 test "every percent can be met" {
   protection = each(0..=100)
   expect added(corners, protection).1 >= protection
