@@ -28,11 +28,11 @@ fn needs(
   })
 }
 
-// Publishes the cell in both measures, or else in neither, and then returns why not.
-fn try_to_publish(grid: Grid, ranges: Ranges, cell: Size, edit by_measure: [Rooms]) -> Reason? {
+// Publishes the cells in both measures, or else in neither, and then returns why not.
+fn try_to_publish(grid: Grid, ranges: Ranges, cells: [Size], edit by_measure: [Rooms]) -> Reason? {
   var reason: Reason? = none
   for edit rooms in by_measure {
-    protected = rooms.publish(grid, cell) else continue
+    protected = rooms.publish(grid, cells) else continue
     reason = :narrow_range(protected, rooms.measure, ranges.get(rooms.measure)[protected])
     break
   }
@@ -51,8 +51,21 @@ pub fn cover(grid: Grid, ranges: Ranges, protection: Margin, edit blanks: Blanks
   })
 
   visible = List.filled_by(grid.cells.size, cell => Size(cell)).filter(cell => not blanks.has(cell))
-  for cell in reverse visible.sorted_by(cell => grid.size_key(cell)) {
-    reason = try_to_publish(grid, ranges, cell, edit by_measure) else continue
-    blanks.hide(grid, cell, reason)
+  largest_first = visible.sorted_by(cell => grid.size_key(cell)).reversed()
+
+  // Each try may narrow all the parts of a total, so the longer that tries succeed, the more cells
+  // go in each. That doesn't change which are hidden.
+  var done = 0, streak = 0
+  while done < largest_first.size {
+    cells = largest_first[done..].first_items(1 + streak / 16)
+    if try_to_publish(grid, ranges, cells, edit by_measure) is some(reason) {
+      streak = 0
+      if cells.size > 1 { continue }
+      blanks.hide(grid, cells[0], reason)
+    } else {
+      streak += cells.size
+    }
+
+    done += cells.size
   }
 }

@@ -1,5 +1,5 @@
 // Follows the ranges of one measure as cells are published, and can take a step back. Its answers
-// are those of ranges.stet, but it only visits the lines that a change could matter to.
+// are those of ranges.stet, but it only looks at the cells that a change could matter to.
 import ./figures { Amount, Measure }
 import ./grid { Grid, Line }
 
@@ -13,8 +13,8 @@ fn Room.as_term(self, line: Line, cell: Size) -> Room {
   if cell == line.total { Room { below: @above, above: @below } } else { self }
 }
 
-// The rooms of a line's terms, added up. No term's room is wider than `widest`.
-data Slack { below: i128 = 0, above: i128 = 0, widest: i128 = 0, is_waiting: Bool = false }
+// The rooms of a line's terms, added up. No part's room is wider than `widest_part`.
+data Slack { below: i128 = 0, above: i128 = 0, widest_part: i128 = 0, is_waiting: Bool = false }
 
 // A term can only fall as far as the others can rise, and rise as far as they can fall.
 fn Slack.narrow(self, term: Room) -> Room {
@@ -24,7 +24,7 @@ fn Slack.narrow(self, term: Room) -> Room {
   }
 }
 
-fn Slack.may_narrow(self) -> Bool { @widest > min(@below, @above) }
+fn Slack.may_narrow_a_part(self) -> Bool { @widest_part > min(@below, @above) }
 
 pub type Rooms {
   pub readonly measure: Measure,
@@ -38,7 +38,7 @@ pub type Rooms {
 // Starts with every cell hidden.
 pub fn Rooms.new(grid: Grid, measure: Measure, take needs: List<Amount>) -> Rooms {
   // Rooms only ever limit each other by being added up. So one that's more than any cell needs can
-  // be cut to that without changing an answer, and then most lines never have to be visited.
+  // be cut to that without changing an answer, and then most lines' parts are never looked at.
   enough = needs.max() else 0
   var rooms = Rooms {
     measure,
@@ -62,7 +62,7 @@ fn Rooms.set(edit self, grid: Grid, cell: Size, room: Room) {
     edit slack = @slacks[at]
     slack.below += after.below - before.below
     slack.above += after.above - before.above
-    slack.widest = max(slack.widest, room.width())
+    if cell != grid.lines[at].total { slack.widest_part = max(slack.widest_part, room.width()) }
   }
 }
 
@@ -71,33 +71,38 @@ fn Rooms.shrink(edit self, grid: Grid, cell: Size, room: Room) {
   @history.push((cell, @rooms[cell]))
   @set(grid, cell, room)
   for at in grid.lines_through[cell] {
-    edit slack = @slacks[at]
-    if slack.is_waiting or not slack.may_narrow() { continue }
-    slack.is_waiting = true
-    @waiting.push_back(at)
+    if not replace(edit @slacks[at].is_waiting, true) { @waiting.push_back(at) }
   }
+}
+
+// Returns false if that would leave the cell less room than it needs.
+fn Rooms.narrow(edit self, grid: Grid, at: Size, cell: Size) -> Bool {
+  line = grid.lines[at]
+  room = @slacks[at].narrow(@rooms[cell].as_term(line, cell)).as_term(line, cell)
+  if min(room.below, room.above) < @needs[cell] { return false }
+  @shrink(grid, cell, room)
+  true
 }
 
 // One visit leaves nothing more for this line to narrow, unless it stops at a cell that's in need.
 fn Rooms.visit(edit self, grid: Grid, at: Size) -> Size? {
   line = grid.lines[at]
-  slack = @slacks[at]
+  if not @narrow(grid, at, line.total) { return line.total }
+  if not @slacks[at].may_narrow_a_part() { return none }
+
   var widest: i128 = 0
-  for position in 0..=line.parts.size {
-    cell = line.parts.get(position) else line.total
-    room = slack.narrow(@rooms[cell].as_term(line, cell)).as_term(line, cell)
-    if min(room.below, room.above) < @needs[cell] { return cell }
-    @shrink(grid, cell, room)
-    widest = max(widest, room.width())
+  for part in line.parts {
+    if not @narrow(grid, at, part) { return part }
+    widest = max(widest, @rooms[part].width())
   }
 
-  @slacks[at].widest = widest
+  @slacks[at].widest_part = widest
   none
 }
 
 // If this would leave a cell with less room than it needs, it stops there and returns that cell.
-pub fn Rooms.publish(edit self, grid: Grid, cell: Size) -> Size? {
-  @shrink(grid, cell, Room {})
+pub fn Rooms.publish(edit self, grid: Grid, cells: [Size]) -> Size? {
+  for cell in cells { @shrink(grid, cell, Room {}) }
   while @waiting.pop_front() is some(at) {
     squeezed = @visit(grid, at)
     @slacks[at].is_waiting = false
