@@ -146,18 +146,18 @@ def check_lone_employers(shares, sums, change, other_change):
                 assert is_safe(others), (known, place)
 
 
-def check(out, industries, regions, reports):
-    """Each report is (company, industry, region, jobs), and pays 100 for each job.
-
-    Returns the jobs in each cover: a cell that's hidden, though it's safe by itself.
-    """
+def run(out, industries, regions, reports, *options):
+    """Each report is (company, industry, region, jobs), and pays 100 for each job."""
     write("industries.csv", "code,parent,name", [(*pair, "x") for pair in industries.items()])
     write("regions.csv", "code,parent,name", [(*pair, "x") for pair in regions.items()])
     write("reports.csv", "establishment,company,industry,region,jobs,wages",
           [(n, *report, 100 * report[3]) for n, report in enumerate(reports)])
     subprocess.run([os.environ["PROGRAM"], "reports.csv", "--industries", "industries.csv",
-                    "--regions", "regions.csv", "--out", out], check=True, timeout=30)
+                    "--regions", "regions.csv", "--out", out, *options], check=True, timeout=30)
 
+
+def add_up(industries, regions, reports):
+    """Returns each cell's jobs by company, and the parts of each total along each axis."""
     shares = collections.defaultdict(collections.Counter)
     for company, industry, region, jobs in reports:
         enclosing_regions = lineage(regions, region)
@@ -170,13 +170,22 @@ def check(out, industries, regions, reports):
     for place, axis in itertools.product(shares, [0, 1]):
         if total := enclosing(trees, place, axis):
             sums[total, axis].append(place)
+    return shares, sums
 
+
+def check_rules(out, trees, shares, sums):
+    """Returns the jobs in each cover: a cell that's hidden, though it's safe by itself."""
     hidden = check_tables(out, trees, shares)
     for (total, axis), parts in sums.items():
         assert sum(place in hidden for place in [total, *parts]) != 1, (total, axis)
     check_remainders(shares, sums, hidden)
     check_lone_employers(shares, sums, check_chains(sums, hidden, 2), check_chains(sums, hidden, 3))
     return [sum(shares[place].values()) for place in hidden if is_safe(shares[place])]
+
+
+def check(out, industries, regions, reports):
+    run(out, industries, regions, reports)
+    return check_rules(out, (industries, regions), *add_up(industries, regions, reports))
 
 
 def state():
@@ -213,11 +222,12 @@ def ring():
     return industries, regions, reports
 
 
-# This is within 5% of what it takes today: 25,263 of the 135,909 safe cells, with 1,638,060 jobs.
-covers = check("state", *state())
-assert len(covers) <= 26_500 and sum(covers) <= 1_640_000, (len(covers), sum(covers))
+if __name__ == "__main__":
+    # This is within 5% of what it takes today: 25,263 of the 135,909 safe cells, with 1,638,060 jobs.
+    covers = check("state", *state())
+    assert len(covers) <= 26_500 and sum(covers) <= 1_640_000, (len(covers), sum(covers))
 
-assert check("giants", *giants()) == [15] * 10 * 1667
+    assert check("giants", *giants()) == [15] * 10 * 1667
 
-# Each lone employer needs the other cell in its industry hidden, and the industry's total too.
-assert sorted(check("ring", *ring())) == [15] * 1000 + [25] * 1000
+    # Each lone employer needs the other cell in its industry hidden, and the industry's total too.
+    assert sorted(check("ring", *ring())) == [15] * 1000 + [25] * 1000
