@@ -44,7 +44,7 @@ pub spec fn Blanks.visible_count(self) -> Int { @reasons.count(reason => reason 
 pub fn Blanks.hide(edit self, grid: Grid, cell: Size, reason: Reason) {
   require cell < @reasons.size and not @has(cell)
   proved require causes.is_cause(grid, self, cell, reason)
-  claim @extends(old self)
+  claim @extends(old self) and @reasons[cell] == reason
   claim every other: Int { @hides(other) == (other == cell or (old self).hides(other)) }
 
   @reasons[cell] = reason
@@ -77,12 +77,22 @@ pub spec fn Blanks.hides_all_sensitive(self, grid: Grid, rules: Rules) -> Bool {
   }
 }
 
+// Each cell that would expose a business by itself has that as its reason.
+pub spec fn Blanks.marks_all_sensitive(self, grid: Grid, rules: Rules) -> Bool {
+  every at, cell in grid.cells {
+    @reasons.get(at) is some(some(:sensitive(_)))
+      or sensitivity.is_safe(grid.survey.reports, cell.members, rules)
+  }
+}
+
 // Hides just the cells that would expose a business by themselves.
 pub fn Blanks.of_sensitive(grid: Grid, rules: Rules) -> Blanks {
   claim result.reasons.size == grid.cells.size and result.rules == rules
   claim every at, cell in grid.cells {
     result.has(at) == not sensitivity.is_safe(grid.survey.reports, cell.members, rules)
   }
+
+  claim result.marks_all_sensitive(grid, rules)
 
   var blanks = Blanks {
     reasons: List.filled(grid.cells.size, none),

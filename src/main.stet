@@ -78,7 +78,7 @@ fn run(options: Options) {
   var blanks = suppression.choose_blanks(grid, rules)
   hidden_before = blanks.count()
   found = if options.protection is some(protection) {
-    suppression.widen_ranges(grid, protection, edit blanks)
+    suppression.widen_ranges(grid, proof_only(rules), protection, edit blanks)
   } else {
     none
   }

@@ -3,7 +3,7 @@
 //
 // With every cell hidden, all the margins are 100. So it starts there, and publishes the cells from
 // the largest to the smallest, apart from any that would make a margin too small.
-import ./blanks { Blanks, Reason }
+import ./blanks { Blanks }
 import ./figures { Amount, Measure }
 import ./grid { Grid }
 import ./ranges { Margin, Ranges }
@@ -28,24 +28,37 @@ fn needs(
   })
 }
 
+// A sensitive cell that would be left too little room in this measure.
+data Squeeze { cell: Size, measure: Measure }
+
 // Publishes the cells in both measures, or else in neither, and then returns why not.
-fn try_to_publish(grid: Grid, ranges: Ranges, cells: [Size], edit by_measure: [Rooms]) -> Reason? {
-  var reason: Reason? = none
+fn try_to_publish(grid: Grid, cells: [Size], edit by_measure: [Rooms]) -> Squeeze? {
+  var squeeze: Squeeze? = none
   for edit rooms in by_measure {
-    protected = rooms.publish(grid, cells) else continue
-    reason = :narrow_range(protected, rooms.measure, ranges.get(rooms.measure)[protected])
+    cell = rooms.publish(grid, cells) else continue
+    squeeze = Squeeze { cell, measure: rooms.measure }
     break
   }
 
   for edit rooms in by_measure {
-    if reason is none { rooms.keep() } else { rooms.undo(grid) }
+    if squeeze is none { rooms.keep() } else { rooms.undo(grid) }
   }
 
-  reason
+  squeeze
+}
+
+fn hide(grid: Grid, ranges: Ranges, cell: Size, squeeze: Squeeze, edit blanks: Blanks) {
+  require cell < grid.cells.size and blanks.is_sensitive(squeeze.cell)
+  claim blanks.extends(old blanks)
+
+  range = ranges.get(squeeze.measure)[squeeze.cell]
+  blanks.hide(grid, cell, :narrow_range(squeeze.cell, squeeze.measure, range))
 }
 
 // `ranges` are those of the blanks so far.
 pub fn cover(grid: Grid, ranges: Ranges, protection: Margin, edit blanks: Blanks) {
+  claim blanks.extends(old blanks)
+
   var by_measure = Measure.all.map(measure => {
     Rooms(grid, measure, needs(grid, blanks, ranges, measure, protection))
   })
@@ -58,10 +71,10 @@ pub fn cover(grid: Grid, ranges: Ranges, protection: Margin, edit blanks: Blanks
   var done = 0, streak = 0
   while done < largest_first.size {
     cells = largest_first[done..].first_items(1 + streak / 16)
-    if try_to_publish(grid, ranges, cells, edit by_measure) is some(reason) {
+    if try_to_publish(grid, cells, edit by_measure) is some(squeeze) {
       streak = 0
       if cells.size > 1 { continue }
-      blanks.hide(grid, cells[0], reason)
+      hide(grid, ranges, cells[0], squeeze, edit blanks)
     } else {
       streak += cells.size
     }

@@ -6,7 +6,7 @@ fn added(rows: [Text], protection: Margin) -> (Text, Int) {
   grid = samples.flat_grid(rows)
   before = suppression.choose_blanks(grid, samples.rules)
   var blanks = copy before
-  ranges = suppression.widen_ranges(grid, protection, edit blanks)
+  ranges = suppression.widen_ranges(grid, proof_only(samples.rules), protection, edit blanks)
   labels = List
     .filled_by(grid.cells.size, cell => Size(cell))
     .filter(cell => blanks.reasons[cell] != before.reasons[cell])
@@ -38,7 +38,7 @@ test "a new blank that several sums would give away is covered too" {
   var blanks = suppression.choose_blanks(grid, samples.rules)
   expect not blanks.reasons.any(reason => reason is some(:chain_of_sums(_)))
 
-  _ = suppression.widen_ranges(grid, 80, edit blanks)
+  _ = suppression.widen_ranges(grid, proof_only(samples.rules), 80, edit blanks)
   expect blanks.reasons.any(reason => {
     reason is some(:chain_of_sums(protected))
       and blanks.reasons[protected] is some(:narrow_range(..))

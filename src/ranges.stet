@@ -2,7 +2,15 @@
 // out as a reader would, from one total and its parts at a time.
 import ./blanks { Blanks }
 import ./figures { Amount, Bound, Figures, Measure }
-import ./grid { Grid, Line }
+import ./grid { Grid, Line, parts_add_up }
+import ./narrowing {
+  are_exact, are_within, contains, has_high, high_of, highs, is_settled, is_within, knows_published,
+  low_of, lows, nothing_narrows, part_is_settled, reaches, total_is_settled, without_high,
+}
+import ./reports { sum_of }
+import ./totals
+
+part proofs/ranges
 
 pub type Margin = Int where 0 <= it <= 100
 
@@ -18,6 +26,9 @@ fn Range.narrowed(self, low: i128, high: i128?) -> Range {
 
 // The whole percent by which the range reaches both below and above the true figure.
 pub fn Range.margin(self, figure: Amount) -> Margin {
+  require @low <= figure <= (@high else figure)
+  claim every percent in 0..=100 { (percent <= result) == reaches(self, figure, percent) }
+
   if figure == 0 { return 100 }
   below = figure - @low
   room = if @high is some(high) { min(below, high - figure) } else { below }
@@ -28,6 +39,9 @@ pub fn Range.margin(self, figure: Amount) -> Margin {
 data Sum { lows: i128, highs: i128, without_high: Int }
 
 fn Sum.of(cells: [Size], ranges: [Range]) -> Sum {
+  claim result.lows == lows(ranges, cells) and result.highs == highs(ranges, cells)
+  claim result.without_high == without_high(ranges, cells)
+
   Sum {
     lows: cells.sum(cell => ranges[cell].low),
     highs: cells.sum(cell => ranges[cell].high else 0),
@@ -51,18 +65,43 @@ data Step { cell: Size, range: Range }
 
 // The narrower ranges that follow from one total and its parts.
 fn steps_in(line: Line, ranges: [Range]) -> List<Step> {
+  claim every step in result { step.follows(line, ranges) and line.has(step.cell) }
+  claim if result.size == 0 { is_settled(ranges, line) }
+
   var steps = List<Step>()
   total = ranges[line.total]
   parts = Sum.of(line.parts, ranges)
   added_up = total.narrowed(parts.lows, parts.high())
+  prove every other: List<Range> {
+    if are_within(other, ranges) and is_settled(other, line) {
+      is_within(other[line.total], added_up)
+    }
+  } by {
+    sums_are_within(other, ranges, line.parts)
+  }
+
   if added_up != total { steps.push(Step { cell: line.total, range: added_up }) }
 
-  for cell in line.parts {
+  for at, cell in line.parts {
+    invariant every step in steps { step.follows(line, ranges) and line.has(step.cell) }
+    invariant if steps.size == 0 {
+      total_is_settled(ranges, line.total, line.parts) and every done in 0..at {
+        part_is_settled(ranges, line.total, line.parts[done], line.parts.without(done))
+      }
+    }
+
+    proof one_left_out(ranges, line.parts, at)
     others = parts.less(ranges[cell])
     range = ranges[cell].narrowed(
       if others.high() is some(high) { total.low - high } else { 0 },
       if total.high is some(high) { high - others.lows } else { none },
     )
+    prove every other: List<Range> {
+      if are_within(other, ranges) and is_settled(other, line) { is_within(other[cell], range) }
+    } by {
+      sums_are_within(other, ranges, line.parts.without(at))
+    }
+
     if range != ranges[cell] { steps.push(Step { cell, range }) }
   }
 
@@ -75,17 +114,51 @@ fn starting_range(grid: Grid, blanks: Blanks, cell: Size, measure: Measure) -> R
   Range { low: figure, high: figure }
 }
 
+// Takes a line's steps, and adds each line that may then have more to `waiting`.
+fn follow_line(grid: Grid, at: Size, edit ranges: List<Range>, edit waiting: Set<Size>) {
+  proved require ranges.size == grid.cells.size and has_all_unsettled(grid, ranges, waiting)
+  claim are_within(ranges, old ranges) and has_all_unsettled(grid, ranges, waiting)
+  claim goes_no_further(grid.lines[at], old ranges, ranges)
+
+  _ = waiting.swap_remove(at)
+  steps = steps_in(grid.lines[at], ranges)
+  for done, step in steps {
+    invariant are_within(ranges, old ranges) and goes_no_further(grid.lines[at], old ranges, ranges)
+    invariant every number, line in grid.lines {
+      waiting.has(number)
+        or is_settled(ranges, line)
+        or (number == at and done == 0 and steps.size > 0)
+    }
+
+    spec before = ranges
+    ranges[step.cell] = step.range
+    waiting.extend(grid.lines_through[step.cell])
+    prove every line in grid.lines {
+      if is_settled(before, line) and not line.has(step.cell) { is_settled(ranges, line) }
+    } by {
+      stays_settled(before, ranges, line)
+    }
+  }
+}
+
 // Returns the range of each cell.
 fn work_out(grid: Grid, blanks: Blanks, measure: Measure) -> List<Range> {
+  proved require blanks.reasons.size == grid.cells.size
+  claim are_exact(grid, blanks, measure, result)
+
   var ranges = List.filled_by(grid.cells.size, cell => starting_range(grid, blanks, cell, measure))
   var waiting = Set.of(List.filled_by(grid.lines.size, at => Size(at)))
   while not waiting.is_empty() {
+    invariant is_on_course(grid, blanks, measure, ranges)
+      and has_all_unsettled(grid, ranges, waiting)
+
     for at in waiting.keys() {
-      _ = waiting.swap_remove(at)
-      for step in steps_in(grid.lines[at], ranges) {
-        ranges[step.cell] = step.range
-        waiting.extend(grid.lines_through[step.cell])
-      }
+      invariant is_on_course(grid, blanks, measure, ranges)
+        and has_all_unsettled(grid, ranges, waiting)
+
+      spec before = ranges
+      follow_line(grid, at, edit ranges, edit waiting)
+      proof stays_on_course(grid, blanks, measure, at, before, ranges)
     }
   }
 
@@ -95,7 +168,30 @@ fn work_out(grid: Grid, blanks: Blanks, measure: Measure) -> List<Range> {
 // The ranges of every cell in `Grid.cells`.
 pub type Ranges { jobs: List<Range>, wages: List<Range> }
 
+// Rule 10 of NOTES.md.
+pub spec fn Ranges.are_right(self, grid: Grid, blanks: Blanks) -> Bool {
+  every measure: Measure {
+    are_exact(grid, blanks, measure, @get(measure))
+      and @get(measure).size == grid.cells.size
+      and every at, cell in grid.cells { contains(@get(measure)[at], cell.figures.get(measure)) }
+  }
+}
+
+pub spec fn Ranges.has_margin(self, grid: Grid, cell: Int, percent: Int) -> Bool {
+  every measure: Measure {
+    @get(measure).get(cell) is some(range)
+      and grid.cells.get(cell) is some(found)
+      and reaches(range, found.figures.get(measure), percent)
+  }
+}
+
 pub fn Ranges.of(grid: Grid, blanks: Blanks) -> Ranges {
+  proved require blanks.reasons.size == grid.cells.size
+  claim result.are_right(grid, blanks) by {
+    truth_is_within(grid, blanks, :jobs, result.get(:jobs))
+    truth_is_within(grid, blanks, :wages, result.get(:wages))
+  }
+
   Ranges { jobs: work_out(grid, blanks, :jobs), wages: work_out(grid, blanks, :wages) }
 }
 
@@ -107,14 +203,31 @@ pub fn Ranges.get(self, measure: Measure) -> [Range] {
 }
 
 pub fn Ranges.margin(self, grid: Grid, cell: Size) -> Margin {
+  claim every percent in 0..=100 { (percent <= result) == @has_margin(grid, cell, percent) }
+
   Figures { jobs, wages } = grid.cells[cell].figures
   min(@jobs[cell].margin(jobs), @wages[cell].margin(wages))
 }
 
+// Each of the first `count` cells has this margin, if it's hidden as sensitive.
+pub spec fn Ranges.protect(self, grid: Grid, blanks: Blanks, count: Int, percent: Int) -> Bool {
+  every cell in 0..count {
+    blanks.reasons.get(cell) is not some(some(:sensitive(_))) or @has_margin(grid, cell, percent)
+  }
+}
+
 // The least margin of any sensitive cell.
 pub fn Ranges.narrowest_margin(self, grid: Grid, blanks: Blanks) -> Margin {
+  claim every percent in 0..=100 {
+    (percent <= result) == @protect(grid, blanks, grid.cells.size, percent)
+  }
+
   var least: Margin = 100
   for cell in 0..grid.cells.size {
+    invariant every percent in 0..=100 {
+      (percent <= least) == @protect(grid, blanks, cell, percent)
+    }
+
     if blanks.is_sensitive(cell) { least = min(least, @margin(grid, cell)) }
   }
 

@@ -17,8 +17,16 @@ pub spec fn protects(grid: Grid, rules: Rules, blanks: Blanks) -> Bool {
     and chains.reveal_nothing(grid, blanks)
 }
 
+// Rule 3 holds whatever else is hidden.
+pub spec fn remainders_stay_harmless(grid: Grid, rules: Rules, blanks: Blanks) -> Bool {
+  every later: Blanks {
+    if later.extends(blanks) { remainders.are_harmless(grid, rules, later) }
+  }
+}
+
 pub fn choose_blanks(grid: Grid, rules: Rules) -> Blanks {
-  claim protects(grid, rules, result)
+  claim protects(grid, rules, result) and result.marks_all_sensitive(grid, rules)
+  claim remainders_stay_harmless(grid, rules, result)
 
   var blanks = Blanks.of_sensitive(grid, rules)
   remainders.cover(grid, rules, edit blanks)
@@ -36,13 +44,35 @@ pub fn choose_blanks(grid: Grid, rules: Rules) -> Blanks {
 
 // Adds to the blanks of `choose_blanks` until each sensitive cell has this margin, and returns the
 // ranges that a reader is left with.
-pub fn widen_ranges(grid: Grid, protection: Margin, edit blanks: Blanks) -> Ranges {
+pub fn widen_ranges(
+  grid: Grid,
+  rules: ProofOnly<Rules>,
+  protection: Margin,
+  edit blanks: Blanks,
+) -> Ranges {
+  proved require protects(grid, rules, blanks) and blanks.marks_all_sensitive(grid, rules)
+  proved require remainders_stay_harmless(grid, rules, blanks)
+  claim blanks.extends(old blanks) and protects(grid, rules, blanks)
+  claim result.are_right(grid, blanks)
+
+  // Rule 9 of NOTES.md.
+  claim every at, cell in grid.cells {
+    sensitivity.is_safe(grid.survey.reports, cell.members, rules)
+      or result.has_margin(grid, at, protection)
+  }
+
+  claim if protection == 0 { identical(blanks, old blanks) }
+
   before = Ranges.of(grid, blanks)
   if before.narrowest_margin(grid, blanks) >= protection { return before }
   narrow_ranges.cover(grid, before, protection, edit blanks)
 
   // Several sums together may give a new blank away. No other rule can be broken by hiding more.
   chains.cover(grid, edit blanks)
+
+  prove every at, line in grid.lines { lone_blanks.is_covered(line, blanks) } by {
+    chains.no_blank_is_alone(grid, blanks, at)
+  }
 
   after = Ranges.of(grid, blanks)
   if after.narrowest_margin(grid, blanks) < protection {

@@ -112,7 +112,7 @@ fn add_up(reports: [Report], members: [Size]) -> Figures {
 }
 
 // Adding up a cell's members is the same as going through the whole survey.
-proof fn members_add_up(survey: Survey, place: Place, measure: Measure, count: Int) {
+pub proof fn members_add_up(survey: Survey, place: Place, measure: Measure, count: Int) {
   require 0 <= count <= survey.reports.size
   claim sum_of(survey.reports, members_of(survey, place, count), measure)
     == survey.reports[..count].sum(report => contribution(survey, report, place, measure))

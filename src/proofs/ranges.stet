@@ -1,0 +1,144 @@
+part of ranges
+
+// The step narrows a range, and no further than the line makes it.
+spec fn Step.follows(self, line: Line, ranges: [Range]) -> Bool {
+  opaque
+  @cell < ranges.size and is_within(@range, ranges[@cell]) and every other: List<Range> {
+    if are_within(other, ranges) and is_settled(other, line) { is_within(other[@cell], @range) }
+  }
+}
+
+spec fn goes_no_further(line: Line, before: [Range], after: [Range]) -> Bool {
+  opaque
+  every other: List<Range> {
+    if are_within(other, before) and is_settled(other, line) { are_within(other, after) }
+  }
+}
+
+spec fn has_all_unsettled(grid: Grid, ranges: [Range], waiting: Set<Size>) -> Bool {
+  every at, line in grid.lines { waiting.has(at) or is_settled(ranges, line) }
+}
+
+// Nothing has been narrowed that the steps wouldn't narrow.
+spec fn is_on_course(grid: Grid, blanks: Blanks, measure: Measure, ranges: [Range]) -> Bool {
+  opaque
+  knows_published(grid, blanks, measure, ranges) and every other: List<Range> {
+    if nothing_narrows(grid, blanks, measure, other) { are_within(other, ranges) }
+  }
+}
+
+proof fn stays_on_course(
+  grid: Grid,
+  blanks: Blanks,
+  measure: Measure,
+  at: Int,
+  before: [Range],
+  after: [Range],
+) {
+  require is_on_course(grid, blanks, measure, before), are_within(after, before)
+  require 0 <= at < grid.lines.size, goes_no_further(grid.lines[at], before, after)
+  claim is_on_course(grid, blanks, measure, after)
+}
+
+// Narrower ranges add up to a narrower range.
+proof fn sums_are_within(inner: [Range], outer: [Range], cells: [Int]) {
+  require are_within(inner, outer)
+  claim lows(inner, cells) >= lows(outer, cells)
+  claim if without_high(outer, cells) == 0 {
+    without_high(inner, cells) == 0 and highs(inner, cells) <= highs(outer, cells)
+  }
+
+  if cells.size > 0 { sums_are_within(inner, outer, cells[..cells.size - 1]) }
+}
+
+proof fn one_left_out(ranges: [Range], cells: [Int], at: Int) {
+  require 0 <= at < cells.size
+  claim lows(ranges, cells.without(at)) == lows(ranges, cells) - low_of(ranges, cells[at])
+  claim highs(ranges, cells.without(at)) == highs(ranges, cells) - high_of(ranges, cells[at])
+  claim without_high(ranges, cells.without(at))
+    == without_high(ranges, cells) - Int(not has_high(ranges, cells[at]))
+}
+
+proof fn same_sums(before: [Range], after: [Range], cells: [Int]) {
+  require every cell in cells { before.get(cell) == after.get(cell) }
+  claim lows(before, cells) == lows(after, cells) and highs(before, cells) == highs(after, cells)
+  claim without_high(before, cells) == without_high(after, cells)
+
+  if cells.size > 0 { same_sums(before, after, cells[..cells.size - 1]) }
+}
+
+// A change to a cell only unsettles the lines that it's in.
+proof fn stays_settled(before: [Range], after: [Range], line: Line) {
+  require is_settled(before, line), before.get(line.total) == after.get(line.total)
+  require every part in line.parts { before.get(part) == after.get(part) }
+  claim is_settled(after, line)
+
+  same_sums(before, after, line.parts)
+  prove every at, part in line.parts {
+    part_is_settled(after, line.total, part, line.parts.without(at))
+  } by {
+    same_sums(before, after, line.parts.without(at))
+  }
+}
+
+spec fn figure_of(grid: Grid, cell: Int, measure: Measure) -> Int {
+  if grid.cells.get(cell) is some(found) { found.figures.get(measure) } else { 0 }
+}
+
+proof fn figure_is_sum(grid: Grid, cell: Int, measure: Measure) {
+  claim figure_of(grid, cell, measure) == sum_of(grid.survey.reports, grid.members(cell), measure)
+
+  if grid.cells.get(cell) is some(found) {
+    totals.members_add_up(grid.survey, found.place, measure, grid.survey.reports.size)
+  }
+}
+
+spec fn are_true_figures(grid: Grid, measure: Measure, ranges: [Range]) -> Bool {
+  ranges.size == grid.cells.size and every at, range in ranges {
+    range.low == figure_of(grid, at, measure) and range.high == range.low
+  }
+}
+
+proof fn true_sums(grid: Grid, measure: Measure, truth: [Range], cells: [Int]) {
+  require are_true_figures(grid, measure, truth), every cell in cells { 0 <= cell < truth.size }
+  claim lows(truth, cells) == sum_of(grid.survey.reports, grid.members_of_all(cells), measure)
+  claim highs(truth, cells) == lows(truth, cells) and without_high(truth, cells) == 0
+
+  if cells.last() is some(last) {
+    true_sums(grid, measure, truth, cells[..cells.size - 1])
+    figure_is_sum(grid, last, measure)
+  }
+}
+
+// Every total is the sum of its parts, so no step narrows the true figures.
+proof fn truth_is_settled(grid: Grid, measure: Measure, truth: [Range], at: Int) {
+  require are_true_figures(grid, measure, truth), 0 <= at < grid.lines.size
+  claim is_settled(truth, grid.lines[at])
+
+  line = grid.lines[at]
+  parts_add_up(grid, line.total, line.axis)
+  figure_is_sum(grid, line.total, measure)
+  true_sums(grid, measure, truth, line.parts)
+  prove lows(truth, line.parts) == low_of(truth, line.total)
+  prove every position, part in line.parts {
+    part_is_settled(truth, line.total, part, line.parts.without(position))
+  } by {
+    one_left_out(truth, line.parts, position)
+  }
+}
+
+proof fn truth_is_within(grid: Grid, blanks: Blanks, measure: Measure, ranges: [Range]) {
+  require are_exact(grid, blanks, measure, ranges)
+  claim ranges.size == grid.cells.size
+  claim every at, cell in grid.cells { contains(ranges[at], cell.figures.get(measure)) }
+
+  truth = grid.cells.map(cell => {
+    Range { low: cell.figures.get(measure), high: cell.figures.get(measure) }
+  })
+
+  prove every at, line in grid.lines { is_settled(truth, line) } by {
+    truth_is_settled(grid, measure, truth, at)
+  }
+
+  prove nothing_narrows(grid, blanks, measure, truth)
+}
