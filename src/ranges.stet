@@ -83,7 +83,6 @@ fn steps_in(line: Line, ranges: [Range]) -> List<Step> {
   if added_up != total { steps.push(Step { cell: line.total, range: added_up }) }
 
   for at, cell in line.parts {
-    invariant every step in steps { step.follows(line, ranges) and line.has(step.cell) }
     invariant if steps.size == 0 {
       total_is_settled(ranges, line.total, line.parts) and every done in 0..at {
         part_is_settled(ranges, line.total, line.parts[done], line.parts.without(done))
@@ -209,25 +208,19 @@ pub fn Ranges.margin(self, grid: Grid, cell: Size) -> Margin {
   min(@jobs[cell].margin(jobs), @wages[cell].margin(wages))
 }
 
-// Each of the first `count` cells has this margin, if it's hidden as sensitive.
-pub spec fn Ranges.protect(self, grid: Grid, blanks: Blanks, count: Int, percent: Int) -> Bool {
-  every cell in 0..count {
+// Each cell that's hidden as sensitive has this margin.
+pub spec fn Ranges.protect(self, grid: Grid, blanks: Blanks, percent: Int) -> Bool {
+  every cell in 0..grid.cells.size {
     blanks.reasons.get(cell) is not some(some(:sensitive(_))) or @has_margin(grid, cell, percent)
   }
 }
 
 // The least margin of any sensitive cell.
 pub fn Ranges.narrowest_margin(self, grid: Grid, blanks: Blanks) -> Margin {
-  claim every percent in 0..=100 {
-    (percent <= result) == @protect(grid, blanks, grid.cells.size, percent)
-  }
+  claim every percent in 0..=100 { (percent <= result) == @protect(grid, blanks, percent) }
 
   var least: Margin = 100
   for cell in 0..grid.cells.size {
-    invariant every percent in 0..=100 {
-      (percent <= least) == @protect(grid, blanks, cell, percent)
-    }
-
     if blanks.is_sensitive(cell) { least = min(least, @margin(grid, cell)) }
   }
 

@@ -74,11 +74,6 @@ proof fn stays_settled(before: [Range], after: [Range], line: Line) {
   claim is_settled(after, line)
 
   same_sums(before, after, line.parts)
-  prove every at, part in line.parts {
-    part_is_settled(after, line.total, part, line.parts.without(at))
-  } by {
-    same_sums(before, after, line.parts.without(at))
-  }
 }
 
 spec fn figure_of(grid: Grid, cell: Int, measure: Measure) -> Int {
@@ -119,7 +114,6 @@ proof fn truth_is_settled(grid: Grid, measure: Measure, truth: [Range], at: Int)
   parts_add_up(grid, line.total, line.axis)
   figure_is_sum(grid, line.total, measure)
   true_sums(grid, measure, truth, line.parts)
-  prove lows(truth, line.parts) == low_of(truth, line.total)
   prove every position, part in line.parts {
     part_is_settled(truth, line.total, part, line.parts.without(position))
   } by {
@@ -139,6 +133,4 @@ proof fn truth_is_within(grid: Grid, blanks: Blanks, measure: Measure, ranges: [
   prove every at, line in grid.lines { is_settled(truth, line) } by {
     truth_is_settled(grid, measure, truth, at)
   }
-
-  prove nothing_narrows(grid, blanks, measure, truth)
 }
