@@ -32,6 +32,7 @@ All three files are UTF-8 CSV with a header. Columns may come in any order, and 
 | public/jobs.csv, public/wages.csv | a row for each industry and a column for each region |
 | public/cells.csv | a row for each cell that has reports, with its names, its parents and both figures |
 | private/blanks.csv | each hidden cell's true figures, and why it's hidden. Only its owner can read it |
+| private/ranges.csv | with `--protection`, the same cells' ranges and margins in the final tables. It's just as private |
 
 The exit code is 1 for a mistake in a file, 2 for a wrong option or a file that can't be read, and 3
 if the folder can't be made, as when it already exists. If only the closing summary can't be printed,
@@ -47,15 +48,44 @@ it's 101, or 141 for a closed pipe, and the folder is complete.
 | chain_of_sums | Another blank could be worked out from several totals together. |
 | exposed_company | Several totals together would leave only cells that one company has to itself. |
 | inside_knowledge | A company could work out another's sensitive cell from the cells that it has to itself. |
+| narrow_range | A reader could estimate a sensitive cell too closely (`--protection PERCENT`). |
 
-The last five prefer cells with few jobs, though they don't search for the least that could be
-hidden. A reader can still narrow a blank to a range, and several totals together may give a sum of
-blanks that one company dominates. NOTES.md has examples. Each run stands alone, so don't publish two
-from the same reports with different thresholds or groupings.
+The first two make a cell *sensitive*. The rest prefer cells with few jobs, though they don't search
+for the least that could be hidden. Several totals together may still give a sum of blanks that one
+company dominates, as NOTES.md describes. Each run stands alone, so don't publish two from the same
+reports with different thresholds, protection or groupings.
 
 300,000 reports in 2,000 industries and 80 counties take about a second. Five million in 3,000
 counties take about 45 seconds and 4 GB. Put a long list of codes under subtotals: if a total has
 40,000 direct parts, and half of them are needed as covers, it takes about 10 seconds by itself.
+
+## Ranges and margins
+No figure is negative, so the published totals put every blank in a range, which may be narrow.
+`--protection PERCENT`, from 0 to 100, hides more cells until every sensitive cell has at least that
+margin. It only adds blanks, and may hide totals, even the overall one. With 0 it just lists the ranges.
+
+Jobs and wages are each worked out from the public tables alone. A blank starts with a low of 0 and no
+high, and any other cell is known. These steps are repeated for every total and its direct parts, by
+industry and by region, until nothing narrows:
+- The total is at least the sum of its parts' lows, and at most the sum of their highs.
+- A part is at least the total's low less the other parts' highs, and at most the total's high less the
+  other parts' lows.
+
+A blank's *margin* is the largest whole percent, up to 100, by which its range reaches both below and
+above its true figure, in both jobs and wages. So 1,000 in 950 to 1,300 has a margin of 5. A figure of 0
+needs no room, and having no high is room enough above. In ranges.csv, a missing high is empty:
+
+    industry,region,sensitive,jobs_low,jobs,jobs_high,wages_low,wages,wages_high,margin
+    mills,ash,yes,950,1000,1300,950000.00,1000000.00,1300000.00,5
+
+The summary gains a line, with the blanks that were added and the least margin of any sensitive cell:
+
+    ranges: 2 more hidden, narrowest margin 25%
+
+**A reader who combines several totals at once, or knows their own figures, may narrow a range
+further.**
+
+At 15%, 300,000 reports take about 3 seconds in 80 counties, and about 25 in 3,000.
 
 ## What's proved, and what's tested
 These are proved for any reports, from the point where they've been read to the text of the three
@@ -80,19 +110,29 @@ public tables. The numbers are those of the rules in NOTES.md.
    - A count of employers, or a dominant company and its share, is right and breaks a threshold.
    - An exposed_remainder is inside a published total, whose remainder on that axis had that risk.
    - A lone_blank is in the sum that it names, where the cell that it protects was the only blank.
-   - Of the last three reasons, it's only proved that the cell that they protect is a blank. For an
-     exposed_company or an inside_knowledge, that's checked on each run.
+   - Of the last four reasons, it's only proved that the cell that they protect is a blank, and for a
+     narrow_range a sensitive one. Except for a chain_of_sums, that's checked on each run.
+
+With `--protection`, all of that holds too, and so do these:
+- Each blank of the run without it stays, for the same reason, and 0 adds none.
+- Every range contains the true figure, and is the widest that no step narrows, which is where the steps
+  end. Each margin, and the narrowest, is exact. Writing them out is only tested.
+- No sensitive cell's margin is below the percent. That's checked on each run, and if one were, the run
+  would stop before writing anything.
 
 It isn't proved that a run finishes. These are only tested:
 - **Rule 8, on the cells that a company has to itself.** On random surveys, a model tries each company
   with its own algebra.
 - **The choice of covers, and the text of blanks.csv.** On random surveys, a slow model chooses the
-  covers again and has to give the same rows, word for word. For the last three reasons it checks
+  covers again and has to give the same rows, word for word. For chains and rule 8 it checks
   instead that the danger was real, that each cover is needed for it, and that cells smaller than the
   largest cover wouldn't have done.
+- **The covers for narrow ranges, and the text of ranges.csv.** On random surveys and percents, another
+  slow model has to choose the same covers, find their explanations true, and give the same ranges.csv.
 - **Reading the files and options, and saving each table under its name.** Another model checks the
   rules against the files of a whole run. Its surveys mix up spellings and the order of the codes, and
   some are built around a chain of sums.
 - **A real size.** test/large.py checks rules 1 to 6 on 300,000 reports, rule 8 for pairs of blanks,
   that each blank is listed, and that the covers stay within 5% of what they take today.
+  test/large_protected.py does the same at 15%, and works out every range again.
 - **Crashes and simultaneous runs,** in simulation. The folder appears whole or not at all.
