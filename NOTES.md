@@ -43,7 +43,7 @@ None.
   `--protection`, covers for narrow ranges come next, and then those for any chains that they make.
 - To widen ranges, all the cells that would be published are held back, and then let out from the
   largest to the smallest, by jobs and then wages, and a total before its parts. One stays hidden only
-  if it would leave a margin too small. So many small cells are hidden sooner than one large one.
+  if it would leave a margin too small. Several small cells are preferred to one large one.
 - An explanation describes the tables as they stood when its cell was chosen. A total that it names,
   or more of that total's parts, may have been hidden afterward. A narrow_range gives the range that
   the sensitive cell has without the option. If the cover is needed for several, it names one.
