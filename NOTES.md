@@ -1,7 +1,10 @@
 # Notes
 
 ## Open questions
-None.
+- Is it right that a hidden total has no row in combined.csv? The ticket asks for a row wherever a total
+  has hidden parts. But that row plus the published parts is the total itself, which may be one
+  company's own figures, so it would break rules 1, 4, 6 and 8. Those rows are left out, and the summary
+  doesn't count them. Listing them with empty jobs and wages would be just as safe.
 
 ## Rules that must always hold
 1. A cell with too few employers, or one dominant employer, is never published. Branches of the same
@@ -18,6 +21,9 @@ None.
 9. With `--protection`, no sensitive cell's margin in the final tables is below the percent. The option
    only adds blanks, and rules 1 to 8 hold with those too.
 10. Every range in ranges.csv contains the true figure, and is exactly what README.md's steps give.
+11. Every figure in combined.csv is the exact total of the reports in the parts that it stands for. Only
+    a published total has rows there, so each figure is one that a reader could get by subtracting.
+12. `--combined` changes no other file, so the same cells are hidden with it as without it.
 
 ## Other rules
 - A company is whatever the reports' `company` column says. Nothing links a subsidiary to its owner, so
