@@ -1,6 +1,7 @@
 // The private account of every blank, as CSV. It holds hidden figures and companies' names.
 import csv
 import ./blanks { Blanks, Reason }
+import ./combined { Combined }
 import ./figures { Measure }
 import ./grid { Grid }
 import ./ranges { Range, Ranges }
@@ -117,4 +118,9 @@ pub fn summary(blanks: Blanks) -> Text {
 
 pub fn range_summary(grid: Grid, blanks: Blanks, ranges: Ranges, added: Int) -> Text {
   "ranges: {added} more hidden, narrowest margin {ranges.narrowest_margin(grid, blanks)}%"
+}
+
+pub fn combined_summary(sums: [Combined]) -> Text {
+  by_industry = sums.count(sum => sum.axis == :industry)
+  "combined: {by_industry} by industry, {sums.size - by_industry} by region"
 }

@@ -1,4 +1,5 @@
 // Defines, for claims, all that's in the public tables. Don't share any of it with tables.stet.
+import ./combined { Combined }
 import ./figures { Measure }
 import ./hierarchy { Hierarchy }
 import ./release { Release }
@@ -54,4 +55,25 @@ pub spec fn list_row(release: Release, place: Place) -> Row {
 
 pub spec fn cell_list(release: Release) -> List<Row> {
   [list_header()] + release.entries.keys().map(place => list_row(release, place))
+}
+
+pub spec fn combined_row(release: Release, sum: Combined) -> Row {
+  industry = release.industries.nodes.get(sum.total.industry) else return Row { cells: [] }
+  region = release.regions.nodes.get(sum.total.region) else return Row { cells: [] }
+  Row {
+    cells: [
+      industry.code,
+      region.code,
+      if sum.axis == :industry { "industry" } else { "region" },
+      signed_decimal(sum.hidden_parts),
+      Measure.jobs.numeral(sum.figures.jobs),
+      Measure.wages.numeral(sum.figures.wages),
+    ],
+  }
+}
+
+pub spec fn combined_list(release: Release) -> List<Row> {
+  sums = release.combined else return []
+  [Row { cells: ["industry", "region", "by", "hidden_parts", "jobs", "wages"] }]
+    + sums.map(sum => combined_row(release, sum))
 }

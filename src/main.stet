@@ -26,6 +26,7 @@ data Options {
   min_employers: sensitivity.EmployerCount = 3,  // hide a cell with fewer employers than this
   max_share: sensitivity.Percent = 80,  // hide a cell if one employer has more than this share
   protection: Margin?,  // keep a reader's range for a sensitive cell this wide on both sides
+  combined: Bool,  // also list what the hidden parts of each published total come to together
 }
 
 Options is cli.Cli {
@@ -64,6 +65,10 @@ fn save(folder: Path, release: Release, explanation: Str, range_list: Text?) {
     }
 
     tree.add_file("public/cells.csv", fill: add => add(tables.cell_list(release)))
+    if tables.combined_list(release) is some(text) {
+      tree.add_file("public/combined.csv", fill: add => add(text))
+    }
+
     tree.add_folder("private", mode: 0o700)
     tree.add_file("private/blanks.csv", mode: 0o600, fill: add => add(explanation))
     if range_list is some(text) {
@@ -85,7 +90,8 @@ fn run(options: Options) {
 
   explanation = explanations.blank_list(grid, rules, blanks)
   range_list = found.map(ranges => explanations.range_list(grid, blanks, ranges))
-  save(options.out.path(), Release.of(grid, rules, blanks), explanation, range_list) catch e {
+  release = Release.of(grid, rules, blanks, has_combined: options.combined)
+  save(options.out.path(), release, explanation, range_list) catch e {
     fail Failure.write_failed("{options.out.text()}: {e.text()}")
   }
 
@@ -93,6 +99,8 @@ fn run(options: Options) {
   if found is some(ranges) {
     Console.print(explanations.range_summary(grid, blanks, ranges, blanks.count() - hidden_before))
   }
+
+  if release.combined is some(sums) { Console.print(explanations.combined_summary(sums)) }
 }
 
 // Prints the message on standard error, with any control characters escaped, and returns the code.

@@ -47,6 +47,7 @@ test "a run writes three public tables and the private list" with scenarios {
       """
     expect read_file("out/private/blanks.csv")?.lines().size == 3
     expect read_file("out/private/ranges.csv") is none
+    expect read_file("out/public/combined.csv") is none
   })
 }
 
@@ -86,7 +87,9 @@ test "an earlier release is never replaced" with scenarios {
 }
 
 test "whatever fails, there's a whole release or none" with scenarios {
-  with_tool(() => check_all_or_nothing(each(command, "{command} --protection 100")))
+  with_tool(
+    () => check_all_or_nothing(each(command, "{command} --protection 100", "{command} --combined"))
+  )
 }
 
 test "two runs at once don't mix their tables" with scenarios {
@@ -159,14 +162,18 @@ test "a margin that's too small is widened" with scenarios {
   })
 }
 
+fn write_four_industries() {
+  write_survey("all, mills,all farms,all shops,all clinics,all", "state,", [
+    "mills,state 100,1000.00",
+    "farms,state 20,166.67 20,166.66 20,166.66",
+    "shops,state 24,100.00 23,100.00 23,100.00",
+    "clinics,state 1668,30000.00 1666,30000.00 1666,30000.00",
+  ])
+}
+
 test "wages need a margin of their own" with scenarios {
   with_tool(() => {
-    write_survey("all, mills,all farms,all shops,all clinics,all", "state,", [
-      "mills,state 100,1000.00",
-      "farms,state 20,166.67 20,166.66 20,166.66",
-      "shops,state 24,100.00 23,100.00 23,100.00",
-      "clinics,state 1668,30000.00 1666,30000.00 1666,30000.00",
-    ])
+    write_four_industries()
     expect run_protected(50) == summary(
       "5 cells with reports: 2 published, 1 sensitive, 2",
       "1 more hidden, narrowest margin 79%",
@@ -210,12 +217,16 @@ test "ranges are followed through hidden totals" with scenarios {
   })
 }
 
+fn write_nothing_sensitive() {
+  write_survey("all, mills,all farms,all", "state,", [
+    "mills,state 30,30000.00 30,30000.00 30,30000.00",
+    "farms,state 10,10000.00 10,10000.00 10,10000.00",
+  ])
+}
+
 test "with no sensitive cell, the narrowest margin is 100%" with scenarios {
   with_tool(() => {
-    write_survey("all, mills,all farms,all", "state,", [
-      "mills,state 30,30000.00 30,30000.00 30,30000.00",
-      "farms,state 10,10000.00 10,10000.00 10,10000.00",
-    ])
+    write_nothing_sensitive()
     expect run_protected(100) == summary(
       "3 cells with reports: 3 published, 0 sensitive, 0",
       "0 more hidden, narrowest margin 100%",
@@ -230,6 +241,137 @@ test "the protection is a whole number from 0 to 100" with scenarios {
       run_command("{command} --protection {each("101", "-1", "1.5", "15%", "1e1", "ten", "")}")
     expect result.exit_code == 2 and result.stdout == "" and result.stderr.contains("protection")
     expect read_file("out/public/jobs.csv") is none
+  })
+}
+
+// Runs the command with --combined, and checks the lines that it prints and the rows of the table.
+fn check_combined(printed: [Text], rows: [Text], option: Str = "") {
+  expect run_command("{command} --combined {option}")
+    == CommandResult { stdout: printed.map(line => "{line}\n").join("") }
+  expect read_file("out/public/combined.csv")
+    == "industry,region,by,hidden_parts,jobs,wages\n" + rows.map(row => "{row}\n").join("")
+}
+
+test "hidden parts are combined by industry and by region" with scenarios {
+  with_tool(() => {
+    write_survey(
+      "all, goods,all farms,goods mills,goods services,all cafes,services shops,services",
+      "state, ash,state birch,state cedar,state",
+      [
+        "mills,ash 85,1113500",
+        "farms,ash 14,113400 9,74115 12,100440",
+        "farms,birch 8,64800 11,90585 6,50220",
+        "farms,cedar 31,251100 24,197640 27,225990",
+        "mills,birch 19,235600 22,275770 15,190050",
+        "mills,cedar 44,545600 38,476330 51,646170",
+        "cafes,ash 7,37100 9,48915 5,27850",
+        "cafes,birch 6,31800 4,21740 8,44560",
+        "shops,ash 25,172500 18,126630 33,236610",
+        "shops,birch 12,82800 21,147735 16,114720",
+        "shops,cedar 17,117300 13,91455 22,157740",
+      ],
+    )
+    cells = "27 cells with reports: 23 published, 1 sensitive, 3 hidden to protect those"
+    expect run_command("{command}2") == CommandResult { stdout: "{cells}\n" }
+    check_combined(
+      [cells, "combined: 2 by industry, 2 by region"],
+      [
+        "goods,ash,industry,2,120,1401455.00",
+        "goods,birch,industry,2,81,907025.00",
+        "farms,state,region,2,60,493560.00",
+        "mills,state,region,2,141,1814920.00",
+      ],
+    )
+  })
+}
+
+test "the parts that --protection hides are combined too" with scenarios {
+  with_tool(() => {
+    write_three_counties()
+    check_combined(
+      [
+        "12 cells with reports: 6 published, 1 sensitive, 5 hidden to protect those",
+        "ranges: 2 more hidden, narrowest margin 25%",
+        "combined: 3 by industry, 2 by region",
+      ],
+      [
+        "all,ash,industry,2,1300,1300000.00",
+        "all,birch,industry,2,350,350000.00",
+        "all,cedar,industry,2,600,600000.00",
+        "mills,state,region,3,1700,1700000.00",
+        "farms,state,region,3,550,550000.00",
+      ],
+      option: "--protection 6",
+    )
+  })
+}
+
+test "published parts aren't combined" with scenarios {
+  with_tool(() => {
+    write_four_industries()
+    check_combined(
+      [
+        "5 cells with reports: 3 published, 1 sensitive, 1 hidden to protect those",
+        "combined: 1 by industry, 0 by region",
+      ],
+      ["all,state,industry,2,160,1499.99"],
+    )
+  })
+}
+
+test "a part with no reports isn't counted as hidden" with scenarios {
+  with_tool(() => {
+    write_survey(
+      "all,",
+      "state, north,state ash,north birch,north cedar,north dune,north "
+        + "south,state elm,south fir,south",
+      [
+        "all,ash 40,40000.00",
+        "all,birch 10,10000.00 10,10000.00 10,10000.00",
+        "all,cedar 100,100000.00 100,100000.00 100,100000.00",
+        "all,elm 20,20000.00",
+        "all,fir 20,20000.00 20,20000.00 20,20000.00",
+      ],
+    )
+    check_combined(
+      [
+        "8 cells with reports: 4 published, 2 sensitive, 2 hidden to protect those",
+        "combined: 0 by industry, 2 by region",
+      ],
+      ["all,north,region,2,70,70000.00", "all,south,region,2,80,80000.00"],
+    )
+  })
+}
+
+test "with nothing hidden, combined.csv has only its header" with scenarios {
+  with_tool(() => {
+    write_nothing_sensitive()
+    check_combined(
+      [
+        "3 cells with reports: 3 published, 0 sensitive, 0 hidden to protect those",
+        "combined: 0 by industry, 0 by region",
+      ],
+      [],
+    )
+  })
+}
+
+// A row for goods would be the one mill's own figures. One for services, which is hidden only as a
+// cover, would give the mill's figures when it's subtracted from the row for all.
+test "a hidden total's parts aren't combined, since that would give it away" with scenarios {
+  with_tool(() => {
+    write_survey(
+      "all, goods,all mills,goods services,all cafes,services shops,services",
+      "state,",
+      ["mills,state 100,100", "cafes,state 5,5 5,5 5,5", "shops,state 6,6 6,6 6,6"],
+    )
+    check_combined(
+      [
+        "6 cells with reports: 1 published, 2 sensitive, 3 hidden to protect those",
+        "combined: 1 by industry, 0 by region",
+      ],
+      ["all,state,industry,2,133,133.00"],
+    )
   })
 }
 

@@ -1,6 +1,7 @@
 // All that the public may know. The public tables are written from a Release and nothing else, so
 // they can't disagree about a cell, show a hidden figure or say why it's hidden.
 import ./blanks { Blanks }
+import ./combined { Combined }
 import ./figures { Amount, Figures, Measure }
 import ./grid { Axis, Grid, parts_of }
 import ./hierarchy { Hierarchy }
@@ -15,6 +16,7 @@ pub type Release {
   pub readonly industries: Hierarchy,
   pub readonly regions: Hierarchy,
   pub readonly entries: Map<Place, Entry>,
+  pub readonly combined: List<Combined>?,  // none unless it was asked for
 }
 
 spec fn Release.hides(self, cells: [Cell], at: Int) -> Bool {
@@ -38,7 +40,7 @@ fn entries_of(cells: [Cell], blanks: Blanks) -> Map<Place, Entry> {
   entries
 }
 
-pub fn Release.of(grid: Grid, rules: Rules, blanks: Blanks) -> Release {
+pub fn Release.of(grid: Grid, rules: Rules, blanks: Blanks, has_combined: Bool = false) -> Release {
   proved require suppression.protects(grid, rules, blanks)
 
   claim result.industries.nodes == grid.survey.industries.nodes
@@ -87,7 +89,12 @@ pub fn Release.of(grid: Grid, rules: Rules, blanks: Blanks) -> Release {
   }
 
   entries = entries_of(grid.cells, blanks)
-  Release { industries: grid.survey.industries, regions: grid.survey.regions, entries }
+  Release {
+    industries: grid.survey.industries,
+    regions: grid.survey.regions,
+    entries,
+    combined: if has_combined { combined.sums(grid, blanks) } else { none },
+  }
 }
 
 // Returns none if the cell is hidden.

@@ -1,4 +1,5 @@
 // The public tables, as CSV.
+import ./combined { Combined }
 import ./figures { Measure }
 import ./hierarchy { Hierarchy }
 import ./layout
@@ -84,4 +85,34 @@ pub fn cell_list(release: Release) -> Text {
   }
 
   out.into_text(proof_only(layout.cell_list(release)))
+}
+
+fn combined_row(release: Release, sum: Combined) -> List<Text> {
+  claim result.size > 0 and layout.combined_row(release, sum).is_spelled_by(result)
+
+  [
+    release.industries.nodes[sum.total.industry].code,
+    release.regions.nodes[sum.total.region].code,
+    sum.axis.name,
+    "{sum.hidden_parts}",
+    Measure.jobs.format(sum.figures.jobs),
+    Measure.wages.format(sum.figures.wages),
+  ]
+}
+
+// The "not shown separately" lines, if the release has them.
+pub fn combined_list(release: Release) -> Text? {
+  claim (result is none) == (release.combined is none)
+  claim if result is some(text) { sheet.reads_as(text, layout.combined_list(release)) }
+
+  sums = try release.combined
+  var out = Sheet()
+  out.add(["industry", "region", "by", "hidden_parts", "jobs", "wages"])
+  for at, sum in sums {
+    invariant out.has(layout.combined_list(release)[..1 + at])
+
+    out.add(combined_row(release, sum))
+  }
+
+  out.into_text(proof_only(layout.combined_list(release)))
 }

@@ -40,6 +40,17 @@ test "the list marks every hidden cell alike" {
     """
 }
 
+test "a total with hidden parts both ways has a row by industry, and then one by region" {
+  grid = samples.flat_grid(["10@A -", "- 20"])
+  blanks = suppression.choose_blanks(grid, samples.rules)
+  expect combined_list(Release.of(grid, samples.rules, blanks, has_combined: true)) == """
+    industry,region,by,hidden_parts,jobs,wages
+    all,state,industry,2,30,30.00
+    all,state,region,2,30,30.00
+
+    """
+}
+
 test "a name can't shift a figure into another column, or run as a formula" {
   industries = hierarchy.parse("code,parent,name\n=1+1,,\"Odds, \"\"ends\"\"\nand more\"\n")
   regions = hierarchy.parse("code,parent,name\n@home,,-cmd\n")

@@ -29,6 +29,16 @@ ls -l release/public/jobs.csv | grep -q '^-rw-r--r--'
 publish protected --protection 15
 ls -l protected/private/ranges.csv | grep -q '^-rw-------'
 
+publish combined --combined
+diff - combined/public/combined.csv <<'END'
+industry,region,by,hidden_parts,jobs,wages
+goods,ash,industry,2,120,1401455.00
+goods,birch,industry,2,81,907025.00
+farms,state,region,2,60,493560.00
+mills,state,region,2,141,1814920.00
+END
+ls -l combined/public/combined.csv | grep -q '^-rw-r--r--'
+
 code=0
 publish release || code=$?
 [ "$code" = 3 ]
