@@ -2,6 +2,7 @@
 import server/scenarios {
   CommandResult, check_all_or_nothing, check_concurrent, read_file, run_command, write_file,
 }
+import ./combined_model
 import ./cover_model
 import ./model { World }
 import ./range_model
@@ -457,6 +458,24 @@ test "every rule holds of a random survey with any protection" (seed: u32, perce
 test "every rule holds of a survey that has such a range" with scenarios {
   with_tool(() => {
     expect check_protected_run(World.random(145), 40).any(row => row.contains("or more"))
+  })
+}
+
+test "--combined adds the right table to a random survey's files, and changes no other" (
+  seed: u32,
+  protection: Margin?,
+) with scenarios {
+  set_time_limit(120s)
+  world = each(World.random(seed), World.bridged(seed), World.branched(seed)).untidy(seed)
+  option = if protection is some(percent) { "--protection {percent}" } else { "" }
+  with_tool(() => {
+    plain = run_on(world, world.report_rows(), "plain", option)
+    printed = run_on(world, world.report_rows(), "out", "--combined {option}")
+    expect four_files("out") == four_files("plain")
+    expect read_file("out/private/ranges.csv") == read_file("plain/private/ranges.csv")
+    last_line =
+      combined_model.check(world, written("out", "public/cells"), written("out", "public/combined"))
+    expect printed == plain + last_line
   })
 }
 
