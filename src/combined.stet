@@ -1,20 +1,74 @@
 // What the hidden parts of each published total come to together.
+part proofs/combined
+
 import ./blanks { Blanks }
-import ./figures { Figures }
-import ./grid { Axis, Grid }
+import ./figures { Figures, Measure }
+import ./grid { Axis, Grid, parts_add_up }
+import ./remainders
+import ./reports { sum_of }
+import ./sensitivity { Rules }
 import ./totals { Place }
 
 // The hidden direct parts of `total` along one axis: how many there are, and their sums.
 pub data Combined { total: Place, axis: Axis, hidden_parts: Size, figures: Figures }
 
+spec fn blanks_in(grid: Grid, blanks: Blanks, total: Int, axis: Axis) -> [Int] {
+  grid.parts(total, axis).filter(part => blanks.hides(part))
+}
+
+spec fn needs_sum(grid: Grid, blanks: Blanks, total: Int, axis: Axis) -> Bool {
+  not blanks.hides(total) and blanks_in(grid, blanks, total, axis).size > 0
+}
+
+// Rule 11 of NOTES.md, for the total at this position.
+spec fn Combined.is_right(self, grid: Grid, blanks: Blanks, total: Int) -> Bool {
+  cell = grid.cells.get(total) else return false
+  hidden = blanks_in(grid, blanks, total, @axis)
+  @total == cell.place
+    and needs_sum(grid, blanks, total, @axis)
+    and @hidden_parts == hidden.size
+    and every measure: Measure {
+      @figures.get(measure) == sum_of(grid.survey.reports, grid.members_of_all(hidden), measure)
+    }
+}
+
+spec fn Combined.is_before(self, total: Place, axis: Axis) -> Bool {
+  @total.is_before(total) or (@total == total and @axis == :industry and axis == :region)
+}
+
+// These are all the sums for the first `count` cells, in order, and each is right.
+pub spec fn are_right(sums: [Combined], grid: Grid, blanks: Blanks, count: Int) -> Bool {
+  opaque
+  each_is_right = every sum in sums {
+    any total in 0..count { sum.is_right(grid, blanks, total) }
+  }
+
+  none_is_missing = every total in 0..count, axis: Axis {
+    if needs_sum(grid, blanks, total, axis) {
+      any sum in sums { sum.axis == axis and sum.is_right(grid, blanks, total) }
+    }
+  }
+
+  in_order = every i in 0..sums.size, j in 0..i { sums[j].is_before(sums[i].total, sums[i].axis) }
+  each_is_right and none_is_missing and in_order
+}
+
 fn combine(grid: Grid, blanks: Blanks, total: Size, axis: Axis) -> Combined? {
+  proved require blanks.reasons.size == grid.cells.size
+  claim (result is not none) == needs_sum(grid, blanks, total, axis)
+  claim if result is some(sum) { sum.axis == axis and sum.is_right(grid, blanks, total) }
+
   // Adding its published parts to this sum would give a hidden total away.
   if blanks.has(total) { return none }
 
   line = try grid.split(total, axis)
   hidden = line.parts.filter(part => blanks.has(part))
+  proof filter_same(line.parts, part => blanks.has(part), part => blanks.hides(part))
+  prove hidden == blanks_in(grid, blanks, total, axis)
   if hidden.is_empty() { return none }
 
+  proof cells_add_up(grid, hidden, :jobs)
+  proof cells_add_up(grid, hidden, :wages)
   figures = Figures {
     jobs: hidden.sum(part => grid.cells[part].figures.jobs),
     wages: hidden.sum(part => grid.cells[part].figures.wages),
@@ -25,12 +79,55 @@ fn combine(grid: Grid, blanks: Blanks, total: Size, axis: Axis) -> Combined? {
 
 // They're in the order of their totals, and by industry before region.
 pub fn sums(grid: Grid, blanks: Blanks) -> List<Combined> {
+  proved require blanks.reasons.size == grid.cells.size
+  claim are_right(result, grid, blanks, grid.cells.size)
+
   var found = List<Combined>()
   for total in 0..grid.cells.size {
+    invariant are_right(found, grid, blanks, total)
+
     for axis in Axis.all {
       if combine(grid, blanks, total, axis) is some(sum) { found.push(sum) }
     }
   }
 
   found
+}
+
+spec fn amount(grid: Grid, cell: Int, measure: Measure) -> Int {
+  if grid.cells.get(cell) is some(found) { found.figures.get(measure) } else { 0 }
+}
+
+// A sum is a published total less its published parts. So it gives no blank away, and narrows no
+// range, that the other tables don't.
+pub proof fn tells_nothing_new(
+  sum: Combined,
+  grid: Grid,
+  blanks: Blanks,
+  total: Int,
+  measure: Measure,
+) {
+  require sum.is_right(grid, blanks, total)
+
+  spec published = grid.parts(total, sum.axis).filter(part => not blanks.hides(part))
+  claim not blanks.hides(total)
+  claim sum.figures.get(measure)
+    == amount(grid, total, measure) - published.sum(part => amount(grid, part, measure))
+
+  parts = grid.parts(total, sum.axis)
+  parts_add_up(grid, total, sum.axis)
+  cell_adds_up(grid, total, measure)
+  cells_add_up(grid, parts, measure)
+  cells_add_up(grid, blanks_in(grid, blanks, total, sum.axis), measure)
+  filter_sum(parts, part => blanks.hides(part), part => amount(grid, part, measure))
+}
+
+// The reports in a sum have enough employers between them, and no dominant one.
+pub proof fn exposes_nobody(sum: Combined, grid: Grid, rules: Rules, blanks: Blanks, total: Int) {
+  require sum.is_right(grid, blanks, total), remainders.are_harmless(grid, rules, blanks)
+
+  spec hidden = blanks_in(grid, blanks, total, sum.axis)
+  claim sensitivity.is_safe(grid.survey.reports, grid.members_of_all(hidden), rules)
+
+  prove grid.members(hidden[0]).size > 0
 }

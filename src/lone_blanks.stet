@@ -1,11 +1,22 @@
 // A sum with one blank in it gives that blank away, so this hides a second cell.
 import ./blanks { Blanks }
 import ./causes
-import ./grid { Grid, Line }
+import ./grid { Axis, Grid, Line, has_line }
 
 pub spec fn is_covered(line: Line, blanks: Blanks) -> Bool {
   hidden_parts = line.parts.count(part => blanks.hides(part))
   if blanks.hides(line.total) { hidden_parts != 0 } else { hidden_parts != 1 }
+}
+
+// Each total that has parts is in a line.
+pub proof fn every_total_is_covered(grid: Grid, blanks: Blanks, total: Int, axis: Axis) {
+  require every line in grid.lines { is_covered(line, blanks) }
+
+  spec parts = grid.parts(total, axis)
+  spec hidden = parts.count(part => blanks.hides(part))
+  claim if blanks.hides(total) { parts.size == 0 or hidden > 0 } else { hidden != 1 }
+
+  prove has_line(grid.survey, grid.cells, grid.lines, total, axis)
 }
 
 // Returns the line's blank, if it has exactly one. That may be its total.

@@ -5,6 +5,7 @@ import ./combined { Combined }
 import ./figures { Amount, Figures, Measure }
 import ./grid { Axis, Grid, parts_of }
 import ./hierarchy { Hierarchy }
+import ./lone_blanks
 import ./sensitivity { Rules }
 import ./suppression
 import ./totals { Cell, Place }
@@ -86,7 +87,11 @@ pub fn Release.of(grid: Grid, rules: Rules, blanks: Blanks, has_combined: Bool =
     parts = grid.parts(at, axis)
     count_same(parts, part => result.hides(grid.cells, part), part => blanks.hides(part))
     prove result.hides(grid.cells, at) == blanks.hides(at)
+    lone_blanks.every_total_is_covered(grid, blanks, at, axis)
   }
+
+  claim (result.combined is not none) == has_combined
+  claim if result.combined is some(sums) { combined.are_right(sums, grid, blanks, grid.cells.size) }
 
   entries = entries_of(grid.cells, blanks)
   Release {
