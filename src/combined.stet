@@ -118,7 +118,6 @@ pub proof fn tells_nothing_new(
   parts_add_up(grid, total, sum.axis)
   cell_adds_up(grid, total, measure)
   cells_add_up(grid, parts, measure)
-  cells_add_up(grid, blanks_in(grid, blanks, total, sum.axis), measure)
   filter_sum(parts, part => blanks.hides(part), part => amount(grid, part, measure))
 }
 

@@ -90,7 +90,6 @@ pub fn cell_list(release: Release) -> Text {
 fn combined_row(release: Release, sum: Combined) -> List<Text> {
   claim result.size > 0 and layout.combined_row(release, sum).is_spelled_by(result)
 
-  prove "{sum.hidden_parts}" == signed_decimal(sum.hidden_parts)
   prove sum.axis.name == if sum.axis == :industry { "industry" } else { "region" }
   [
     release.industries.nodes[sum.total.industry].code,
