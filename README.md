@@ -31,6 +31,7 @@ All three files are UTF-8 CSV with a header. Columns may come in any order, and 
 |-|-|
 | public/jobs.csv, public/wages.csv | a row for each industry and a column for each region |
 | public/cells.csv | a row for each cell that has reports, with its names, its parents and both figures |
+| public/combined.csv | with `--combined`, what each published total's hidden parts come to together |
 | private/blanks.csv | each hidden cell's true figures, and why it's hidden. Only its owner can read it |
 | private/ranges.csv | with `--protection`, the same cells' ranges and margins in the final tables. It's just as private |
 
@@ -87,6 +88,27 @@ further.**
 
 At 15%, 300,000 reports take about 3 seconds in 80 counties, and about 25 in 3,000.
 
+## Hidden parts together
+`--combined` also writes public/combined.csv, with the "not shown separately" lines that make the tables
+add up. It changes no other file. For the example above, it's:
+
+    industry,region,by,hidden_parts,jobs,wages
+    goods,ash,industry,2,120,1401455.00
+    goods,birch,industry,2,81,907025.00
+    farms,state,region,2,60,493560.00
+    mills,state,region,2,141,1814920.00
+
+Each row names a published total that has hidden direct parts, by industry or by region, and gives how
+many there are and their sums. A part counts whatever it's hidden for, including `--protection`, and one
+with no reports doesn't. Rows follow the order of cells.csv. A total with hidden parts both ways has two,
+with industry first. If nothing is hidden, there's only the header.
+
+**A total that's hidden itself has no row,** since adding its published parts would give it away.
+
+The summary gains a last line, which counts the rows:
+
+    combined: 2 by industry, 2 by region
+
 ## What's proved, and what's tested
 These are proved for any reports, from the point where they've been read to the text of the three
 public tables. The numbers are those of the rules in NOTES.md.
@@ -120,6 +142,12 @@ With `--protection`, all of that holds too, and so do these:
 - No sensitive cell's margin is below the percent. That's checked on each run, and if one were, the run
   would stop before writing anything.
 
+With `--combined`, these are proved too, as far as the text of combined.csv:
+- It has one row for each published total and each way that it has hidden parts, in order, and no others.
+- Each row has the number of those parts, and the exact totals of their reports.
+- Those reports have enough employers between them, and no dominant one.
+- Each figure is a published total less its published parts, so it tells a reader nothing new.
+
 It isn't proved that a run finishes. These are only tested:
 - **Rule 8, on the cells that a company has to itself.** On random surveys, a model tries each company
   with its own algebra.
@@ -129,10 +157,13 @@ It isn't proved that a run finishes. These are only tested:
   largest cover wouldn't have done.
 - **The covers for narrow ranges, and the text of ranges.csv.** On random surveys and percents, another
   slow model has to choose the same covers, find their explanations true, and give the same ranges.csv.
+- **That `--combined` changes no other file, and its line of the summary.** Random surveys are run with and
+  without it, and a slow model has to give the same table and line.
 - **Reading the files and options, and saving each table under its name.** Another model checks the
   rules against the files of a whole run. Its surveys mix up spellings and the order of the codes, and
   some are built around a chain of sums.
 - **A real size.** test/large.py checks rules 1 to 6 on 300,000 reports, rule 8 for pairs of blanks,
   that each blank is listed, and that the covers stay within 5% of what they take today.
   test/large_protected.py does the same at 15%, and works out every range again.
+  test/large_combined.py checks rules 11 and 12 on that run.
 - **Crashes and simultaneous runs,** in simulation. The folder appears whole or not at all.
