@@ -88,6 +88,7 @@ test "an earlier release is never replaced" with scenarios {
 }
 
 test "whatever fails, there's a whole release or none" with scenarios {
+  set_time_limit(120s)
   with_tool(
     () => check_all_or_nothing(each(command, "{command} --protection 100", "{command} --combined"))
   )
