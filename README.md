@@ -110,8 +110,9 @@ The summary gains a last line, which counts the rows:
     combined: 2 by industry, 2 by region
 
 ## What's proved, and what's tested
-These are proved for any reports, from the point where they've been read to the text of the three
-public tables. The numbers are those of the rules in NOTES.md.
+These are proved for any reports, from the point where they've been read to the text of the public
+tables. The numbers are those of the rules in NOTES.md. Where something is *checked on each run*, a run
+that failed the check would stop before writing anything.
 
 1. No visible cell has too few employers or a dominant one, with a company's branches counted
    together. A cell with no reports is published as 0. Matching up the spellings of a company's name
@@ -119,34 +120,40 @@ public tables. The numbers are those of the rules in NOTES.md.
 2. No published total has exactly one hidden part, by industry or by region, and no hidden total has
    all its parts published.
 3. The hidden parts of a published total have enough employers between them, and no dominant one. So
-   does whatever is left after also subtracting the published cells below those parts, down one axis
-   and then the other.
-4. No adding and subtracting of totals gives a blank by itself, or a multiple of it. The proof leaves
-   out multiples of 2,147,483,647, the prime that the search works with. That the search has covered
-   every blank is checked on each run, and if it hadn't, the run would stop before writing anything.
+   does whatever is left after also subtracting the published cells inside those parts, all the way down
+   by industry and then by region, or the other way round.
+4. No adding and subtracting of totals gives a blank by itself, or a multiple of it (short of two billion
+   times). The covers are proved to work, and it's checked on each run that no blank was missed.
 5. Every visible number is the exact total of the reports in that cell, digit for digit. That jobs and
    wages aren't swapped throughout is only tested.
-6. Each table, read as CSV, has its headings, its figures, in cells.csv a status, and nothing else. A
-   figure is empty exactly when its cell is hidden, so the tables agree, and none says why.
-7. No cell is hidden without a reason, and each reason is true when its cell is chosen:
-   - A count of employers, or a dominant company and its share, is right and breaks a threshold.
-   - An exposed_remainder is inside a published total, whose remainder on that axis had that risk.
-   - A lone_blank is in the sum that it names, where the cell that it protects was the only blank.
-   - Of the last four reasons, it's only proved that the cell that they protect is a blank, and for a
-     narrow_range a sensitive one. Except for a chain_of_sums, that's checked on each run.
+6. A cell hidden in one table is hidden in all of them, and none says why. They hold only headings,
+   figures and, in cells.csv, the word "hidden" or "published".
+7. Every blank has a reason. These reasons are proved true at the moment that the cell is hidden:
+   - too_few_employers and dominant_employer: the count, or the company and its share, is right and
+     breaks a threshold.
+   - exposed_remainder: the cell is inside the total that it names, and what was left of that total
+     broke a threshold.
+   - lone_blank: the cell is in the sum that it names, where the cell that it protects was the only blank.
+
+   **That the other four reasons are true is only tested,** so the proofs don't rule out needless blanks.
 
 With `--protection`, all of that holds too, and so do these:
 - Each blank of the run without it stays, for the same reason, and 0 adds none.
-- Every range contains the true figure, and is the widest that no step narrows, which is where the steps
-  end. Each margin, and the narrowest, is exact. Writing them out is only tested.
-- No sensitive cell's margin is below the percent. That's checked on each run, and if one were, the run
-  would stop before writing anything.
+- Every range contains the true figure, and is exactly what the steps under "Ranges and margins" give.
+  Each margin, and the narrowest, is exact. Writing them out is only tested.
+- No sensitive cell's margin is below the percent. That's checked on each run.
 
-With `--combined`, these are proved too, as far as the text of combined.csv:
-- It has one row for each published total and each way that it has hidden parts, in order, and no others.
+With `--combined`, these are proved of combined.csv:
+- A published total has one row if it has hidden parts by industry, and one if it has them by region.
+  The rows are in order, and there are no others.
 - Each row has the number of those parts, and the exact totals of their reports.
 - Those reports have enough employers between them, and no dominant one.
 - Each figure is a published total less its published parts, so it tells a reader nothing new.
+
+**A reader may still learn a company's figures,** even with `--protection`. REVIEWS.md has examples.
+- Several totals together can give the sum of a few blanks, and one company may have most or even all of
+  the jobs in it.
+- If such a sum is 0, so is each blank in it. Subtraction may then give a sensitive cell exactly.
 
 It isn't proved that a run finishes. These are only tested:
 - **Rule 8, on the cells that a company has to itself.** On random surveys, a model tries each company
