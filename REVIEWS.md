@@ -79,3 +79,95 @@ given. A letter by itself is that row's or column's published total.
 Each item in README.md was read against its claims. Item 7 began by calling every reason true, which is
 proved for four of the eight, and now says so. The list now ends with the gaps in 1 to 3 above. The other
 items match their claims, and some were reworded to be plainer.
+
+## 2027-01-08, a second review, at a4ecc3b
+Two more bugs: one of memory, and one of needless blanks. No wrong figure was found. The code hasn't changed
+since the review above, so its bug is still open.
+
+### Bug 1: a post office in every town makes a 10 MB survey run out of memory
+There are 10 industries, and the towns are in one list. One company is alone in the first industry, with a
+branch in every town. Each town has ten other employers. Make it with this script, as in
+`python3 towns.py 10000 Post`, and run with default options. **Watch the memory at the larger sizes.**
+
+    import random, sys
+    towns, name = int(sys.argv[1]), sys.argv[2]
+    for file, size in ("industries.csv", 10), ("regions.csv", towns):
+        rows = [f"{n},all,x" for n in range(size)]
+        print("code,parent,name", "all,,x", *rows, sep="\n", file=open(file, "w"))
+    random.seed(1)
+    with open("reports.csv", "w") as out:
+        print("establishment,company,industry,region,jobs,wages", file=out)
+        for n in range(11 * towns):
+            company, trade = (n, random.randint(1, 9)) if n % 11 else (name.format(n), 0)
+            jobs = random.randint(1, 50)
+            print(n, company, trade, n // 11, jobs, 9000 * jobs, sep=",", file=out)
+
+| Towns | Reports | One company (`Post`) | A company for each office (`'Post{}'`) |
+|-|-|-|-|
+| 3,000 | 33,000 | 0.9 s, 0.3 GB | 0.1 s, 0.02 GB |
+| 10,000 | 110,000 | 8.6 s, **3.7 GB** | 0.4 s, 0.07 GB |
+| 20,000 | 220,000 | **stopped at 12 GB** | 1.0 s, 0.12 GB |
+| 30,000 | 330,000 | **stopped at 12 GB, after 5 s** | 1.8 s, 0.18 GB |
+
+Each is one run, by itself. Four other seeds took 3.2 to 3.7 GB at 10,000 towns. Memory grows as the square
+of the towns, so 30,000 would need about 33 GB. A similar survey of that size, left to run beside other
+jobs with 23 GB in all, died of signal 9 with no message.
+
+The right answer is the tables, in a few hundred MB. README.md gives 4 GB for five million reports, and
+warns only that a list of 40,000 codes may take 10 seconds. The same survey of 10,000 towns takes 0.07 GB
+if the post offices are in the last industry. Putting 30,000 towns under 50 states helps too, at 0.7 GB,
+though nesting is what brings on the bug in the review above.
+
+### Bug 2: a company's other branches get 16 cells hidden, where NOTES.md says one
+There's one industry, and a state with 22 towns. Wages are 100 a job, and the options are the defaults.
+
+| Town | Reports | Jobs |
+|-|-|-|
+| a | Acme alone | 1,000 |
+| b | three other employers, with 100 each | 300 |
+| 20 more | in each, Acme with 195, and three other employers with 22, 22 and 21 | 260 each |
+
+The right answer is to hide a and b. NOTES.md says that a remainder is covered by the smallest cell that's
+large enough alone, and only failing that by several small ones. With b, Acme has 1,000 of 1,300 jobs, or
+77%. No other town is enough alone, since Acme would have 1,195 of 1,260.
+
+The program publishes b, and hides **16 of the other towns, with 4,160 jobs,** as exposed_remainder. If Acme
+has just half of each of those towns, it hides three. If those branches are another company's, one is enough.
+
+### For the owner to decide
+Each of these was seen, and none is in the review above. Wages are 100 a job in the cases built by hand.
+
+1. **The choice of cover gives a large employer away, to within a few percent.** The cover is the smallest
+   cell that brings its share down to 80%, so it has about 80% of the hidden sum, which combined.csv prints.
+   - Take one industry, with Acme alone in a town with 1,000 jobs, and towns of three even employers with
+     100, 200, 240, 255, 260, 400 and 900. Acme's town and the 255 are hidden. At `--protection 15`,
+     ranges.csv says 0 to 1,255, with a margin of 25%. But a reader who knows that Acme is alone there can
+     try each split of the 1,255, and only 996 to 1,004 give the same table.
+   - In 80 random surveys of 20 industries and 80 counties, one large plant made a cell sensitive. At
+     `--protection 15`, a guess of 80% of the smaller hidden sum in its row or column was within 5% of the
+     plant's jobs in 48 of them. README.md doesn't warn of this. Should the covers be harder to predict?
+2. **On ordinary data, the real margin is often below the one that's printed.** README.md warns that several
+   totals may narrow a range further. In 3,000 random flat tables, of 5 to 12 codes each way and with no
+   reports of 0, 267 left a sensitive cell's jobs less than the 15% that was asked for. In 39 it was less on
+   both sides. The worst was 428 jobs, listed as 313 to 494, which the public tables put at 419 to 433.
+3. **A rival can read a company's jobs off a published cell.** Acme has 7,000, Bolt 2,999 and Cog 1. The
+   10,000 is published even at `--protection 100`, so Bolt, knowing that Cog is tiny, gets Acme's almost
+   exactly. Should there be a limit on the two largest together?
+4. **A revised release gives away a late report.** A cell is published as 50, and then as 67 once one more
+   company has reported its 17 jobs. README.md warns only against two runs from the *same* reports.
+5. **Two of NOTES.md's choices are costly.** Three branches alone in a cell, as `Acme Inc`, `Acme Inc.` and
+   `Acme, Inc.`, are published with no warning. And a lone employer of 100 jobs gets a city of 100,000
+   hidden, while two towns of 15 that would have covered it are published.
+
+### What else was tried
+- 3,000 to 30,000 reports with six patterns of ownership, such as four companies to an industry or one
+  with 40% of the reports: under a second each. 300,000 reports with `--min-employers` up to 50,
+  `--max-share 30`, a huge employer or up to 60,000 regions: 1 to 24 seconds.
+- The exact range of each sensitive cell's jobs in those 3,000 tables, by maximum flow. Each was inside
+  the one in ranges.csv, and none was a single number.
+- 307,000 pairs of spellings of a company, over Unicode's cases, composed forms, spaces and control
+  characters. All but 153 matched. Those looked at had rare marks, such as the old Greek iota subscript.
+- Codes that look like headings, numbers or formulas, or that hold commas, quotes and line breaks.
+- Output folders with long or non-UTF-8 names, other umasks, and a write that fails partway, which left nothing.
+- One report under 300 levels of both industries and regions also died of signal 9. No office has
+  such a tree, so it isn't counted as a bug.
