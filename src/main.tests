@@ -377,6 +377,41 @@ test "a hidden total's parts aren't combined, since that would give it away" wit
   })
 }
 
+// One industry. These three companies are alone in town a, and towns b and c are safe.
+fn write_three_names(names: [Text]) {
+  write_survey("all,", "state, a,state b,state c,state", [])
+  rows = names.map(name => "\"{name}\",all,a,30,3000")
+    + samples.cell("all", "b", "60")
+    + samples.cell("all", "c", "150")
+  write_file("reports.csv", samples.reports_file(rows))
+}
+
+test "punctuation and full-width letters don't split a company" with scenarios {
+  with_tool(() => {
+    write_three_names(
+      each(["Acme Inc", "Acme Inc.", "Acme, Inc."], ["O'Neil Co", "O’Neil Co", "Ｏ'Neil Co"])
+    )
+    expect run_command(command).stdout
+      == "4 cells with reports: 2 published, 1 sensitive, 1 hidden to protect those\n"
+  })
+}
+
+test "another word or an accent still makes another company" with scenarios {
+  with_tool(() => {
+    write_three_names(["Acme", "Acme Inc.", "Acmé Inc."])
+    expect run_command(command).stdout
+      == "4 cells with reports: 4 published, 0 sensitive, 0 hidden to protect those\n"
+  })
+}
+
+test "a company with no letter or digit is refused" with scenarios {
+  with_tool(() => {
+    write_three_names(["Acme", "Bolt", "--"])
+    expect run_command(command)
+      == failure(1, "reports.csv:4: the company is blank, apart from punctuation or symbols")
+  })
+}
+
 // Runs the command on these reports, and returns what it printed.
 fn run_on(world: World, rows: [Text], folder: Str, option: Str = "") -> Text {
   write_file("industries.csv", world.industry_file())
