@@ -3,7 +3,14 @@
 import csv
 import random
 
-const spellings: List<Text> = ["Café No", "CAFÉ  NO ", " cafe\u{301}\u{a0}no", "CaféNo\t"]
+const spellings: List<Text> = [
+  "Café No",
+  "CAFÉ  NO ",
+  " cafe\u{301}\u{a0}no",
+  "CaféNo\t",
+  "Café-No. ",
+  "Ｃafé’N°o#",
+]
 
 // `spelling` is a position in `spellings`.
 pub data Filing {

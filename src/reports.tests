@@ -72,24 +72,62 @@ test "no invisible character changes a name, or is a name by itself" {
   }
 }
 
+test "no punctuation or symbol changes a name, or is a name by itself" {
+  for code in 0..0x2_0000 {
+    sign = Char.of(u32(code)) else continue
+    if not unicode.is_punctuation_or_symbol(sign) { continue }
+
+    for typed in ["{sign}", unicode.nfd("{sign}")] {
+      expect company_key("{typed}Ca{typed}fé{typed}7{typed}") == company_key("Café7")
+      expect company_key(typed) == ""
+    }
+  }
+}
+
+test "every letter and digit that can be seen counts, unless it's an apostrophe" {
+  var lost = ""
+  for code in 0..0x3_4000 {
+    letter = Char.of(u32(code)) else continue
+    if unicode.is_default_ignorable(letter) { continue }
+    if not unicode.is_letter(letter) and not unicode.is_digit(letter) { continue }
+    if company_key("a{letter}") == company_key("a") { lost.push_char(letter) }
+  }
+
+  // U+0374 is another code for the first of these.
+  expect lost == "ʹ\u{02ba}ʻʼʽʾʿˈˊ\u{02cb}\u{02ee}\u{374}"
+}
+
+test "each full-width letter and digit matches the ordinary one" {
+  for code in 0x21..0x7f {
+    wide = Char.of(u32(code + 0xfee0)) else panic("it's in the block of full-width forms")
+    expect company_key("a{wide}") == company_key("a{Char(u8(code))}")
+  }
+}
+
 const invisible: List<Char> = [' ', '\t', '\u{0}', '\u{a0}', '\u{ad}', '\u{34f}', '\u{200b}']
+const punctuation: List<Char> = ['.', ',', '-', '&', '\'', '’', 'ʼ', '´', '。', '，', '™', '≠']
 
 // Each row is one letter, in all the ways that it can be typed.
 const letters: List<List<Text>> = [
-  ["e", "E"],
-  ["é", "É", "e\u{301}", "E\u{301}"],
+  ["e", "E", "ｅ", "Ｅ"],
+  ["é", "É", "e\u{301}", "E\u{301}", "Ｅ\u{301}"],
   ["ệ", "Ệ", "e\u{323}\u{302}", "E\u{302}\u{323}", "ê\u{323}"],
   ["ż", "Ż", "z\u{307}"],
   ["z", "Z"],
-  ["i", "I", "ı", "İ", "I\u{307}"],
+  ["i", "I", "ı", "İ", "I\u{307}", "Ｉ\u{307}"],
   ["í", "Í", "ı\u{301}", "İ\u{301}"],
   ["ị", "Ị", "ı\u{323}", "İ\u{323}"],
   ["ß", "ẞ", "ss", "SS"],
   ["σ", "ς", "Σ"],
   ["한", "\u{1112}\u{1161}\u{11ab}"],
+  ["カ", "ｶ"],
+  ["ガ", "ｶﾞ"],
+  ["क"],
+  ["का"],
+  ["7", "７"],
 ]
 
-// Types these letters in any way, with invisible characters anywhere among them.
+// Types these letters in any way, with invisible characters anywhere and punctuation after any.
 fn typed(name: [Int], edit rng: random.Rng) -> Text {
   var text = ""
   for at in name {
@@ -97,6 +135,8 @@ fn typed(name: [Int], edit rng: random.Rng) -> Text {
       text.push_char(part)
       if rng.below(3) == 0 { text.push_char(invisible[rng.below(invisible.size)]) }
     }
+
+    if rng.below(3) == 0 { text.push_char(punctuation[rng.below(punctuation.size)]) }
   }
 
   text
