@@ -24,20 +24,20 @@
 11. Every figure in combined.csv is the exact total of the reports in the parts that it stands for. Only
     a published total has rows there, so each figure is one that a reader could get by subtracting.
 12. `--combined` changes no other file, so the same cells are hidden with it as without it.
+13. Punctuating a company's name differently never changes the public tables.
 
 ## Other rules
 - A company is whatever the reports' `company` column says. Nothing links a subsidiary to its owner, so
-  the office has to give them the same name or id. "Acme Inc" and "Acme Inc." are two employers, and so
-  are 7 and 007.
+  the office has to give them the same name or id. 7 and 007 are two employers.
 - A cell with no reports is common knowledge, so it's never hidden to protect another cell. A reports
   file with only a header is published, as tables of zeros.
 - "Simple subtraction" means rules 2 to 4 and 8. Several totals can still give a sum of blanks that one
   company dominates: a made-up survey of 370,000 reports had 33 such pairs of cells, with shares of 81%
   to 96%. Subtracting from one total, in another order than rule 3's, can do the same.
 - A cell's jobs and wages are hidden together, even if only one of them is sensitive.
-- Company names match whatever their case, spacing and invisible characters, and an i matches with or
-  without its dot. A name with nothing visible is refused. Codes and establishments match exactly,
-  apart from spaces around them.
+- In a company's name, an i matches with or without its dot, and a half-width letter matches the ordinary
+  one. Signs such as &, ™ and ² don't count, nor does an accent on one, nor do the apostrophes that Unicode
+  calls letters, such as ʼ. Codes and establishments match exactly, apart from spaces around them.
 - A report of no jobs and no wages makes no employer, so a cell that has only those is hidden.
 - Rule 3 subtracts down through hidden subtotals, first along one axis and then along the other, in
   both orders.

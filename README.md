@@ -24,6 +24,10 @@ All three files are UTF-8 CSV with a header. Columns may come in any order, and 
   once, under an industry and a region that have no parts. Jobs are whole, and wages have up to two
   decimal places. Branches need the same `company`, so an id is safer there than a name.
 
+In `company`, only the letters, with their accents, and the digits count, whatever their case or width. So
+`Acme Inc` and `ACME, Inc.` are one employer, and a name with no letter or digit is refused. That has its
+limits: `Acme` and `Acme Inc` are two employers, and the ids `1-23` and `12-3` are one.
+
 ## Output
 `--out` names a new folder. **Publish only public/.**
 

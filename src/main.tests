@@ -380,7 +380,7 @@ test "a hidden total's parts aren't combined, since that would give it away" wit
 // One industry. These three companies are alone in town a, and towns b and c are safe.
 fn write_three_names(names: [Text]) {
   write_survey("all,", "state, a,state b,state c,state", [])
-  rows = names.map(name => "\"{name}\",all,a,30,3000")
+  rows = names.map(name => "\"{name}\",all,a,30,30")
     + samples.cell("all", "b", "60")
     + samples.cell("all", "c", "150")
   write_file("reports.csv", samples.reports_file(rows))

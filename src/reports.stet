@@ -31,21 +31,39 @@ fn is_visible(letter: Char) -> Bool {
     and letter != '\u{2800}'  // the Braille cell with no dots
 }
 
-// Two spellings of one company would pass for two employers, so case, spacing and invisible
-// characters don't count.
+// Unicode calls these letters, but in a name they're typed for apostrophes and quotation marks.
+fn is_apostrophe(letter: Char) -> Bool {
+  letter is '\u{2b9}'..='\u{2bf}' | '\u{2c8}' | '\u{2ca}' | '\u{2cb}' | '\u{2ee}'
+}
+
+// This takes in numerals that are written as letters, such as Ⅳ and 〇.
+fn is_letter_or_digit(letter: Char) -> Bool {
+  (unicode.is_letter(letter) and not is_apostrophe(letter))
+    or unicode.category(letter) is :decimal_number | :letter_number
+}
+
+// A full-width or half-width letter or digit becomes the ordinary one. Doing the same to any other
+// character would make letters of ™, and an accent of ´.
+fn at_ordinary_width(letter: Char) -> Char {
+  if letter is not '\u{ff00}'..='\u{ffef}' or not is_letter_or_digit(letter) { return letter }
+  unicode.nfkd("{letter}").chars.first() else panic("each of these has one ordinary form")
+}
+
+// Two spellings of one company would pass for two employers, so only a name's letters, with their
+// accents, and its digits count, whatever their case or width.
 fn company_key(name: Str) -> Text {
-  // These go first, since one could keep a letter from its accent.
+  // Invisible characters go first, since one could keep a letter from its accent.
   var visible = ""
   for letter in name.chars {
     if is_visible(letter) { visible.push_char(letter) }
   }
 
   // Turkish pairs ı with I, and i with İ, so the dot on an i doesn't count either.
-  var key = "", is_on_i = false
-  for letter in unicode.nfd(unicode.name_key(visible)).chars {
-    if unicode.category(letter) != :nonspacing_mark { is_on_i = letter is 'i' | 'ı' }
-    if is_on_i and letter == '\u{307}' { continue }
-    key.push_char(if letter == 'ı' { 'i' } else { letter })
+  var key = "", base = ' '
+  for typed in unicode.nfd(unicode.name_key(visible)).chars {
+    letter = if typed == 'ı' { 'i' } else { at_ordinary_width(typed) }
+    if unicode.category(letter) is not :nonspacing_mark | :spacing_mark { base = letter }
+    if is_letter_or_digit(base) and (base, letter) != ('i', '\u{307}') { key.push_char(letter) }
   }
 
   key
@@ -73,8 +91,12 @@ pub fn parse(take industries: Hierarchy, take regions: Hierarchy, text: Str) -> 
       fail row.error("the establishment \"{establishment}\" has already reported")
     }
 
+    if not name.chars.any(is_visible) { fail row.error("the company is blank") }
     key = company_key(name)
-    if key.is_empty() { fail row.error("the company is blank") }
+    if key.is_empty() {
+      fail row.error("the company is blank, apart from punctuation or symbols")
+    }
+
     company = company_by_key.get_or_insert(key, companies.size)
     if company == companies.size { companies.push(name) }
 
