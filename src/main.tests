@@ -412,6 +412,26 @@ test "a company with no letter or digit is refused" with scenarios {
   })
 }
 
+test "one town that's enough is hidden, and not sixteen with more of the same company"
+    with scenarios {
+  with_tool(() => {
+    towns = List.filled_by(20, n => "t{n}")
+    write_survey("all,", "state, a,state b,state {towns.join(",state ")},state", [])
+    var rows: List<Text> = ["Acme,all,a,1000,100000"]
+    for firm in ["A", "B", "C"] { rows.push("b {firm},all,b,100,10000") }
+    for town in towns {
+      for (firm, jobs) in [("Acme", 195), ("{town} A", 22), ("{town} B", 22), ("{town} C", 21)] {
+        rows.push("{firm},all,{town},{jobs},{100 * jobs}")
+      }
+    }
+
+    write_file("reports.csv", samples.reports_file(rows))
+    expect run_command(command).stdout
+      == "23 cells with reports: 21 published, 1 sensitive, 1 hidden to protect those\n"
+    expect written("out", "private/blanks").contains("all,b,300,30000.00,exposed_remainder")
+  })
+}
+
 // Runs the command on these reports, and returns what it printed.
 fn run_on(world: World, rows: [Text], folder: Str, option: Str = "") -> Text {
   write_file("industries.csv", world.industry_file())
