@@ -69,9 +69,9 @@ fn Plan.cost(self, spot: Spot) -> (Int, CellSize) {
   (jobs, @size(spot))
 }
 
-// The filings of a company that would be dominant even if others added this much.
-fn Plan.dominant(self, filings: [Filing], measure: Measure, added: Int = 0) -> List<Filing>? {
-  limit = @world.max_share * (measure.sum(filings) + added)
+// The filings of a company that's dominant.
+fn Plan.dominant(self, filings: [Filing], measure: Measure) -> List<Filing>? {
+  limit = @world.max_share * measure.sum(filings)
   measure.employers(filings).first_where(own => 100 * measure.sum(own) > limit)
 }
 
@@ -121,12 +121,8 @@ fn Plan.cover_remainder(edit self, sum: Sum, spot: Spot) {
     left = @world.filed_in(@world.left_over(sum.total, sum.by_industry, @hidden()))
     (_, how) = @risk(left) else return
     candidates = @published_below(spot, sum.by_industry)
-    large_enough = candidates.filter(other => {
-      (jobs, cents, _) = @size(other)
-      @dominant(left, :jobs, jobs) is none and @dominant(left, :wages, cents) is none
-    })
-
-    choices = if large_enough.is_empty() { candidates } else { large_enough }
+    enough = candidates.filter(other => @risk(left + @world.filed_in([other])) is none)
+    choices = if enough.is_empty() { candidates } else { enough }
     cover = choices.min_by(other => @cost(other)) else return
     @reasons[cover] = [
       "exposed_remainder",

@@ -487,6 +487,11 @@ test "every rule holds of a survey whose companies have cells to themselves" (se
   with_tool(() => { _ = check_run(World.branched(seed).untidy(seed)) })
 }
 
+test "every rule holds of a survey whose large companies are in most cells" (seed: u32)
+    with scenarios {
+  with_tool(() => { _ = check_run(World.crowded(seed).untidy(seed)) })
+}
+
 // Checks a run with --protection against the rules and the model of ranges, and returns the rows
 // that it added to blanks.csv.
 fn check_protected_run(world: World, percent: Int) -> List<Text> {

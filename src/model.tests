@@ -143,6 +143,25 @@ pub fn World.branched(seed: u32) -> World {
   World { industries, regions, filings, min_employers: 2 + rng.below(2), max_share: 80 }
 }
 
+// Three large companies have branches in most cells. The limit on a share may be so low that
+// several break it at once.
+pub fn World.crowded(seed: u32) -> World {
+  var rng = random.new(seed), filings = List<Filing>()
+  industries = random_tree("i", edit rng)
+  regions = random_tree("r", edit rng)
+  for industry in leaves(industries) {
+    for region in leaves(regions) {
+      for nth in 0..(if rng.below(5) == 0 { 3 } else { 8 }) {
+        (company, most) = if nth < 3 { (nth, 30) } else { (100 + filings.size, 12) }
+        (jobs, cents) = (rng.below(most), rng.below(100 * most))
+        filings.push(Filing { company, industry, region, jobs, cents })
+      }
+    }
+  }
+
+  World { industries, regions, filings, min_employers: 3, max_share: 28 + rng.below(25) }
+}
+
 // The same survey, with each company spelled in several ways, and the codes listed in any order.
 pub fn World.untidy(take self, seed: u32) -> World {
   var rng = random.new(~seed)
