@@ -55,8 +55,9 @@
   the sensitive cell has without the option. If the cover is needed for several, it names one.
 - A cover's size counts its own jobs, and those of the smallest cells that it would force to be
   hidden next. Ties go to the smaller cell, and then to the later one in the tables.
-- A remainder is covered by the smallest cell that's large enough alone, or else by several small ones. So
-  100 jobs at a lone employer are covered by a cell of 100,000, even where two cells of 15 would do.
+- A remainder is covered by the smallest cell that's enough alone, counting who employs its people, or else
+  by several small ones. So 100 jobs at a lone employer are covered by a cell of 100,000, even where two
+  cells of 15 would do.
 - The order of the reports never changes the public tables. Rows and columns follow the order of the
   hierarchy files, with each total before its parts.
 - Wages are printed with two decimal places. Signs, separators and exponents are refused in the input,

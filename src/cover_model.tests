@@ -69,10 +69,10 @@ fn Plan.cost(self, spot: Spot) -> (Int, CellSize) {
   (jobs, @size(spot))
 }
 
-// The filings of a company that's dominant.
+// The filings of the largest company, if it's dominant.
 fn Plan.dominant(self, filings: [Filing], measure: Measure) -> List<Filing>? {
-  limit = @world.max_share * measure.sum(filings)
-  measure.employers(filings).first_where(own => 100 * measure.sum(own) > limit)
+  own = try measure.employers(filings).max_by(each => measure.sum(each))
+  if 100 * measure.sum(own) > @world.max_share * measure.sum(filings) { own } else { none }
 }
 
 // The name of the rule that these filings break, and how they break it.

@@ -153,7 +153,7 @@ pub fn World.crowded(seed: u32) -> World {
     for region in leaves(regions) {
       for nth in 0..(if rng.below(5) == 0 { 3 } else { 8 }) {
         (company, most) = if nth < 3 { (nth, 30) } else { (100 + filings.size, 12) }
-        (jobs, cents) = (rng.below(most), rng.below(100 * most))
+        (jobs, cents) = (rng.below(most << 32), rng.below(most << 32))
         filings.push(Filing { company, industry, region, jobs, cents })
       }
     }

@@ -70,9 +70,9 @@ fn Remainder.absorb(edit self, grid: Grid, blanks: Blanks, cells: [Size]) {
   proof after_reordering(grid, blanks, @axis, start, last, @pieces([]))
 }
 
-// Picks the smallest cell that's large enough to end any company's dominance by itself, or failing
-// that the smallest of all. The latest group goes first, because hiding a subtotal does no good
-// until some of its parts are hidden too.
+// Picks the smallest cell that's enough by itself, or failing that the smallest of all. A published
+// cell is safe, so it brings enough employers and makes no other company dominant. The latest group
+// goes first, because hiding a subtotal does no good until some of its parts are hidden too.
 fn Remainder.take_cover(edit self, grid: Grid, rules: Rules, blanks: Blanks) -> Size {
   claim is_permutation(@cells() + [result], (old self).cells()) by {
     prove every cell in @cells() + [result] + (old self).cells() {
@@ -85,8 +85,11 @@ fn Remainder.take_cover(edit self, grid: Grid, rules: Rules, blanks: Blanks) -> 
 
   edit group = @subtracted.last_where(cells => not cells.is_empty())
     else panic("with nothing subtracted, the remainder is the published total, which is safe")
+  dominances = @tally.dominances(rules)
   at = group.find_min_by(cell => {
-    (@tally.stays_dominated(rules, grid.cells[cell].figures), blanks.cost(grid, cell))
+    falls_short =
+      dominances.any(each => each.outlasts(grid.survey.reports, grid.cells[cell], rules))
+    (falls_short, blanks.cost(grid, cell))
   }) else panic("the group isn't empty")
 
   group.swap_remove(at)

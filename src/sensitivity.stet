@@ -1,8 +1,9 @@
 // Decides whether publishing the total of some reports would expose a business.
 part proofs/sensitivity
 
-import ./figures { Amount, Figures, Measure }
+import ./figures { Amount, Measure }
 import ./reports { Report, sum_of }
+import ./totals { Cell }
 
 // With 1 or 100, a lone employer's figures could be published.
 pub type EmployerCount = Int where it >= 2, "has to be at least 2"
@@ -111,8 +112,8 @@ fn Shares.add(
   }
 }
 
-fn Shares.is_dominated(self, rules: Rules, diluted_by: Amount = 0) -> Bool {
-  100 * i128(@largest) > i128(rules.max_share) * (i128(@total) + i128(diluted_by))
+fn Rules.is_too_much(self, amount: i128, total: i128) -> Bool {
+  100 * amount > i128(@max_share) * total
 }
 
 // The reports of a cell, or of several cells taken together, by company.
@@ -165,7 +166,7 @@ pub fn Tally.risk(self, reports: ProofOnly<List<Report>>, rules: Rules) -> Risk?
 
   for measure in Measure.all {
     shares = @shares(measure)
-    if shares.is_dominated(rules) {
+    if rules.is_too_much(shares.largest, shares.total) {
       return :dominant_employer(measure, shares.leader, shares.largest, shares.total)
     }
   }
@@ -173,9 +174,33 @@ pub fn Tally.risk(self, reports: ProofOnly<List<Report>>, rules: Rules) -> Risk?
   none
 }
 
-// Whether a company would be dominant even if other companies added this much.
-pub fn Tally.stays_dominated(self, rules: Rules, added: Figures) -> Bool {
-  Measure.all.any(measure => @shares(measure).is_dominated(rules, added.get(measure)))
+// A company has too large an amount of this total.
+pub data Dominance { measure: Measure, company: Size, amount: Amount, total: Amount }
+
+// There may be several in one measure, if the limit on a share is below half.
+pub fn Tally.dominances(self, rules: Rules) -> List<Dominance> {
+  Measure.all.flat_map(measure => {
+    total = @shares(measure).total
+    @shares(measure).by_company.filter_map((company, amount) => {
+      if rules.is_too_much(amount, total) {
+        Dominance { measure, company, amount, total }
+      } else {
+        none
+      }
+    })
+  })
+}
+
+// Whether the company would still be dominant with this cell added, counting its branches there.
+pub fn Dominance.outlasts(self, reports: [Report], cell: Cell, rules: Rules) -> Bool {
+  total = i128(@total) + cell.figures.get(@measure)
+  if rules.is_too_much(@amount, total) { return true }  // This spares a look at the cell's reports.
+
+  there = cell.members.sum(at => {
+    if reports[at].company == @company { reports[at].figures.get(@measure) } else { 0 }
+  })
+
+  rules.is_too_much(i128(@amount) + there, total)
 }
 
 // Returns none if the total of these reports may be published.
