@@ -377,6 +377,15 @@ test "a hidden total's parts aren't combined, since that would give it away" wit
   })
 }
 
+test "the summary has plain digits" with scenarios {
+  with_tool(() => {
+    nested = ["0,"] + List.filled_by(31, n => "{n + 1},{n}")
+    write_survey(nested.join(" "), nested.join(" "), ["31,31 10,1000 10,1000 10,1000"])
+    expect run_command(command).stdout
+      == "1024 cells with reports: 1024 published, 0 sensitive, 0 hidden to protect those\n"
+  })
+}
+
 // One industry. These three companies are alone in town a, and towns b and c are safe.
 fn write_three_names(names: [Text]) {
   write_survey("all,", "state, a,state b,state c,state", [])
