@@ -112,7 +112,8 @@ pub fn range_list(grid: Grid, blanks: Blanks, ranges: Ranges) -> Text {
 pub fn summary(blanks: Blanks) -> Text {
   hidden = blanks.count()
   sensitive = blanks.reasons.count(reason => reason is some(:sensitive(_)))
-  "{blanks.reasons.size.with_noun("cell", "cells")} with reports: {blanks.reasons.size - hidden} published, "
+  cells = blanks.reasons.size
+  "{cells} {if cells == 1 { "cell" } else { "cells" }} with reports: {cells - hidden} published, "
     + "{sensitive} sensitive, {hidden - sensitive} hidden to protect those"
 }
 
