@@ -146,14 +146,14 @@ def check_lone_employers(shares, sums, change, other_change):
                 assert is_safe(others), (known, place)
 
 
-def run(out, industries, regions, reports, *options):
+def run(out, industries, regions, reports, *options, seconds=30):
     """Each report is (company, industry, region, jobs), and pays 100 for each job."""
     write("industries.csv", "code,parent,name", [(*pair, "x") for pair in industries.items()])
     write("regions.csv", "code,parent,name", [(*pair, "x") for pair in regions.items()])
     write("reports.csv", "establishment,company,industry,region,jobs,wages",
           [(n, *report, 100 * report[3]) for n, report in enumerate(reports)])
     subprocess.run([os.environ["PROGRAM"], "reports.csv", "--industries", "industries.csv",
-                    "--regions", "regions.csv", "--out", out, *options], check=True, timeout=30)
+                    "--regions", "regions.csv", "--out", out, *options], check=True, timeout=seconds)
 
 
 def add_up(industries, regions, reports):
