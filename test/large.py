@@ -2,6 +2,7 @@
 """Runs the built program, $PROGRAM, on tables of a real size, and checks what it publishes."""
 import collections
 import csv
+import heapq
 import itertools
 import os
 import random
@@ -88,41 +89,63 @@ def check_remainders(shares, sums, hidden):
             assert not left or is_safe(left), (total, axis)
 
 
+def random_change(sums, unknown, seed):
+    """Returns a way to change these cells that leaves every sum right, and how many were solved for."""
+    equations = [{place: -1 if place == total else 1 for place in [total, *parts] if place in unknown}
+                 for (total, _), parts in sums.items()]
+    having = {place: set() for place in unknown}
+    for at, equation in enumerate(equations):
+        for place in equation:
+            having[place].add(at)
+
+    # The shortest equation is solved for its rarest cell, which is then taken out of all the others.
+    left = [dict(equation) for equation in equations]
+    queue, solved = sorted((len(terms), at) for at, terms in enumerate(left)), []
+    while queue:
+        length, at = heapq.heappop(queue)
+        terms = left[at]
+        if not terms or len(terms) != length:
+            continue
+        left[at] = None
+        for place in terms:
+            having[place].remove(at)
+        chosen = min(terms, key=lambda place: len(having[place]))
+        scale = pow(-terms.pop(chosen), -1, prime)
+        terms = {place: factor * scale % prime for place, factor in terms.items()}
+        solved.append((chosen, terms))
+        for other in having.pop(chosen):
+            times = left[other].pop(chosen)
+            for place, factor in terms.items():
+                left[other][place] = (left[other].get(place, 0) + times * factor) % prime
+                having[place].add(other)
+                if not left[other][place]:
+                    del left[other][place]
+                    having[place].remove(other)
+            heapq.heappush(queue, (len(left[other]), other))
+
+    change = dict(zip(unknown, random.Random(seed).sample(range(prime), len(unknown))))
+    for chosen, terms in reversed(solved):
+        change[chosen] = sum(factor * change[place] for place, factor in terms.items()) % prime
+    for equation in equations:
+        assert sum(factor * change[place] for place, factor in equation.items()) % prime == 0
+    return change, len(solved)
+
+
 def check_chains(sums, hidden, seed):
     """Rule 4: returns a way to change every blank at once that leaves every sum right."""
-    equations = [{place: -1 if place == total else 1 for place in [total, *parts] if place in hidden}
-                 for (total, _), parts in sums.items()]
-
-    # Each equation is solved for its first cell in the tables, in terms of later ones.
-    position = {place: at for at, place in enumerate(hidden)}
-    solved = {}
-    for equation in equations:
-        terms = {position[place]: factor for place, factor in equation.items()}
-        while terms:
-            first = min(terms)
-            scale = terms.pop(first)
-            if first not in solved:
-                inverse = pow(-scale, -1, prime)
-                solved[first] = {at: factor * inverse % prime for at, factor in terms.items()}
-                break
-            for at, factor in solved[first].items():
-                terms[at] = (terms.get(at, 0) + scale * factor) % prime
-                if not terms[at]:
-                    del terms[at]
-
-    change = random.Random(seed).sample(range(prime), len(hidden))
-    for first in sorted(solved, reverse=True):
-        change[first] = sum(factor * change[at] for at, factor in solved[first].items()) % prime
-    for equation in equations:
-        assert sum(factor * change[position[place]] for place, factor in equation.items()) % prime == 0
+    change, _ = random_change(sums, hidden, seed)
     for place in hidden:
-        assert change[position[place]] != 0, place
-    return dict(zip(hidden, change))
+        assert change[place] != 0, place
+    return change
 
 
 def owner(by_company):
     companies = [company for company, jobs in by_company.items() if jobs > 0] or list(by_company)
     return companies[0] if len(companies) == 1 else None
+
+
+def is_finest(sums, place):
+    return (place, 0) not in sums and (place, 1) not in sums
 
 
 def check_lone_employers(shares, sums, change, other_change):
@@ -131,19 +154,26 @@ def check_lone_employers(shares, sums, change, other_change):
     for place in change:
         in_step[change[place] * pow(other_change[place], -1, prime) % prime].append(place)
 
-    def is_finest(place):
-        return (place, 0) not in sums and (place, 1) not in sums
-
     for places in in_step.values():
         for known, place in itertools.permutations(places, 2):
             company = owner(shares[known])
-            if company is None or not is_finest(known) or is_safe(shares[place]):
+            if company is None or not is_finest(sums, known) or is_safe(shares[place]):
                 continue
             if owner(shares[place]) == company:
-                assert not is_finest(place), (known, place)
+                assert not is_finest(sums, place), (known, place)
             else:
                 others = {other: jobs for other, jobs in shares[place].items() if other != company}
                 assert is_safe(others), (known, place)
+
+
+def check_company(shares, sums, hidden, company):
+    """Rule 8 in full, for one company."""
+    own = {place for place in hidden if is_finest(sums, place) and owner(shares[place]) == company}
+    change, solved = random_change(sums, hidden - own, 4)
+    assert solved == random_change(sums, hidden, 4)[1], "a combination of its cells is public"
+    for place, amount in change.items():
+        if amount == 0 and not is_safe(shares[place]) and owner(shares[place]) != company:
+            assert is_safe({other: jobs for other, jobs in shares[place].items() if other != company}), place
 
 
 def run(out, industries, regions, reports, *options, seconds=30):

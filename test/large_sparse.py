@@ -3,7 +3,7 @@
 import random
 import resource
 
-from large import read, run, tree
+from large import add_up, check_company, check_rules, read, run, tree
 
 states, five_levels = [40, 75], [4, 2, 5, 5, 15]
 
@@ -45,6 +45,13 @@ def check_memory():
     assert megabytes <= 600, megabytes
 
 
+def check_all_rules(out, survey, company):
+    shares, sums = add_up(*survey)
+    check_rules(out, survey[:2], shares, sums)
+    hidden = {(row["industry"], row["region"]) for row in read(f"{out}/private/blanks.csv")}
+    check_company(shares, sums, hidden, company)
+
+
 if __name__ == "__main__":
     # Each figure is what the covers take today.
     for at, (survey, today) in enumerate([
@@ -58,3 +65,9 @@ if __name__ == "__main__":
         jobs = jobs_in_covers(f"out{at}", survey())
         check_memory()
         assert jobs <= 1.05 * today, (at, jobs)
+
+    # Speed mustn't cost a rule. slow/shapes.py tries many more shapes.
+    check_all_rules("out0", post_offices([10_000]), "post")
+    branches = sample(3_000, five_levels, lambda n: n % 40)
+    jobs_in_covers("branches", branches)
+    check_all_rules("branches", branches, 0)
