@@ -64,6 +64,9 @@ reports with different thresholds, protection or groupings.
 counties take about 45 seconds and 4 GB. Put a long list of codes under subtotals: if a total has
 40,000 direct parts, and half of them are needed as covers, it takes about 10 seconds by itself.
 
+A small survey isn't always quicker, since nearly all its cells are blanks that depend on each other. In 960
+industries and 3,000 counties, both in five levels, 3,000 to 30,000 reports take from 1 to 15 seconds.
+
 ## Ranges and margins
 No figure is negative, so the published totals put every blank in a range, which may be narrow.
 `--protection PERCENT`, from 0 to 100, hides more cells until every sensitive cell has at least that
@@ -127,7 +130,8 @@ that failed the check would stop before writing anything.
    does whatever is left after also subtracting the published cells inside those parts, all the way down
    by industry and then by region, or the other way round.
 4. No adding and subtracting of totals gives a blank by itself, or a multiple of it (short of two billion
-   times). The covers are proved to work, and it's checked on each run that no blank was missed.
+   times). That's checked on each run, by a way to alter every blank at once that leaves all the sums
+   right. The check is proved to be enough.
 5. Every visible number is the exact total of the reports in that cell, digit for digit. That jobs and
    wages aren't swapped throughout is only tested.
 6. A cell hidden in one table is hidden in all of them, and none says why. They hold only headings,
@@ -176,5 +180,7 @@ It isn't proved that a run finishes. These are only tested:
 - **A real size.** test/large.py checks rules 1 to 6 on 300,000 reports, rule 8 for pairs of blanks,
   that each blank is listed, and that the covers stay within 5% of what they take today.
   test/large_protected.py does the same at 15%, and works out every range again.
-  test/large_combined.py checks rules 11 and 12 on that run.
+  test/large_combined.py checks rules 11 and 12 on that run. test/large_sparse.py checks the time, memory
+  and covers of small surveys in nested regions, and of a company with a branch in each of 30,000 towns.
+  slow/shapes.py, which is run by hand, tries about a hundred such shapes.
 - **Crashes and simultaneous runs,** in simulation. The folder appears whole or not at all.

@@ -1,14 +1,20 @@
 // Even if every sum has two blanks, adding some sums and subtracting others may leave just one.
 //
-// A blank is safe from that if it's in a *circuit* of blanks: cells that could all be a little
-// larger or smaller with every sum still right, as the corners of a rectangle could. With each cell
-// written as a vector of the sums that it's in, a circuit is a set of vectors that cancel out.
+// A blank is safe from that if one of the changes of sums.stet alters it. That module proposes the
+// change, and this one checks it against the tables.
+import random
 import ./blanks { Blanks }
-import ./elimination { Basis, Term, Weights, indexes, is_zero }
-import ./grid { Grid, Line, lines_with }
+import ./elimination { Factor, Term, cancels, is_zero, prime }
+import ./grid { Grid, Line }
 import ./lone_blanks
+import ./sums { Sums }
 
 part proofs/chains
+
+// A number for each line.
+spec data Weights { values: List<Int> }
+
+spec fn Weights.at(self, position: Int) -> Int { @values.get(position) else 0 }
 
 // A line says that its parts less its total are 0. This is a cell's factor in the line at `at`,
 // once that's multiplied by its number in `times`.
@@ -42,74 +48,36 @@ pub spec fn reveal_nothing(grid: Grid, blanks: Blanks) -> Bool {
   }
 }
 
-fn term(grid: Grid, line: Size, cell: Size) -> Term {
-  if grid.lines[line].total == cell { Term.minus(line) } else { Term.plus(line) }
+// Whether this alters only blanks, and leaves every sum right.
+fn is_change(grid: Grid, blanks: Blanks, change: [Factor]) -> Bool {
+  claim if result { keeps_tables(grid, blanks, change) }
+
+  change.size == grid.cells.size
+    and (every cell, amount in change { amount == 0 or blanks.has(cell) })
+    and grid.lines.all(line => line.parts.sum(part => change[part]) % prime == change[line.total])
 }
 
-// Adds the cell, and returns the circuit that it closes, if there is one.
-pub fn find_circuit(grid: Grid, edit basis: Basis, cell: Size) -> List<Term> {
-  proved require holds_cells(grid, basis)
-  claim holds_cells(grid, basis) and is_circuit(grid, indexes(result))
-
-  terms = grid.lines_through[cell].map(line => term(grid, line, cell))
-  prove every times: Weights { is_zero(times.of(terms) - factors(grid, times).at(cell)) } by {
-    vector_has_factor(grid, times, cell, terms)
-  }
-
-  basis.add(cell, terms)
-}
-
-// Hides the rest of a circuit, and so takes all of it out of `exposed`.
-fn hide_circuit(
-  grid: Grid,
-  circuit: [Size],
-  protected: Size,
-  edit blanks: Blanks,
-  edit exposed: Set<Size>,
-) {
-  proved require blanks.reasons.size == grid.cells.size and blanks.hides(protected)
-  proved require is_circuit(grid, circuit) and has_all_exposed(grid, blanks, exposed)
-  claim blanks.extends(old blanks) and has_all_exposed(grid, blanks, exposed)
-
-  for done, member in circuit {
-    invariant blanks.extends(old blanks) and every cell in circuit[..done] { blanks.hides(cell) }
-    invariant every cell: Size {
-      circuit.has(cell)
-        or (blanks.hides(cell) == (old blanks).hides(cell)
-          and exposed.has(cell) == (old exposed).has(cell))
-    }
-
-    _ = exposed.swap_remove(member)
-    if not blanks.has(member) { blanks.hide(grid, member, :chain_of_sums(protected)) }
-  }
-
-  proof circuit_protects(grid, circuit, old blanks, blanks)
-}
-
-// Puts every blank in a circuit of blanks.
-pub fn cover(grid: Grid, edit blanks: Blanks) {
+// Hides cells until no blank can be worked out, and returns the sums as they then stand.
+pub fn cover(grid: Grid, edit blanks: Blanks) -> Sums {
   proved require blanks.reasons.size == grid.cells.size
   claim blanks.extends(old blanks)
   claim reveal_nothing(grid, blanks)
 
-  var smallest_first = List.filled_by(grid.cells.size, cell => Size(cell))
-  smallest_first.sort_by(cell => grid.size_key(cell))
-  hidden = smallest_first.filter(cell => blanks.has(cell))
-  visible = smallest_first.filter(cell => not blanks.has(cell))
+  // A change that misses a blank by chance hides nothing more, and only costs another round.
+  var rng = random.new(1)
+  loop {
+    sums = Sums.of(grid, cell => if blanks.has(cell) { :unknown } else { :known })
+    change = sums.random_change(edit rng)
+    cells = List.filled_by(grid.cells.size, cell => Size(cell))
+    exposed = cells.filter(cell => blanks.has(cell) and change[cell] == 0)
+    if exposed.is_empty() {
+      if not is_change(grid, blanks, change) { panic("the sums were solved") }
+      proof change_protects(grid, blanks, change)
+      return sums
+    }
 
-  // The blanks go first, so a circuit is closed by the smallest published cell that could close it.
-  var basis = Basis.new(), exposed = Set.of(hidden)
-  for cell in hidden + visible {
-    invariant holds_cells(grid, basis) and has_all_exposed(grid, blanks, exposed)
-    invariant blanks.extends(old blanks) and every blank in exposed { blanks.hides(blank) }
-
-    if exposed.is_empty() { break }
-    circuit = indexes(find_circuit(grid, edit basis, cell))
-    protected = circuit.first_where(member => exposed.has(member)) else continue
-    hide_circuit(grid, circuit, protected, edit blanks, edit exposed)
-  }
-
-  if not exposed.is_empty() {
-    panic("a cell is in a circuit with the totals above one of its reports")
+    for found in sums.covers(grid, exposed.map(cell => [Term.plus(cell)])) {
+      blanks.hide(grid, found.cell, :chain_of_sums(exposed[found.leak]))
+    }
   }
 }

@@ -31,8 +31,8 @@ pub fn choose_blanks(grid: Grid, rules: Rules) -> Blanks {
   var blanks = Blanks.of_sensitive(grid, rules)
   remainders.cover(grid, rules, edit blanks)
   lone_blanks.cover(grid, edit blanks)
-  chains.cover(grid, edit blanks)
-  lone_employers.cover(grid, rules, edit blanks)
+  sums = chains.cover(grid, edit blanks)
+  lone_employers.cover(grid, rules, sums, edit blanks)
 
   // One sum is the shortest chain.
   prove every at, line in grid.lines { lone_blanks.is_covered(line, blanks) } by {
@@ -68,7 +68,7 @@ pub fn widen_ranges(
   narrow_ranges.cover(grid, before, protection, edit blanks)
 
   // Several sums together may give a new blank away. No other rule can be broken by hiding more.
-  chains.cover(grid, edit blanks)
+  _ = chains.cover(grid, edit blanks)
 
   prove every at, line in grid.lines { lone_blanks.is_covered(line, blanks) } by {
     chains.no_blank_is_alone(grid, blanks, at)

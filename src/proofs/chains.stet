@@ -1,72 +1,157 @@
 part of chains
 
-spec fn factors(grid: Grid, times: Weights) -> Weights {
-  opaque
-
-  claim every cell: Size {
-    result.at(cell) == if cell < grid.cells.size { factor(grid, times, cell) } else { 0 }
-  }
-
-  Weights { values: range_list(0, grid.cells.size).map(cell => factor(grid, times, cell)) }
+spec fn keeps_tables(grid: Grid, blanks: Blanks, change: [Int]) -> Bool {
+  change.size == grid.cells.size
+    and (every cell, amount in change {
+      0 <= amount < prime and (amount == 0 or blanks.hides(cell))
+    })
+    and every line in grid.lines { is_zero(gap(line, change)) }
 }
 
-// Each id in the basis is a cell, with that cell's vector.
-pub spec fn holds_cells(grid: Grid, basis: Basis) -> Bool {
-  opaque
-  every times: Weights { basis.agrees(times, factors(grid, times)) }
-}
+spec fn amount_at(change: [Int], cell: Int) -> Int { change.get(cell) else 0 }
 
-// No equation has just one of these cells.
-pub spec fn is_circuit(grid: Grid, cells: [Int]) -> Bool {
-  opaque
-  every times: Weights { factors(grid, times).singles_out_none(cells) }
-}
+// Going through every cell to pick out the parts is the same as going through the parts.
+proof fn parts_are_picked_out(parts: [Int], change: [Int]) {
+  require every part in parts { 0 <= part < change.size }
+  claim range_list(0, change.size).sum(cell => parts.count_of(cell) * amount_at(change, cell))
+    == parts.sum(part => amount_at(change, part))
 
-spec fn has_all_exposed(grid: Grid, blanks: Blanks, exposed: Set<Size>) -> Bool {
-  every cell in 0..grid.cells.size {
-    if blanks.hides(cell) { exposed.has(cell) or is_never_isolated(grid, blanks, cell) }
-  }
-}
-
-// The lines that a cell isn't in add nothing to its factor.
-proof fn only_its_lines_count(grid: Grid, times: Weights, cell: Size, count: Int) {
-  require 0 <= count <= grid.lines.size
-  claim lines_with(grid.lines, cell, count).sum(at => factor_in(grid, times, at, cell))
-    == range_list(0, count).sum(at => factor_in(grid, times, at, cell))
-
-  if count > 0 { only_its_lines_count(grid, times, cell, count - 1) }
-}
-
-proof fn terms_add_up(grid: Grid, times: Weights, cell: Size, lines: [Int], terms: [Term]) {
-  require terms.size == lines.size
-  require every i, at in lines {
-    0 <= at < grid.lines.size and grid.lines[at].has(cell) and terms[i] == term(grid, at, cell)
-  }
-
-  claim is_zero(times.of(terms) - lines.sum(at => factor_in(grid, times, at, cell)))
-
-  if lines.size > 0 {
-    last = lines.size - 1
-    terms_add_up(grid, times, cell, lines[..last], terms[..last])
+  if parts.last() is some(last) {
+    earlier = parts[..parts.size - 1]
+    parts_are_picked_out(earlier, change)
+    prove parts == earlier + [last]
+    sum_differs_at(
+      range_list(0, change.size),
+      last,
+      cell => parts.count_of(cell) * amount_at(change, cell),
+      cell => earlier.count_of(cell) * amount_at(change, cell),
+    )
   }
 }
 
-proof fn vector_has_factor(grid: Grid, times: Weights, cell: Size, terms: [Term]) {
-  require cell < grid.cells.size, terms.size == grid.lines_through[cell].size
-  require every i, at in grid.lines_through[cell] { terms[i] == term(grid, at, cell) }
-  claim is_zero(times.of(terms) - factors(grid, times).at(cell))
-
-  only_its_lines_count(grid, times, cell, grid.lines.size)
-  terms_add_up(grid, times, cell, grid.lines_through[cell], terms)
+// How much the change alters a line, once that's multiplied by its number in `times`.
+spec fn line_shift(grid: Grid, times: Weights, change: [Int], at: Int) -> Int {
+  range_list(0, grid.cells.size)
+    .sum(cell => factor_in(grid, times, at, cell) * amount_at(change, cell))
 }
 
-pub proof fn circuit_protects(grid: Grid, circuit: [Int], before: Blanks, blanks: Blanks) {
-  require is_circuit(grid, circuit),
-    blanks.extends(before),
-    every cell in circuit { blanks.hides(cell) }
-  claim every cell in 0..grid.cells.size {
-    if circuit.has(cell) or is_never_isolated(grid, before, cell) {
-      is_never_isolated(grid, blanks, cell)
+// A line's parts less its total.
+spec fn gap(line: Line, change: [Int]) -> Int {
+  line.parts.sum(part => amount_at(change, part)) - amount_at(change, line.total)
+}
+
+spec fn sign_in(line: Line, cell: Int) -> Int {
+  if cell == line.total { -1 } else { line.parts.count_of(cell) }
+}
+
+proof fn gap_by_cells(line: Line, change: [Int]) {
+  require line.total < change.size, not line.parts.has(line.total)
+  require every part in line.parts { part < change.size }
+  claim range_list(0, change.size).sum(cell => sign_in(line, cell) * amount_at(change, cell))
+    == gap(line, change)
+
+  parts_are_picked_out(line.parts, change)
+  sum_differs_at(
+    range_list(0, change.size),
+    line.total,
+    cell => sign_in(line, cell) * amount_at(change, cell),
+    cell => line.parts.count_of(cell) * amount_at(change, cell),
+  )
+}
+
+proof fn line_stays_right(grid: Grid, blanks: Blanks, times: Weights, change: [Int], at: Int) {
+  require keeps_tables(grid, blanks, change), 0 <= at < grid.lines.size
+  claim is_zero(line_shift(grid, times, change, at))
+
+  line = grid.lines[at]
+  prove line.has_no_repeats() and line.total < grid.cells.size
+  gap_by_cells(line, change)
+  prove every cell in 0..grid.cells.size {
+    factor_in(grid, times, at, cell) == times.at(at) * sign_in(line, cell)
+  }
+
+  sum_scaled(
+    range_list(0, grid.cells.size),
+    times.at(at),
+    cell => sign_in(line, cell) * amount_at(change, cell),
+    cell => factor_in(grid, times, at, cell) * amount_at(change, cell),
+  )
+  prove line_shift(grid, times, change, at) == times.at(at) * gap(line, change)
+  prove is_zero(gap(line, change))
+}
+
+proof fn lines_stay_right(grid: Grid, blanks: Blanks, times: Weights, change: [Int], count: Int) {
+  require keeps_tables(grid, blanks, change), 0 <= count <= grid.lines.size
+  claim is_zero(range_list(0, count).sum(at => line_shift(grid, times, change, at)))
+
+  if count > 0 {
+    lines_stay_right(grid, blanks, times, change, count - 1)
+    line_stays_right(grid, blanks, times, change, count - 1)
+  }
+}
+
+// A change that leaves each line right does the same for any equation that's made from them.
+proof fn equation_stays_right(grid: Grid, blanks: Blanks, times: Weights, change: [Int]) {
+  require keeps_tables(grid, blanks, change)
+  claim is_zero(
+    range_list(0, grid.cells.size).sum(cell => factor(grid, times, cell) * amount_at(change, cell))
+  )
+
+  lines = range_list(0, grid.lines.size)
+  lines_stay_right(grid, blanks, times, change, grid.lines.size)
+  prove every cell in 0..grid.cells.size {
+    factor(grid, times, cell) * amount_at(change, cell)
+      == lines.sum(at => factor_in(grid, times, at, cell) * amount_at(change, cell))
+  } by {
+    sum_scaled(
+      lines,
+      amount_at(change, cell),
+      at => factor_in(grid, times, at, cell),
+      at => factor_in(grid, times, at, cell) * amount_at(change, cell),
+    )
+  }
+
+  sum_by_rows_or_columns(
+    lines,
+    range_list(0, grid.cells.size),
+    (at, cell) => factor_in(grid, times, at, cell) * amount_at(change, cell),
+    at => line_shift(grid, times, change, at),
+    cell => factor(grid, times, cell) * amount_at(change, cell),
+  )
+}
+
+// So an equation can't have just one of the cells that it alters.
+proof fn has_another(grid: Grid, blanks: Blanks, times: Weights, change: [Int], cell: Int) {
+  require keeps_tables(grid, blanks, change), amount_at(change, cell) != 0
+  claim is_zero(factor(grid, times, cell)) or any other in 0..grid.cells.size {
+    other != cell and amount_at(change, other) != 0 and factor(grid, times, other) != 0
+  }
+
+  equation_stays_right(grid, blanks, times, change)
+  if every other in 0..grid.cells.size {
+    other == cell or amount_at(change, other) == 0 or factor(grid, times, other) == 0
+  } {
+    sum_differs_at(
+      range_list(0, grid.cells.size),
+      cell,
+      each => factor(grid, times, each) * amount_at(change, each),
+      _ => 0,
+    )
+    cancels(amount_at(change, cell), factor(grid, times, cell))
+  }
+}
+
+proof fn change_protects(grid: Grid, blanks: Blanks, change: [Int]) {
+  require keeps_tables(grid, blanks, change)
+  claim every cell, amount in change {
+    if amount != 0 { is_never_isolated(grid, blanks, cell) }
+  } by {
+    prove every times: Weights {
+      amount == 0 or is_zero(factor(grid, times, cell)) or any other in 0..grid.cells.size {
+        other != cell and blanks.hides(other) and factor(grid, times, other) != 0
+      }
+    } by {
+      if amount != 0 { has_another(grid, blanks, times, change, cell) }
     }
   }
 }
