@@ -441,6 +441,31 @@ test "one town that's enough is hidden, and not sixteen with more of the same co
   })
 }
 
+// Three blocks of blanks are linked by c/v, which Acme dominates, and by a/y and b/u. Those two
+// have these figures. If they're 0, then so is a + b - w - x, and c + d - y - z is c/v.
+fn write_linked_blocks(idle: Str) {
+  blocks = "a,w a,x b,w b,x c,y c,z d,y d,z e,u e,v f,u f,v".words()
+  write_survey(
+    "all, a,all b,all c,all d,all e,all f,all",
+    "state, u,state v,state w,state x,state y,state z,state",
+    blocks.map(cell => "{cell} 500,50000 500,50000")
+      + ["a,y {idle} {idle}", "b,u {idle} {idle}", "c,v 90,9000 5,500 5,500"],
+  )
+}
+
+test "a blank of 0 is no cover, for jobs or for wages" with scenarios {
+  with_tool(() => {
+    write_linked_blocks(each("0,0", "0,500", "5,0"))
+    expect run_command(command).stdout
+      == "28 cells with reports: 11 published, 15 sensitive, 2 hidden to protect those\n"
+    covers = written("out", "private/blanks").lines().filter(row => row.contains("chain_of_sums"))
+    expect covers.size == 2 and covers.all(row => row.contains("c/v could have been worked out"))
+
+    expect run_command("{command}2 --protection {each(0, 100)}").exit_code == 0
+    expect covers.all(row => written("out2", "private/blanks").contains(row))
+  })
+}
+
 // Runs the command on these reports, and returns what it printed.
 fn run_on(world: World, rows: [Text], folder: Str, option: Str = "") -> Text {
   write_file("industries.csv", world.industry_file())
