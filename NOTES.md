@@ -25,6 +25,8 @@
     a published total has rows there, so each figure is one that a reader could get by subtracting.
 12. `--combined` changes no other file, so the same cells are hidden with it as without it.
 13. Punctuating a company's name differently never changes the public tables.
+14. No sensitive figure above 0 can be worked out by adding and subtracting totals, even by a reader who
+    knows which blanks are 0. That holds of jobs and of wages, each by itself, with or without `--protection`.
 
 ## Other rules
 - A company is whatever the reports' `company` column says. Nothing links a subsidiary to its owner, so

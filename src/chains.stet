@@ -5,8 +5,10 @@
 import random
 import ./blanks { Blanks }
 import ./elimination { Factor, Term, cancels, is_zero, prime }
+import ./figures { Measure }
 import ./grid { Grid, Line }
 import ./lone_blanks
+import ./sensitivity { Rules }
 import ./sums { Sums }
 
 part proofs/chains
@@ -30,13 +32,19 @@ spec fn factor(grid: Grid, times: Weights, cell: Int) -> Int {
   range_list(0, grid.lines.size).sum(at => factor_in(grid, times, at, cell))
 }
 
-// However the sums are added and subtracted, an equation that has this cell has another blank too.
-// That leaves out an equation where the cell's factor is a multiple of elimination's prime.
-pub spec fn is_never_isolated(grid: Grid, blanks: Blanks, cell: Int) -> Bool {
+// `zeros` is a measure in which the reader knows which blanks are 0, if there is one.
+spec fn is_unknown(grid: Grid, blanks: Blanks, zeros: Measure?, cell: Int) -> Bool {
+  found = grid.cells.get(cell) else return false
+  blanks.hides(cell) and (zeros is not some(measure) or found.figures.get(measure) > 0)
+}
+
+// However the sums are added and subtracted, an equation that has this cell has another unknown
+// too. That leaves out an equation where the cell's factor is a multiple of elimination's prime.
+spec fn is_never_isolated(grid: Grid, blanks: Blanks, zeros: Measure?, cell: Int) -> Bool {
   opaque
   every times: Weights {
     is_zero(factor(grid, times, cell)) or any other in 0..grid.cells.size {
-      other != cell and blanks.hides(other) and factor(grid, times, other) != 0
+      other != cell and is_unknown(grid, blanks, zeros, other) and factor(grid, times, other) != 0
     }
   }
 }
@@ -44,7 +52,21 @@ pub spec fn is_never_isolated(grid: Grid, blanks: Blanks, cell: Int) -> Bool {
 // Rule 4 of NOTES.md.
 pub spec fn reveal_nothing(grid: Grid, blanks: Blanks) -> Bool {
   every cell in 0..grid.cells.size {
-    if blanks.hides(cell) { is_never_isolated(grid, blanks, cell) }
+    if blanks.hides(cell) { is_never_isolated(grid, blanks, none, cell) }
+  }
+}
+
+// Rule 14 of NOTES.md, for one measure.
+pub spec fn zeros_reveal_nothing(
+  grid: Grid,
+  rules: Rules,
+  blanks: Blanks,
+  measure: Measure,
+) -> Bool {
+  every at, cell in grid.cells {
+    cell.figures.get(measure) == 0
+      or sensitivity.is_safe(grid.survey.reports, cell.members, rules)
+      or is_never_isolated(grid, blanks, measure, at)
   }
 }
 

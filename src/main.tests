@@ -526,6 +526,12 @@ test "every rule holds of a survey whose large companies are in most cells" (see
   with_tool(() => { _ = check_run(World.crowded(seed).untidy(seed)) })
 }
 
+test "every rule holds of a survey that has many cells of 0" (seed: u32) with scenarios {
+  set_time_limit(120s)
+  world = each(World.random(seed), World.bridged(seed), World.branched(seed)).idle(seed)
+  with_tool(() => { _ = check_run(world.untidy(seed)) })
+}
+
 // Checks a run with --protection against the rules and the model of ranges, and returns the rows
 // that it added to blanks.csv.
 fn check_protected_run(world: World, percent: Int) -> List<Text> {
@@ -545,8 +551,13 @@ fn check_protected_run(world: World, percent: Int) -> List<Text> {
 test "every rule holds of a random survey with any protection" (seed: u32, percent: Margin)
     with scenarios {
   set_time_limit(120s)
-  world = each(World.random(seed), World.bridged(seed), World.branched(seed)).untidy(seed)
-  with_tool(() => { _ = check_protected_run(world, percent) })
+  world = each(
+    World.random(seed),
+    World.bridged(seed),
+    World.branched(seed),
+    World.bridged(seed).idle(seed),
+  )
+  with_tool(() => { _ = check_protected_run(world.untidy(seed), percent) })
 }
 
 // A range that's too narrow seldom has no high.

@@ -162,6 +162,18 @@ pub fn World.crowded(seed: u32) -> World {
   World { industries, regions, filings, min_employers: 3, max_share: 28 + rng.below(25) }
 }
 
+// The same survey, but now and then everyone in a cell reports no jobs, no wages or neither.
+pub fn World.idle(take self, seed: u32) -> World {
+  var rng = random.new(seed), kinds = Map<Spot, Int>()
+  for edit filing in @filings {
+    kind = kinds.get_or_insert((filing.industry, filing.region), rng.below(10))
+    if kind is 0 | 2 { filing.jobs = 0 }
+    if kind is 1 | 2 { filing.cents = 0 }
+  }
+
+  self
+}
+
 // The same survey, with each company spelled in several ways, and the codes listed in any order.
 pub fn World.untidy(take self, seed: u32) -> World {
   var rng = random.new(~seed)
@@ -381,6 +393,14 @@ fn World.check_secrets(self, hidden: Set<Spot>) {
 
   unknowns = @unknowns(hidden)
   sensitive = @sensitive_spots()
+
+  // A reader who knows which blanks are 0 can take those as published.
+  for in_jobs in [true, false] {
+    above_zero = hidden.keys()
+      .filter(spot => @filed_in([spot]).any(f => if in_jobs { f.jobs > 0 } else { f.cents > 0 }))
+    expect not @revealed(Set.of(above_zero)).any(spot => sensitive.has(spot))
+  }
+
   for company in @companies() {
     own = @own_spots(company)
     if own.is_empty() { continue }

@@ -1,6 +1,7 @@
 // Decides which cells to hide.
 import ./blanks { Blanks }
 import ./chains
+import ./figures { Measure }
 import ./grid { Grid }
 import ./lone_blanks
 import ./lone_employers
@@ -9,12 +10,13 @@ import ./ranges { Margin, Ranges }
 import ./remainders
 import ./sensitivity { Rules }
 
-// Rules 1 to 4 of NOTES.md.
+// Rules 1 to 4 and 14 of NOTES.md.
 pub spec fn protects(grid: Grid, rules: Rules, blanks: Blanks) -> Bool {
   blanks.hides_all_sensitive(grid, rules)
     and (every line in grid.lines { lone_blanks.is_covered(line, blanks) })
     and remainders.are_harmless(grid, rules, blanks)
     and chains.reveal_nothing(grid, blanks)
+    and every measure: Measure { chains.zeros_reveal_nothing(grid, rules, blanks, measure) }
 }
 
 // Rule 3 holds whatever else is hidden.

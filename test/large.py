@@ -139,6 +139,13 @@ def check_chains(sums, hidden, seed):
     return change
 
 
+def check_zeros(shares, sums, hidden):
+    """Rule 14: each sensitive cell above 0 can still change when the blanks of 0 can't."""
+    change, _ = random_change(sums, {place for place in hidden if any(shares[place].values())}, 5)
+    for place, amount in change.items():
+        assert amount != 0 or is_safe(shares[place]), place
+
+
 def owner(by_company):
     companies = [company for company, jobs in by_company.items() if jobs > 0] or list(by_company)
     return companies[0] if len(companies) == 1 else None
@@ -209,6 +216,7 @@ def check_rules(out, trees, shares, sums):
     for (total, axis), parts in sums.items():
         assert sum(place in hidden for place in [total, *parts]) != 1, (total, axis)
     check_remainders(shares, sums, hidden)
+    check_zeros(shares, sums, hidden)
     check_lone_employers(shares, sums, check_chains(sums, hidden, 2), check_chains(sums, hidden, 3))
     return [sum(shares[place].values()) for place in hidden if is_safe(shares[place])]
 

@@ -144,7 +144,7 @@ proof fn has_another(grid: Grid, blanks: Blanks, times: Weights, change: [Int], 
 proof fn change_protects(grid: Grid, blanks: Blanks, change: [Int]) {
   require keeps_tables(grid, blanks, change)
   claim every cell, amount in change {
-    if amount != 0 { is_never_isolated(grid, blanks, cell) }
+    if amount != 0 { is_never_isolated(grid, blanks, none, cell) }
   } by {
     prove every times: Weights {
       amount == 0 or is_zero(factor(grid, times, cell)) or any other in 0..grid.cells.size {
