@@ -33,7 +33,7 @@
   the office has to give them the same name or id. 7 and 007 are two employers.
 - A cell with no reports is common knowledge, so it's never hidden to protect another cell. A reports
   file with only a header is published, as tables of zeros.
-- "Simple subtraction" means rules 2 to 4 and 8. Several totals can still give a sum of blanks that one
+- "Simple subtraction" means rules 2 to 4, 8 and 14. Several totals can still give a sum of blanks that one
   company dominates: a made-up survey of 370,000 reports had 33 such pairs of cells, with shares of 81%
   to 96%. Subtracting from one total, in another order than rule 3's, can do the same.
 - A cell's jobs and wages are hidden together, even if only one of them is sensitive.
@@ -46,9 +46,10 @@
 - In rule 8, a company has a cell to itself if the cell has no parts, and nobody else reports any jobs
   or wages there. If nobody does at all, it has to be the only one that reported. A sensitive cell
   would expose someone else if the other companies' reports in it break rule 1 by themselves.
-- Covers are chosen for remainders, then lone blanks, then chains, and then rule 8. The first two go
-  through the totals from the end of the tables to the start, by industry before region. With
-  `--protection`, covers for narrow ranges come next, and then those for any chains that they make.
+- Covers are chosen for remainders, then lone blanks, then chains, then rule 8, and then rule 14 for jobs
+  and for wages. The first two go through the totals from the end of the tables to the start, by industry
+  before region. In rule 8, leaks of two cells go before longer ones. With `--protection`, covers for
+  narrow ranges come next, and then those for any chains that they make.
 - To widen ranges, all the cells that would be published are held back, and then let out from the
   largest to the smallest, by jobs and then wages, and a total before its parts. One stays hidden only
   if it would leave a margin too small. Several small cells are preferred to one large one.

@@ -50,7 +50,7 @@ it's 101, or 141 for a closed pipe, and the folder is complete.
 | dominant_employer | One company has more than 80% of the jobs, or of the wages (`--max-share PERCENT`). |
 | exposed_remainder | A published total, less its published parts, would break one of those two rules. |
 | lone_blank | Another cell would be the only blank among a total and its parts. |
-| chain_of_sums | Another blank could be worked out from several totals together. |
+| chain_of_sums | Another blank could be worked out from several totals together, or a sensitive one could by also knowing which blanks are 0. |
 | exposed_company | Several totals together would leave only cells that one company has to itself. |
 | inside_knowledge | A company could work out another's sensitive cell from the cells that it has to itself. |
 | narrow_range | A reader could estimate a sensitive cell too closely (`--protection PERCENT`). |
@@ -145,6 +145,9 @@ that failed the check would stop before writing anything.
 
    **That the other four reasons are true is only tested,** so the proofs don't rule out needless blanks.
 
+Rule 14 is proved in the same way as rule 4, with a check on each run. For jobs and for wages, no adding and
+subtracting of totals leaves just one sensitive figure above 0 and some blanks that are 0.
+
 With `--protection`, all of that holds too, and so do these:
 - Each blank of the run without it stays, for the same reason, and 0 adds none.
 - Every range contains the true figure, and is exactly what the steps under "Ranges and margins" give.
@@ -161,7 +164,6 @@ With `--combined`, these are proved of combined.csv:
 **A reader may still learn a company's figures,** even with `--protection`. REVIEWS.md has examples.
 - Several totals together can give the sum of a few blanks, and one company may have most or even all of
   the jobs in it.
-- If such a sum is 0, so is each blank in it. Subtraction may then give a sensitive cell exactly.
 
 It isn't proved that a run finishes. These are only tested:
 - **Rule 8, on the cells that a company has to itself.** On random surveys, a model tries each company
@@ -177,7 +179,7 @@ It isn't proved that a run finishes. These are only tested:
 - **Reading the files and options, and saving each table under its name.** Another model checks the
   rules against the files of a whole run. Its surveys mix up spellings and the order of the codes, and
   some are built around a chain of sums.
-- **A real size.** test/large.py checks rules 1 to 6 on 300,000 reports, rule 8 for pairs of blanks,
+- **A real size.** test/large.py checks rules 1 to 6 and 14 on 300,000 reports, rule 8 for pairs of blanks,
   that each blank is listed, and that the covers stay within 5% of what they take today.
   test/large_protected.py does the same at 15%, and works out every range again.
   test/large_combined.py checks rules 11 and 12 on that run. test/large_sparse.py checks the time, memory

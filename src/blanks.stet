@@ -12,8 +12,9 @@ pub type Reason =
   | exposed_remainder(total: Size, axis: Axis, risk: Risk)
   // `protected` was the only blank among `total` and its parts.
   | lone_blank(protected: Size, total: Size, axis: Axis)
-  // `protected` could be worked out from several sums together.
-  | chain_of_sums(protected: Size)
+  // `protected` could be worked out from several sums together, and from knowing which blanks are 0
+  // in `zeros`, if there's a measure there.
+  | chain_of_sums(protected: Size, zeros: Measure?)
   // Several sums together left only cells that `company` has to itself, and `protected` was one.
   | exposed_company(company: Size, protected: Size)
   // `company` could work out `protected` from the sums and the cells that it has to itself.

@@ -9,7 +9,7 @@ import ./figures { Measure }
 import ./grid { Grid, Line }
 import ./lone_blanks
 import ./sensitivity { Rules }
-import ./sums { Sums }
+import ./sums { Role, Sums }
 
 part proofs/chains
 
@@ -70,13 +70,59 @@ pub spec fn zeros_reveal_nothing(
   }
 }
 
-// Whether this alters only blanks, and leaves every sum right.
-fn is_change(grid: Grid, blanks: Blanks, change: [Factor]) -> Bool {
-  claim if result { keeps_tables(grid, blanks, change) }
+// A blank that's known to be 0 can't change, and can't be a cover.
+fn role_of(grid: Grid, blanks: Blanks, zeros: Measure?, cell: Size) -> Role {
+  claim (result == :unknown) == is_unknown(grid, blanks, zeros, cell)
+
+  figures = grid.cells[cell].figures
+  if zeros is some(measure) and figures.get(measure) == 0 { return :left_out }
+  if blanks.has(cell) { :unknown } else { :known }
+}
+
+// Whether this alters only unknown cells, and leaves every sum right.
+fn is_change(grid: Grid, blanks: Blanks, zeros: Measure?, change: [Factor]) -> Bool {
+  claim if result { keeps_tables(grid, blanks, zeros, change) }
 
   change.size == grid.cells.size
-    and (every cell, amount in change { amount == 0 or blanks.has(cell) })
+    and (every cell, amount in change {
+      amount == 0 or role_of(grid, blanks, zeros, cell) == :unknown
+    })
     and grid.lines.all(line => line.parts.sum(part => change[part]) % prime == change[line.total])
+}
+
+// Covers the blanks that a random change misses, or returns the sums if it misses none. One that's
+// missed by chance gets no cover, and only costs another try. With `zeros`, only sensitive cells
+// count.
+fn try_change(grid: Grid, zeros: Measure?, edit rng: random.Rng, edit blanks: Blanks) -> Sums? {
+  proved require blanks.reasons.size == grid.cells.size
+  claim blanks.extends(old blanks)
+  claim if result is not none {
+    identical(blanks, old blanks) and every cell in 0..grid.cells.size {
+      if is_unknown(grid, blanks, zeros, cell) and (zeros is none or blanks.is_sensitive(cell)) {
+        is_never_isolated(grid, blanks, zeros, cell)
+      }
+    }
+  }
+
+  sums = Sums.of(grid, cell => role_of(grid, blanks, zeros, cell))
+  change = sums.random_change(edit rng)
+  exposed = List.filled_by(grid.cells.size, cell => Size(cell)).filter(cell => {
+    change[cell] == 0
+      and role_of(grid, blanks, zeros, cell) == :unknown
+      and (zeros is none or blanks.is_sensitive(cell))
+  })
+
+  if exposed.is_empty() {
+    if not is_change(grid, blanks, zeros, change) { panic("the sums were solved") }
+    proof change_protects(grid, blanks, zeros, change)
+    return sums
+  }
+
+  for found in sums.covers(grid, exposed.map(cell => [Term.plus(cell)])) {
+    blanks.hide(grid, found.cell, :chain_of_sums(exposed[found.leak], zeros))
+  }
+
+  none
 }
 
 // Hides cells until no blank can be worked out, and returns the sums as they then stand.
@@ -85,21 +131,28 @@ pub fn cover(grid: Grid, edit blanks: Blanks) -> Sums {
   claim blanks.extends(old blanks)
   claim reveal_nothing(grid, blanks)
 
-  // A change that misses a blank by chance hides nothing more, and only costs another round.
   var rng = random.new(1)
   loop {
-    sums = Sums.of(grid, cell => if blanks.has(cell) { :unknown } else { :known })
-    change = sums.random_change(edit rng)
-    cells = List.filled_by(grid.cells.size, cell => Size(cell))
-    exposed = cells.filter(cell => blanks.has(cell) and change[cell] == 0)
-    if exposed.is_empty() {
-      if not is_change(grid, blanks, change) { panic("the sums were solved") }
-      proof change_protects(grid, blanks, change)
-      return sums
-    }
+    if try_change(grid, none, edit rng, edit blanks) is some(sums) { return sums }
+  }
+}
 
-    for found in sums.covers(grid, exposed.map(cell => [Term.plus(cell)])) {
-      blanks.hide(grid, found.cell, :chain_of_sums(exposed[found.leak]))
-    }
+// Hides more, until knowing which blanks are 0 in this measure gives no sensitive figure away.
+pub fn cover_despite_zeros(
+  grid: Grid,
+  rules: ProofOnly<Rules>,
+  measure: Measure,
+  edit blanks: Blanks,
+) {
+  proved require blanks.reasons.size == grid.cells.size and blanks.marks_all_sensitive(grid, rules)
+  proved require reveal_nothing(grid, blanks)
+  claim blanks.extends(old blanks) and reveal_nothing(grid, blanks)
+  claim zeros_reveal_nothing(grid, rules, blanks, measure)
+
+  if grid.cells.all(cell => cell.figures.get(measure) > 0) { return }
+
+  var rng = random.new(1)
+  while try_change(grid, measure, edit rng, edit blanks) is none {
+    _ = cover(grid, edit blanks)  // The covers make whole circuits, so this hides nothing more.
   }
 }

@@ -1,3 +1,4 @@
+import ./blanks { Reason }
 import ./hierarchy
 import ./model { World }
 import ./reports
@@ -11,7 +12,7 @@ fn added(rows: [Text]) -> List<Text> {
   blanks = suppression.choose_blanks(grid, samples.rules)
   var found = List<Text>()
   for cell, reason in blanks.reasons {
-    if reason is some(:chain_of_sums(protected)) {
+    if reason is some(:chain_of_sums(protected, _)) {
       found.push("{grid.label(cell)} for {grid.label(protected)}")
     }
   }
@@ -46,18 +47,31 @@ test "a table of one cell has no sums to subtract" {
   expect samples.hidden(grid, suppression.choose_blanks(grid, samples.rules)) == "all/state"
 }
 
+fn reasons_in(world: World) -> List<Reason?> {
+  industries = hierarchy.parse(world.industry_file())
+  regions = hierarchy.parse(world.region_file())
+  grid = Grid.of(reports.parse(industries, regions, samples.reports_file(world.report_rows())))
+  rules = Rules { min_employers: world.min_employers, max_share: world.max_share }
+  suppression.choose_blanks(grid, rules).reasons
+}
+
 // Otherwise main.tests could go on passing while it no longer tried this module.
 test "most surveys that are built around a chain need it covered" {
   var count = 0
   for seed in 0..40 {
-    world = World.bridged(u32(seed))
-    industries = hierarchy.parse(world.industry_file())
-    regions = hierarchy.parse(world.region_file())
-    grid = Grid.of(reports.parse(industries, regions, samples.reports_file(world.report_rows())))
-    rules = Rules { min_employers: world.min_employers, max_share: world.max_share }
-    reasons = suppression.choose_blanks(grid, rules).reasons
-    if reasons.any(reason => reason is some(:chain_of_sums(_))) { count += 1 }
+    reasons = reasons_in(World.bridged(u32(seed)))
+    if reasons.any(reason => reason is some(:chain_of_sums(_, none))) { count += 1 }
   }
 
   expect count > 20
+}
+
+test "some such surveys need a cover for a blank of 0, once they have a few" {
+  var count = 0
+  for seed in 0..40 {
+    reasons = reasons_in(World.bridged(u32(seed)).idle(u32(seed)))
+    if reasons.any(reason => reason is some(:chain_of_sums(_, some(_)))) { count += 1 }
+  }
+
+  expect count > 3
 }

@@ -160,24 +160,43 @@ fn Plan.hide_cells(edit self) {
   }
 }
 
+// How the explanation of a chain ends, if it takes a reader who knows which blanks are 0.
+fn ending(zeros: Measure?) -> Text {
+  if zeros is some(measure) { " and knowing which blanks have no {measure.name}." } else { "." }
+}
+
 // The blank that's named could have been worked out, and it takes all of these covers to stop that.
-fn Plan.check_chain(self, explanation: Str, covers: [Spot]) {
+fn Plan.check_chain(self, explanation: Str, covers: [Spot], zeros: Measure?) {
   named = @reasons.keys().filter(spot => {
     explanation
-      == "{label(spot)} could have been worked out by adding and subtracting several totals."
+      == "{label(spot)} could have been worked out by adding and subtracting several totals{ending(zeros)}"
   })
 
   expect named.size == 1
+  expect zeros is none or @risk(@world.filed_in(named)) is not none
   for cover in covers {
-    expect @is_revealed(named[0], covers.filter(other => other != cover))
+    expect @is_revealed(named[0], covers.filter(other => other != cover), zeros)
   }
 
   // The largest cover couldn't be spared by hiding everything that's smaller.
-  expect @is_revealed(named[0], @sizes.keys().filter(spot => @size(spot) < @largest(covers)))
+  smaller = @sizes.keys().filter(spot => @size(spot) < @largest(covers))
+  expect @is_revealed(named[0], smaller, zeros)
 }
 
-fn Plan.is_revealed(self, blank: Spot, also_hidden: [Spot]) -> Bool {
-  @world.revealed(@hidden().union(Set.of(also_hidden))).has(blank)
+fn Plan.is_revealed(self, blank: Spot, also_hidden: [Spot], zeros: Measure?) -> Bool {
+  unknown = (@reasons.keys() + also_hidden).filter(spot => {
+    zeros is not some(measure) or measure.sum(@world.filed_in([spot])) > 0
+  })
+
+  @world.revealed(Set.of(unknown)).has(blank)
+}
+
+// Checks and hides the covers of one kind of chain. They're listed by explanation.
+fn Plan.hide_chains(edit self, chains: Map<Text, List<Spot>>, zeros: Measure?) {
+  for chain in chains.entry_list().sorted_by(chain => @largest(chain.value)) {
+    @check_chain(chain.key, chain.value, zeros)
+    for cover in chain.value { @reasons[cover] = ["chain_of_sums", chain.key] }
+  }
 }
 
 // The company and the blank that an explanation names.
@@ -224,7 +243,7 @@ fn Plan.largest(self, spots: [Spot]) -> CellSize {
 }
 
 pub fn check(world: World, blank_list: Str) {
-  var plan = Plan(world), chains = Map<Text, List<Spot>>(), matched = 0
+  var plan = Plan(world), chains = Map<Measure?, Map<Text, List<Spot>>>(), matched = 0
   var leaks = Map<List<Text>, List<Spot>>()
   plan.hide_cells()
   for row in csv.rows(blank_list, ',')[1..] {
@@ -233,17 +252,21 @@ pub fn check(world: World, blank_list: Str) {
       expect row[4..] == reason
       matched += 1
     } else if row[4] == "chain_of_sums" {
-      chains.get_or_insert(row[5], []).push(spot)
+      zeros: Measure? = Measure.all.first_where(measure => row[5].ends_with(ending(measure)))
+      chains.get_or_insert(zeros, Map()).get_or_insert(row[5], []).push(spot)
     } else {
       leaks.get_or_insert(row[4..], []).push(spot)
     }
   }
 
   expect matched == plan.reasons.size
-  for chain in chains.entry_list().sorted_by(chain => plan.largest(chain.value)) {
-    plan.check_chain(chain.key, chain.value)
-    for cover in chain.value { plan.reasons[cover] = ["chain_of_sums", chain.key] }
+  plan.hide_chains(chains.get_or_insert(none, Map()), none)
+  for reason, covers in leaks { plan.check_leak(reason, covers) }
+  for reason, covers in leaks {
+    for cover in covers { plan.reasons[cover] = reason }
   }
 
-  for reason, covers in leaks { plan.check_leak(reason, covers) }
+  for measure in Measure.all {
+    plan.hide_chains(chains.get_or_insert(measure, Map()), measure)
+  }
 }

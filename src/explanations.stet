@@ -14,7 +14,7 @@ fn kind(reason: Reason) -> Str {
     :sensitive(:dominant_employer(..)) => "dominant_employer"
     :exposed_remainder(..) => "exposed_remainder"
     :lone_blank(..) => "lone_blank"
-    :chain_of_sums(_) => "chain_of_sums"
+    :chain_of_sums(..) => "chain_of_sums"
     :exposed_company(..) => "exposed_company"
     :inside_knowledge(..) => "inside_knowledge"
     :narrow_range(..) => "narrow_range"
@@ -52,8 +52,11 @@ fn explain(grid: Grid, rules: Rules, reason: Reason) -> Text {
     :lone_blank(protected, total, axis) =>
       "{grid.label(protected)} would have been the only hidden part of {grid.label(total)} by "
         + "{axis.name}."
-    :chain_of_sums(protected) =>
+    :chain_of_sums(protected, none) =>
       "{grid.label(protected)} could have been worked out by adding and subtracting several totals."
+    :chain_of_sums(protected, some(measure)) =>
+      "{grid.label(protected)} could have been worked out by adding and subtracting several totals "
+        + "and knowing which blanks have no {measure.name}."
     :exposed_company(company, protected) =>
       "Adding and subtracting several totals would have left only cells that "
         + "{grid.survey.companies[company]} has to itself, such as {grid.label(protected)}."

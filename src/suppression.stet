@@ -35,6 +35,10 @@ pub fn choose_blanks(grid: Grid, rules: Rules) -> Blanks {
   lone_blanks.cover(grid, edit blanks)
   sums = chains.cover(grid, edit blanks)
   lone_employers.cover(grid, rules, sums, edit blanks)
+  chains.cover_despite_zeros(grid, proof_only(rules), :jobs, edit blanks)
+  spec before_wages = blanks
+  chains.cover_despite_zeros(grid, proof_only(rules), :wages, edit blanks)
+  proof chains.zeros_still_reveal_nothing(grid, rules, before_wages, blanks, :jobs)
 
   // One sum is the shortest chain.
   prove every at, line in grid.lines { lone_blanks.is_covered(line, blanks) } by {
@@ -74,6 +78,10 @@ pub fn widen_ranges(
 
   prove every at, line in grid.lines { lone_blanks.is_covered(line, blanks) } by {
     chains.no_blank_is_alone(grid, blanks, at)
+  }
+
+  prove every measure: Measure { chains.zeros_reveal_nothing(grid, rules, blanks, measure) } by {
+    chains.zeros_still_reveal_nothing(grid, rules, old blanks, blanks, measure)
   }
 
   after = Ranges.of(grid, blanks)

@@ -1,9 +1,9 @@
 part of chains
 
-spec fn keeps_tables(grid: Grid, blanks: Blanks, change: [Int]) -> Bool {
+spec fn keeps_tables(grid: Grid, blanks: Blanks, zeros: Measure?, change: [Int]) -> Bool {
   change.size == grid.cells.size
     and (every cell, amount in change {
-      0 <= amount < prime and (amount == 0 or blanks.hides(cell))
+      0 <= amount < prime and (amount == 0 or is_unknown(grid, blanks, zeros, cell))
     })
     and every line in grid.lines { is_zero(gap(line, change)) }
 }
@@ -59,8 +59,15 @@ proof fn gap_by_cells(line: Line, change: [Int]) {
   )
 }
 
-proof fn line_stays_right(grid: Grid, blanks: Blanks, times: Weights, change: [Int], at: Int) {
-  require keeps_tables(grid, blanks, change), 0 <= at < grid.lines.size
+proof fn line_stays_right(
+  grid: Grid,
+  blanks: Blanks,
+  zeros: Measure?,
+  times: Weights,
+  change: [Int],
+  at: Int,
+) {
+  require keeps_tables(grid, blanks, zeros, change), 0 <= at < grid.lines.size
   claim is_zero(line_shift(grid, times, change, at))
 
   line = grid.lines[at]
@@ -80,25 +87,38 @@ proof fn line_stays_right(grid: Grid, blanks: Blanks, times: Weights, change: [I
   prove is_zero(gap(line, change))
 }
 
-proof fn lines_stay_right(grid: Grid, blanks: Blanks, times: Weights, change: [Int], count: Int) {
-  require keeps_tables(grid, blanks, change), 0 <= count <= grid.lines.size
+proof fn lines_stay_right(
+  grid: Grid,
+  blanks: Blanks,
+  zeros: Measure?,
+  times: Weights,
+  change: [Int],
+  count: Int,
+) {
+  require keeps_tables(grid, blanks, zeros, change), 0 <= count <= grid.lines.size
   claim is_zero(range_list(0, count).sum(at => line_shift(grid, times, change, at)))
 
   if count > 0 {
-    lines_stay_right(grid, blanks, times, change, count - 1)
-    line_stays_right(grid, blanks, times, change, count - 1)
+    lines_stay_right(grid, blanks, zeros, times, change, count - 1)
+    line_stays_right(grid, blanks, zeros, times, change, count - 1)
   }
 }
 
 // A change that leaves each line right does the same for any equation that's made from them.
-proof fn equation_stays_right(grid: Grid, blanks: Blanks, times: Weights, change: [Int]) {
-  require keeps_tables(grid, blanks, change)
+proof fn equation_stays_right(
+  grid: Grid,
+  blanks: Blanks,
+  zeros: Measure?,
+  times: Weights,
+  change: [Int],
+) {
+  require keeps_tables(grid, blanks, zeros, change)
   claim is_zero(
     range_list(0, grid.cells.size).sum(cell => factor(grid, times, cell) * amount_at(change, cell))
   )
 
   lines = range_list(0, grid.lines.size)
-  lines_stay_right(grid, blanks, times, change, grid.lines.size)
+  lines_stay_right(grid, blanks, zeros, times, change, grid.lines.size)
   prove every cell in 0..grid.cells.size {
     factor(grid, times, cell) * amount_at(change, cell)
       == lines.sum(at => factor_in(grid, times, at, cell) * amount_at(change, cell))
@@ -121,13 +141,20 @@ proof fn equation_stays_right(grid: Grid, blanks: Blanks, times: Weights, change
 }
 
 // So an equation can't have just one of the cells that it alters.
-proof fn has_another(grid: Grid, blanks: Blanks, times: Weights, change: [Int], cell: Int) {
-  require keeps_tables(grid, blanks, change), amount_at(change, cell) != 0
+proof fn has_another(
+  grid: Grid,
+  blanks: Blanks,
+  zeros: Measure?,
+  times: Weights,
+  change: [Int],
+  cell: Int,
+) {
+  require keeps_tables(grid, blanks, zeros, change), amount_at(change, cell) != 0
   claim is_zero(factor(grid, times, cell)) or any other in 0..grid.cells.size {
     other != cell and amount_at(change, other) != 0 and factor(grid, times, other) != 0
   }
 
-  equation_stays_right(grid, blanks, times, change)
+  equation_stays_right(grid, blanks, zeros, times, change)
   if every other in 0..grid.cells.size {
     other == cell or amount_at(change, other) == 0 or factor(grid, times, other) == 0
   } {
@@ -141,19 +168,31 @@ proof fn has_another(grid: Grid, blanks: Blanks, times: Weights, change: [Int], 
   }
 }
 
-proof fn change_protects(grid: Grid, blanks: Blanks, change: [Int]) {
-  require keeps_tables(grid, blanks, change)
+proof fn change_protects(grid: Grid, blanks: Blanks, zeros: Measure?, change: [Int]) {
+  require keeps_tables(grid, blanks, zeros, change)
   claim every cell, amount in change {
-    if amount != 0 { is_never_isolated(grid, blanks, none, cell) }
+    if amount != 0 { is_never_isolated(grid, blanks, zeros, cell) }
   } by {
     prove every times: Weights {
       amount == 0 or is_zero(factor(grid, times, cell)) or any other in 0..grid.cells.size {
-        other != cell and blanks.hides(other) and factor(grid, times, other) != 0
+        other != cell and is_unknown(grid, blanks, zeros, other) and factor(grid, times, other) != 0
       }
     } by {
-      if amount != 0 { has_another(grid, blanks, times, change, cell) }
+      if amount != 0 { has_another(grid, blanks, zeros, times, change, cell) }
     }
   }
+}
+
+// Hiding more never undoes rule 14.
+pub proof fn zeros_still_reveal_nothing(
+  grid: Grid,
+  rules: Rules,
+  before: Blanks,
+  blanks: Blanks,
+  measure: Measure,
+) {
+  require zeros_reveal_nothing(grid, rules, before, measure), blanks.extends(before)
+  claim zeros_reveal_nothing(grid, rules, blanks, measure)
 }
 
 pub proof fn no_blank_is_alone(grid: Grid, blanks: Blanks, at: Int) {
