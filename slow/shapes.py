@@ -1,7 +1,7 @@
 #!/usr/bin/env python3
 """Checks that no shape of small survey takes minutes or gigabytes, and that the rules hold of each.
 
-It takes several minutes, so the gate doesn't run it. Run it in an empty folder, with the built
+It takes about 15 minutes, so the gate doesn't run it. Run it in an empty folder, with the built
 program's path in $PROGRAM. The time depends on how tightly the totals tie the blanks together, and is
 longest at about 10,000 reports in five levels.
 """

@@ -261,9 +261,9 @@ def ring():
 
 
 if __name__ == "__main__":
-    # This is within 5% of what it takes today: 25,263 of the 135,909 safe cells, with 1,638,060 jobs.
+    # This is within 5% of what it takes today: 25,145 of the 135,909 safe cells, with 1,630,108 jobs.
     covers = check("state", *state())
-    assert len(covers) <= 26_500 and sum(covers) <= 1_640_000, (len(covers), sum(covers))
+    assert len(covers) <= 26_400 and sum(covers) <= 1_640_000, (len(covers), sum(covers))
 
     assert check("giants", *giants()) == [15] * 10 * 1667
 

@@ -71,10 +71,10 @@ def long_list(other_jobs):
     return industries, {"r": ""}, reports
 
 
-# This is within 5% of what the option adds today: 2,594 covers, with 218,848 jobs.
+# This is within 5% of what the option adds today: 2,612 covers, with 219,835 jobs.
 survey = state()
 covers = check("protected", *survey, protection=15)
-assert len(covers) <= 25_263 + 2_700 and sum(covers) <= 1_638_060 + 229_000, (len(covers), sum(covers))
+assert len(covers) <= 25_145 + 2_700 and sum(covers) <= 1_630_108 + 229_000, (len(covers), sum(covers))
 
 run("plain", *survey)
 with open("plain/private/blanks.csv") as plain, open("protected/private/blanks.csv") as protected:
