@@ -1,10 +1,9 @@
 # Notes
 
 ## Open questions
-- Is it right that a hidden total has no row in combined.csv? The ticket asks for a row wherever a total
-  has hidden parts. But that row plus the published parts is the total itself, which may be one
-  company's own figures, so it would break rules 1, 4, 6 and 8. Those rows are left out, and the summary
-  doesn't count them. Listing them with empty jobs and wages would be just as safe.
+- Should rule 8 also hold against a reader who knows which blanks are 0? The ticket asks that only of a
+  single sensitive figure (rule 14). So with the zeros, a company may still work out a rival's cell from
+  its own, or anyone may get the sum of one company's cells.
 
 ## Rules that must always hold
 1. A cell with too few employers, or one dominant employer, is never published. Branches of the same
@@ -22,7 +21,8 @@
    only adds blanks, and rules 1 to 8 hold with those too.
 10. Every range in ranges.csv contains the true figure, and is exactly what README.md's steps give.
 11. Every figure in combined.csv is the exact total of the reports in the parts that it stands for. Only
-    a published total has rows there, so each figure is one that a reader could get by subtracting.
+    a published total has rows there, so each figure is one that a reader could get by subtracting. The
+    summary counts just those rows.
 12. `--combined` changes no other file, so the same cells are hidden with it as without it.
 13. Punctuating a company's name differently never changes the public tables.
 14. No sensitive figure above 0 can be worked out by adding and subtracting totals, even by a reader who

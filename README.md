@@ -28,6 +28,8 @@ In `company`, only the letters, with their accents, and the digits count, whatev
 `Acme Inc` and `ACME, Inc.` are one employer, and a name with no letter or digit is refused. That has its
 limits: `Acme` and `Acme Inc` are two employers, and the ids `1-23` and `12-3` are one.
 
+A file that's been cut short, or has stray quotes, may still be valid CSV, and is then read with no warning.
+
 ## Output
 `--out` names a new folder. **Publish only public/.**
 
@@ -60,7 +62,7 @@ for the least that could be hidden. Several totals together may still give a sum
 company dominates, as NOTES.md describes. Each run stands alone, so don't publish two from the same
 reports with different thresholds, protection or groupings.
 
-300,000 reports in 2,000 industries and 80 counties take about a second. Five million in 3,000
+300,000 reports in 2,000 industries and 80 counties take a second or two. Five million in 3,000
 counties take about 45 seconds and 4 GB. Put a long list of codes under subtotals: if a total has
 40,000 direct parts, and half of them are needed as covers, it takes about 10 seconds by itself.
 
@@ -162,8 +164,14 @@ With `--combined`, these are proved of combined.csv:
 - Each figure is a published total less its published parts, so it tells a reader nothing new.
 
 **A reader may still learn a company's figures,** even with `--protection`. REVIEWS.md has examples.
-- Several totals together can give the sum of a few blanks, and one company may have most or even all of
-  the jobs in it.
+- **A cover's size can hint at a large employer's figure.** The smallest cover that's enough leaves that
+  employer with just under 80% of the hidden sum, so a guess of 80% is often within 5%.
+- **A revised release can give away a late report.** It's the difference between the two releases.
+- Several totals together can give the sum of a few blanks. One company may have most or even all of
+  the jobs in it, or two may share it and so learn each other's.
+- Knowing which blanks are 0 may give away such a sum too, or help a company to work out a rival's cell.
+- If a published cell has two large employers and a tiny third, each can all but read off the other's figures.
+- A margin may be well below the one that's printed, for a reader who combines several totals.
 
 It isn't proved that a run finishes. These are only tested:
 - **Rule 8, on the cells that a company has to itself.** On random surveys, a model tries each company
