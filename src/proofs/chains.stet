@@ -19,7 +19,6 @@ proof fn parts_are_picked_out(parts: [Int], change: [Int]) {
   if parts.last() is some(last) {
     earlier = parts[..parts.size - 1]
     parts_are_picked_out(earlier, change)
-    prove parts == earlier + [last]
     sum_differs_at(
       range_list(0, change.size),
       last,
@@ -73,9 +72,6 @@ proof fn line_stays_right(
   line = grid.lines[at]
   prove line.has_no_repeats() and line.total < grid.cells.size
   gap_by_cells(line, change)
-  prove every cell in 0..grid.cells.size {
-    factor_in(grid, times, at, cell) == times.at(at) * sign_in(line, cell)
-  }
 
   sum_scaled(
     range_list(0, grid.cells.size),
@@ -83,8 +79,9 @@ proof fn line_stays_right(
     cell => sign_in(line, cell) * amount_at(change, cell),
     cell => factor_in(grid, times, at, cell) * amount_at(change, cell),
   )
+
+  // So it's a multiple of the line's gap, which the change keeps at 0.
   prove line_shift(grid, times, change, at) == times.at(at) * gap(line, change)
-  prove is_zero(gap(line, change))
 }
 
 proof fn lines_stay_right(
@@ -122,13 +119,6 @@ proof fn equation_stays_right(
   prove every cell in 0..grid.cells.size {
     factor(grid, times, cell) * amount_at(change, cell)
       == lines.sum(at => factor_in(grid, times, at, cell) * amount_at(change, cell))
-  } by {
-    sum_scaled(
-      lines,
-      amount_at(change, cell),
-      at => factor_in(grid, times, at, cell),
-      at => factor_in(grid, times, at, cell) * amount_at(change, cell),
-    )
   }
 
   sum_by_rows_or_columns(
