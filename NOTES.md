@@ -1,41 +1,34 @@
 # Notes
 
-## Open questions
-- Should rule 8 also hold against a reader who knows which blanks are 0? The ticket asks that only of a
-  single sensitive figure (rule 14). So with the zeros, a company may still work out a rival's cell from
-  its own, or anyone may get the sum of one company's cells.
-
 ## Rules that must always hold
-1. A cell with too few employers, or one dominant employer, is never published. Branches of the same
-   company count as one employer.
-2. No published total has exactly one hidden part, and no hidden total has all its parts published.
-3. What's left of a published total, once its published parts are subtracted, doesn't expose a
-   business either.
-4. No blank can be worked out by adding and subtracting any number of published totals.
+1. A cell with too few employers, or one dominant employer, is never published.
+2. Branches of the same company count as one employer, and punctuating its name differently never
+   changes the public tables.
+3. What's left of a published total, once its published parts are subtracted, has enough employers and no
+   dominant one.
+4. No blank can be worked out by adding and subtracting any number of published totals. So no published
+   total has exactly one hidden part, and no hidden total has all its parts published. Even a reader who
+   knows which blanks have no jobs, or no wages, can't work out a sensitive figure above 0 of that kind.
 5. Every visible number is the exact total of the reports.
 6. A cell hidden in one table is hidden in all of them, and the public tables never say why.
 7. Every blank has a private explanation.
 8. No adding and subtracting of totals leaves only cells that one company has to itself. Nor can that
-   company, which knows those cells, work out a sensitive cell that would expose someone else.
+   company, which knows those cells, work out a sensitive cell that would expose someone else. This
+   needn't hold against a reader who knows which blanks are 0.
 9. With `--protection`, no sensitive cell's margin in the final tables is below the percent. The option
    only adds blanks, and rules 1 to 8 hold with those too.
 10. Every range in ranges.csv contains the true figure, and is exactly what README.md's steps give.
-11. Every figure in combined.csv is the exact total of the reports in the parts that it stands for. Only
-    a published total has rows there, so each figure is one that a reader could get by subtracting. The
-    summary counts just those rows.
-12. `--combined` changes no other file, so the same cells are hidden with it as without it.
-13. Punctuating a company's name differently never changes the public tables.
-14. No sensitive figure above 0 can be worked out by adding and subtracting totals, even by a reader who
-    knows which blanks are 0. That holds of jobs and of wages, each by itself, with or without `--protection`.
+11. `--combined` tells a reader nothing new. It changes no other file, and only a published total has rows
+    in combined.csv. Each figure there is the exact total of the reports in the parts that it stands for,
+    which a reader could get by subtracting. The summary counts just those rows.
 
 ## Other rules
-- A company is whatever the reports' `company` column says. Nothing links a subsidiary to its owner, so
-  the office has to give them the same name or id. 7 and 007 are two employers.
+- Nothing links a subsidiary to its owner, so the office has to give them the same name or id. The ids
+  7 and 007 are two employers.
 - A cell with no reports is common knowledge, so it's never hidden to protect another cell. A reports
   file with only a header is published, as tables of zeros.
-- "Simple subtraction" means rules 2 to 4, 8 and 14. Several totals can still give a sum of blanks that one
-  company dominates: a made-up survey of 370,000 reports had 33 such pairs of cells, with shares of 81%
-  to 96%. Subtracting from one total, in another order than rule 3's, can do the same.
+- SPEC.md's "simple subtraction" means rules 3, 4 and 8. Subtracting from one total, in another order
+  than rule 3's, can still give a sum of blanks that one company dominates.
 - A cell's jobs and wages are hidden together, even if only one of them is sensitive.
 - In a company's name, an i matches with or without its dot, and a half-width letter matches the ordinary
   one. Signs such as &, ™ and ² don't count, nor does an accent on one, nor do the apostrophes that Unicode
@@ -46,10 +39,10 @@
 - In rule 8, a company has a cell to itself if the cell has no parts, and nobody else reports any jobs
   or wages there. If nobody does at all, it has to be the only one that reported. A sensitive cell
   would expose someone else if the other companies' reports in it break rule 1 by themselves.
-- Covers are chosen for remainders, then lone blanks, then chains, then rule 8, and then rule 14 for jobs
-  and for wages. The first two go through the totals from the end of the tables to the start, by industry
-  before region. In rule 8, leaks of two cells go before longer ones. With `--protection`, covers for
-  narrow ranges come next, and then those for any chains that they make.
+- Covers are chosen for remainders, then lone blanks, then chains, then rule 8, and then for a reader who
+  knows which blanks are 0, in jobs and then in wages. The first two go through the totals from the end of
+  the tables to the start, by industry before region. In rule 8, leaks of two cells go before longer ones.
+  With `--protection`, covers for narrow ranges come next, and then those for any chains that they make.
 - To widen ranges, all the cells that would be published are held back, and then let out from the
   largest to the smallest, by jobs and then wages, and a total before its parts. One stays hidden only
   if it would leave a margin too small. Several small cells are preferred to one large one.

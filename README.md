@@ -120,7 +120,7 @@ The summary gains a last line, which counts the rows:
 
 ## What's proved, and what's tested
 These are proved for any reports, from the point where they've been read to the text of the public
-tables. The numbers are those of the rules in NOTES.md. Where something is *checked on each run*, a run
+tables. Where something is *checked on each run*, a run
 that failed the check would stop before writing anything.
 
 1. No visible cell has too few employers or a dominant one, with a company's branches counted
@@ -147,7 +147,7 @@ that failed the check would stop before writing anything.
 
    **That the other four reasons are true is only tested,** so the proofs don't rule out needless blanks.
 
-Rule 14 is proved in the same way as rule 4, with a check on each run. For jobs and for wages, no adding and
+This is proved in the same way as item 4, with a check on each run. For jobs and for wages, no adding and
 subtracting of totals leaves just one sensitive figure above 0 and some blanks that are 0.
 
 With `--protection`, all of that holds too, and so do these:
@@ -163,7 +163,7 @@ With `--combined`, these are proved of combined.csv:
 - Those reports have enough employers between them, and no dominant one.
 - Each figure is a published total less its published parts, so it tells a reader nothing new.
 
-**A reader may still learn a company's figures,** even with `--protection`. REVIEWS.md has examples.
+**A reader may still learn a company's figures,** even with `--protection`.
 - **A cover's size can hint at a large employer's figure.** The smallest cover that's enough leaves that
   employer with just under 80% of the hidden sum, so a guess of 80% is often within 5%.
 - **A revised release can give away a late report.** It's the difference between the two releases.
@@ -187,10 +187,10 @@ It isn't proved that a run finishes. These are only tested:
 - **Reading the files and options, and saving each table under its name.** Another model checks the
   rules against the files of a whole run. Its surveys mix up spellings and the order of the codes, and
   some are built around a chain of sums.
-- **A real size.** test/large.py checks rules 1 to 6 and 14 on 300,000 reports, rule 8 for pairs of blanks,
+- **A real size.** test/large.py checks rules 1 to 6 on 300,000 reports, rule 8 for pairs of blanks,
   that each blank is listed, and that the covers stay within 5% of what they take today.
   test/large_protected.py does the same at 15%, and works out every range again.
-  test/large_combined.py checks rules 11 and 12 on that run. test/large_sparse.py checks the time, memory
+  test/large_combined.py checks rule 11 on that run. test/large_sparse.py checks the time, memory
   and covers of small surveys in nested regions, and of a company with a branch in each of 30,000 towns.
   slow/shapes.py, which is run by hand, tries about a hundred such shapes.
 - **Crashes and simultaneous runs,** in simulation. The folder appears whole or not at all.

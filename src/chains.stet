@@ -56,7 +56,7 @@ pub spec fn reveal_nothing(grid: Grid, blanks: Blanks) -> Bool {
   }
 }
 
-// Rule 14 of NOTES.md, for one measure.
+// Rule 4 of NOTES.md, for a reader who knows which blanks are 0 in this measure.
 pub spec fn zeros_reveal_nothing(
   grid: Grid,
   rules: Rules,

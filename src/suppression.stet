@@ -10,7 +10,7 @@ import ./ranges { Margin, Ranges }
 import ./remainders
 import ./sensitivity { Rules }
 
-// Rules 1 to 4 and 14 of NOTES.md.
+// Rules 1, 3 and 4 of NOTES.md.
 pub spec fn protects(grid: Grid, rules: Rules, blanks: Blanks) -> Bool {
   blanks.hides_all_sensitive(grid, rules)
     and (every line in grid.lines { lone_blanks.is_covered(line, blanks) })

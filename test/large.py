@@ -140,7 +140,7 @@ def check_chains(sums, hidden, seed):
 
 
 def check_zeros(shares, sums, hidden):
-    """Rule 14: each sensitive cell above 0 can still change when the blanks of 0 can't."""
+    """Rule 4: each sensitive cell above 0 can still change when the blanks of 0 can't."""
     change, _ = random_change(sums, {place for place in hidden if any(shares[place].values())}, 5)
     for place, amount in change.items():
         assert amount != 0 or is_safe(shares[place]), place

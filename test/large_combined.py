@@ -1,5 +1,5 @@
 #!/usr/bin/env python3
-"""Runs the built program, $PROGRAM, with --combined at a real size, and checks rules 11 and 12."""
+"""Runs the built program, $PROGRAM, with --combined at a real size, and checks rule 11."""
 import pathlib
 
 from large import add_up, giants, read, run, state

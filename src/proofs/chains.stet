@@ -173,7 +173,7 @@ proof fn change_protects(grid: Grid, blanks: Blanks, zeros: Measure?, change: [I
   }
 }
 
-// Hiding more never undoes rule 14.
+// Hiding more never helps a reader who knows the zeros.
 pub proof fn zeros_still_reveal_nothing(
   grid: Grid,
   rules: Rules,
