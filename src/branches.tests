@@ -1,10 +1,11 @@
 import ./chains
 import ./hierarchy
 import ./lone_blanks
-import ./model { Spot, World, follows }
+import ./model
 import ./reports
 import ./samples
 import ./sensitivity { Rules }
+import ./worlds { Spot, World }
 
 fn spot_of(grid: Grid, cell: Size) -> Spot {
   place = grid.cells[cell].place
@@ -32,7 +33,7 @@ test "however the companies are batched, each is found to know just what the mod
   leaks = find_leaks(grid, blanks, holdings, each(1, 20, 1000), edit rng)
 
   hidden = List.filled_by(grid.cells.size, cell => Size(cell)).filter(cell => blanks.has(cell))
-  unknowns = world.unknowns(Set.of(hidden.map(cell => spot_of(grid, cell))))
+  unknowns = model.unknowns_of(world, Set.of(hidden.map(cell => spot_of(grid, cell))))
   for holding in holdings {
     own = holding.cells.map(cell => spot_of(grid, cell))
     found = leaks.filter(leak => leak.company == holding.company)
@@ -45,7 +46,7 @@ test "however the companies are batched, each is found to know just what the mod
         found.any(leak => leak.protected == cell)
       }
 
-      expect is_found == follows(spot_of(grid, cell), own, unknowns)
+      expect is_found == model.follows(spot_of(grid, cell), own, unknowns)
     }
   }
 }

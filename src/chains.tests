@@ -1,10 +1,10 @@
 import ./blanks { Reason }
 import ./hierarchy
-import ./model { World }
 import ./reports
 import ./samples
 import ./sensitivity { Rules }
 import ./suppression
+import ./worlds { World }
 
 // The cells that only this step hides, each with the cell that it protects.
 fn added(rows: [Text]) -> List<Text> {

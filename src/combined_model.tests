@@ -1,6 +1,6 @@
 // A slow, plain version of --combined, which follows README.md. It calls nothing of the program's.
 import csv
-import ./model { Spot, World, money }
+import ./worlds { Spot, World, money }
 
 // The jobs and the cents that cells.csv shows, or none for a blank. It lists no empty cells.
 fn shown(cells: [List<Text>], spot: Spot) -> (Int, Int)? {

@@ -3,7 +3,8 @@
 // each row of blanks.csv has to be the cell that those pages prefer, with a reason that's true word
 // for word.
 import csv
-import ./model { Filing, Spot, World, follows, money }
+import ./model
+import ./worlds { Filing, Spot, World, money }
 
 type Measure = jobs | wages
 
@@ -110,7 +111,7 @@ fn Plan.hide_sensitive(edit self) {
 
 // The published cells that can be subtracted from this one.
 fn Plan.published_below(self, spot: Spot, by_industry: Bool) -> List<Spot> {
-  @world.next_below(spot, by_industry)
+  model.next_below(@world, spot, by_industry)
     .filter(part => @sizes.has(part))
     .flat_map(part => if @reasons.has(part) { @published_below(part, by_industry) } else { [part] })
 }
@@ -118,7 +119,7 @@ fn Plan.published_below(self, spot: Spot, by_industry: Bool) -> List<Spot> {
 // Hides cells below `spot` until what's left of the sum is safe.
 fn Plan.cover_remainder(edit self, sum: Sum, spot: Spot) {
   loop {
-    left = @world.filed_in(@world.left_over(sum.total, sum.by_industry, @hidden()))
+    left = @world.filed_in(model.left_over(@world, sum.total, sum.by_industry, @hidden()))
     (_, how) = @risk(left) else return
     candidates = @published_below(spot, sum.by_industry)
     enough = candidates.filter(other => @risk(left + @world.filed_in([other])) is none)
@@ -188,7 +189,7 @@ fn Plan.is_revealed(self, blank: Spot, also_hidden: [Spot], zeros: Measure?) -> 
     zeros is not some(measure) or measure.sum(@world.filed_in([spot])) > 0
   })
 
-  @world.revealed(Set.of(unknown)).has(blank)
+  model.revealed(@world, Set.of(unknown)).has(blank)
 }
 
 // Checks and hides the covers of one kind of chain. They're listed by explanation.
@@ -203,14 +204,14 @@ fn Plan.hide_chains(edit self, chains: Map<Text, List<Spot>>, zeros: Measure?) {
 fn Plan.named_in(self, row: [Text]) -> (Int, Spot) {
   for company in @world.companies() {
     name = @world.first_spelling(company)
-    for spot in @world.own_spots(company) {
+    for spot in model.own_spots(@world, company) {
       explanation = "Adding and subtracting several totals would have left only cells that {name} "
         + "has to itself, such as {label(spot)}."
       if row == ["exposed_company", explanation] { return (company, spot) }
     }
 
     if not row[1].starts_with(name) { continue }
-    for spot in @world.secrets_from(company, @world.sensitive_spots()) {
+    for spot in model.secrets_from(@world, company, model.sensitive_spots(@world)) {
       explanation =
         "{name} could have worked out {label(spot)} from its own figures and several totals."
       if row == ["inside_knowledge", explanation] { return (company, spot) }
@@ -223,19 +224,19 @@ fn Plan.named_in(self, row: [Text]) -> (Int, Spot) {
 // The blank follows from the company's own cells, and it takes all of these covers to stop that.
 fn Plan.check_leak(self, reason: [Text], covers: [Spot]) {
   (company, blank) = @named_in(reason)
-  own = @world.own_spots(company)
+  own = model.own_spots(@world, company)
 
   // The largest cover couldn't be spared by hiding everything that's smaller.
   smaller = @sizes.keys().filter(spot => @size(spot) < @largest(covers))
-  expect follows(blank, own, @unknowns(smaller))
+  expect model.follows(blank, own, @unknowns(smaller))
   for cover in covers {
     unknowns = @unknowns(covers.filter(other => other != cover))
-    expect ([blank] + own).any(spot => follows(spot, own, unknowns))
+    expect ([blank] + own).any(spot => model.follows(spot, own, unknowns))
   }
 }
 
 fn Plan.unknowns(self, also_hidden: [Spot]) -> Map<Spot, List<F64>> {
-  @world.unknowns(@hidden().union(Set.of(also_hidden)))
+  model.unknowns_of(@world, @hidden().union(Set.of(also_hidden)))
 }
 
 fn Plan.largest(self, spots: [Spot]) -> CellSize {

@@ -4,9 +4,10 @@ import server/scenarios {
 }
 import ./combined_model
 import ./cover_model
-import ./model { World }
+import ./model
 import ./range_model
 import ./samples
+import ./worlds { World }
 
 const command: Str = "reports.csv --industries industries.csv --regions regions.csv --out out"
 
@@ -496,7 +497,7 @@ fn published(world: World, rows: [Text], folder: Str, option: Str = "") -> List<
 // Checks a run against both models, and returns its blanks.csv.
 fn check_run(world: World) -> Text {
   files = published(world, world.report_rows(), "out")
-  world.check(files)
+  model.check(world, files)
   cover_model.check(world, files[3])
   files[3]
 }
@@ -537,7 +538,7 @@ test "every rule holds of a survey that has many cells of 0" (seed: u32) with sc
 fn check_protected_run(world: World, percent: Int) -> List<Text> {
   plain = published(world, world.report_rows(), "plain")[3]
   printed = run_on(world, world.report_rows(), "out", "--protection {percent}")
-  world.check(four_files("out"))
+  model.check(world, four_files("out"))
   output = range_model.Output {
     blank_list: written("out", "private/blanks"),
     range_list: written("out", "private/ranges"),

@@ -1,7 +1,8 @@
 // A slow, plain version of --protection, which follows README.md and NOTES.md. It calls nothing of
 // the program's, and works every range out afresh for each question.
 import csv
-import ./model { Spot, World, money }
+import ./model
+import ./worlds { Spot, World, money }
 
 type Measure = jobs | wages
 
@@ -32,7 +33,7 @@ fn Tables.new(world: World) -> Tables {
     }
   }
 
-  tables.sensitive = world.sensitive_spots().map(spot => tables.find(spot))
+  tables.sensitive = model.sensitive_spots(world).map(spot => tables.find(spot))
   tables
 }
 
@@ -138,7 +139,8 @@ fn Tables.check_blanks(self, world: World, percent: Int, before: [List<Text>], r
 
   reported = @spots.filter(spot => not world.filed_in([spot]).is_empty()).map(spot => @find(spot))
   covers = @covers(blanks, reported, percent)
-  revealed = world.revealed(Set.of((blanks.keys() + covers.keys()).map(cell => @spots[cell])))
+  revealed =
+    model.revealed(world, Set.of((blanks.keys() + covers.keys()).map(cell => @spots[cell])))
   expect rows.count(row => row[4] == "narrow_range") == covers.size
   for row in rows {
     if covers.get(@cell_of(row)) is some(explanations) {
