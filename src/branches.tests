@@ -1,10 +1,7 @@
 import ./chains
-import ./hierarchy
 import ./lone_blanks
 import ./model
-import ./reports
-import ./samples
-import ./sensitivity { Rules }
+import ./samples { Input }
 import ./worlds { Spot, World }
 
 fn spot_of(grid: Grid, cell: Size) -> Spot {
@@ -17,14 +14,8 @@ test "however the companies are batched, each is found to know just what the mod
   seed: u32,
 ) {
   world = each(World.branched(seed), World.bridged(seed))
-  industries = hierarchy.parse(world.industry_file())
-  regions = hierarchy.parse(world.region_file())
-  grid = Grid.of(reports.parse(industries, regions, samples.reports_file(world.report_rows())))
-  var blanks = Blanks.of_sensitive(grid, Rules {
-    min_employers: world.min_employers,
-    max_share: world.max_share,
-  })
-
+  grid = Input.of(world).grid()
+  var blanks = Blanks.of_sensitive(grid, samples.rules_of(world))
   lone_blanks.cover(grid, edit blanks)
   _ = chains.cover(grid, edit blanks)
 

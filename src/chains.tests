@@ -1,8 +1,5 @@
 import ./blanks { Reason }
-import ./hierarchy
-import ./reports
-import ./samples
-import ./sensitivity { Rules }
+import ./samples { Input }
 import ./suppression
 import ./worlds { World }
 
@@ -37,22 +34,12 @@ test "a rectangle of blanks needs nothing more" {
 }
 
 test "a table of one cell has no sums to subtract" {
-  grid = Grid.of(
-    reports.parse(
-      hierarchy.parse("code,parent,name\nall,,"),
-      hierarchy.parse("code,parent,name\nstate,,"),
-      samples.reports_file(["Acme,all,state,1,1"]),
-    )
-  )
+  grid = Input("all,", "state,", ["all,state 1@Acme"]).grid()
   expect samples.hidden(grid, suppression.choose_blanks(grid, samples.rules)) == "all/state"
 }
 
 fn reasons_in(world: World) -> List<Reason?> {
-  industries = hierarchy.parse(world.industry_file())
-  regions = hierarchy.parse(world.region_file())
-  grid = Grid.of(reports.parse(industries, regions, samples.reports_file(world.report_rows())))
-  rules = Rules { min_employers: world.min_employers, max_share: world.max_share }
-  suppression.choose_blanks(grid, rules).reasons
+  suppression.choose_blanks(Input.of(world).grid(), samples.rules_of(world)).reasons
 }
 
 // Otherwise main.tests could go on passing while it no longer tried this module.

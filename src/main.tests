@@ -6,24 +6,26 @@ import ./combined_model
 import ./cover_model
 import ./model
 import ./range_model
-import ./samples
+import ./samples { Input }
 import ./worlds { World }
 
 const command: Str = "reports.csv --industries industries.csv --regions regions.csv --out out"
 
-// Runs a test's commands on a machine that has one mill and five farms, all in Ash.
-fn with_tool(scene: fn()) {
+// Runs a test's commands on a machine that has these files.
+fn with_input(input: Input, scene: fn()) {
   scenarios.run(main, autostart: false, () => {
-    write_file("industries.csv", "code,parent,name\nall,,All\nfarms,all,Farms\nmills,all,Mills\n")
-    write_file("regions.csv", "code,parent,name\nash,,Ash\n")
-    write_file(
-      "reports.csv",
-      samples.reports_file(
-        samples.cell("farms", "ash", "50") + samples.cell("mills", "ash", "30@Acme")
-      ),
-    )
+    write_file("industries.csv", input.industries)
+    write_file("regions.csv", input.regions)
+    write_file("reports.csv", input.reports)
     scene()
   })
+}
+
+// One mill and five farms, all in Ash.
+fn one_mill() -> Input {
+  Input("all,,All farms,all,Farms mills,all,Mills", "ash,,Ash", [
+    "farms,ash 50", "mills,ash 30@Acme",
+  ])
 }
 
 fn failure(exit_code: u8, message: Str) -> CommandResult {
@@ -31,7 +33,7 @@ fn failure(exit_code: u8, message: Str) -> CommandResult {
 }
 
 test "a run writes three public tables and the private list" with scenarios {
-  with_tool(() => {
+  with_input(one_mill(), () => {
     expect run_command(command) == CommandResult {
       stdout: "3 cells with reports: 1 published, 1 sensitive, 1 hidden to protect those\n",
     }
@@ -54,7 +56,7 @@ test "a run writes three public tables and the private list" with scenarios {
 }
 
 test "each threshold can be made stricter" with scenarios {
-  with_tool(() => {
+  with_input(one_mill(), () => {
     expect run_command("{command} --min-employers 7").stdout
       == "3 cells with reports: 0 published, 3 sensitive, 0 hidden to protect those\n"
     expect run_command("{command}2 --max-share 37").stdout
@@ -63,14 +65,14 @@ test "each threshold can be made stricter" with scenarios {
 }
 
 test "a threshold that would expose a lone employer is refused" with scenarios {
-  with_tool(() => {
+  with_input(one_mill(), () => {
     expect run_command("{command} {each("--min-employers 1", "--max-share 100")}").exit_code == 2
     expect read_file("out/public/jobs.csv") is none
   })
 }
 
 test "a mistake in the input is located, and nothing is written" with scenarios {
-  with_tool(() => {
+  with_input(one_mill(), () => {
     write_file("reports.csv", samples.reports_file(["A,farms,ash,1,1", "B,banks,ash,1,1"]))
     expect run_command(command) == failure(1, "reports.csv:3: the industry \"banks\" isn't listed")
     expect run_command(command.replace("regions.csv", "none.csv"))
@@ -80,7 +82,7 @@ test "a mistake in the input is located, and nothing is written" with scenarios 
 }
 
 test "an earlier release is never replaced" with scenarios {
-  with_tool(() => {
+  with_input(one_mill(), () => {
     expect run_command(command).exit_code == 0
     first = read_file("out/public/jobs.csv")
     expect run_command("{command} --min-employers 7") == failure(3, "out: it already exists")
@@ -90,40 +92,26 @@ test "an earlier release is never replaced" with scenarios {
 
 test "whatever fails, there's a whole release or none" with scenarios {
   set_time_limit(120s)
-  with_tool(
-    () => check_all_or_nothing(each(command, "{command} --protection 100", "{command} --combined"))
+  with_input(
+    one_mill(),
+    () => check_all_or_nothing(each(command, "{command} --protection 100", "{command} --combined")),
   )
 }
 
 test "two runs at once don't mix their tables" with scenarios {
-  with_tool(() => check_concurrent(command, "{command} --min-employers 7", busy: ["busy"]))
+  with_input(one_mill(), () => check_concurrent(command, "{command} --min-employers 7", busy: [
+    "busy",
+  ]))
 }
 
-// Writes a survey's files. Codes are given as "code,parent", and each cell as its industry and
-// region and then the jobs and wages of each employer, none of which has another branch.
-fn write_survey(industries: Str, regions: Str, cells: [Text]) {
-  for (name, codes) in [("industries", industries), ("regions", regions)] {
-    rows = codes.words().map(row => "{row},\n")
-    write_file("{name}.csv", "code,parent,name\n{rows.join("")}")
-  }
-
-  var rows = List<Text>()
-  for cell in cells {
-    words = cell.words().list()
-    for figures in words[1..] { rows.push("Firm {rows.size},{words[0]},{figures}") }
-  }
-
-  write_file("reports.csv", samples.reports_file(rows))
-}
-
-fn write_three_counties() {
-  write_survey("all, mills,all farms,all", "state, ash,state birch,state cedar,state", [
+fn three_counties() -> Input {
+  Input("all, mills,all farms,all", "state, ash,state birch,state cedar,state", [
     "mills,ash 1000,1000000.00",
-    "mills,birch 100,100000.00 100,100000.00 100,100000.00",
-    "mills,cedar 134,133333.34 133,133333.33 133,133333.33",
-    "farms,ash 100,100000.00 100,100000.00 100,100000.00",
-    "farms,birch 18,16666.68 16,16666.66 16,16666.66",
-    "farms,cedar 68,66666.68 66,66666.66 66,66666.66",
+    "mills,birch 100,100000.00 + 100,100000.00 + 100,100000.00",
+    "mills,cedar 134,133333.34 + 133,133333.33 + 133,133333.33",
+    "farms,ash 100,100000.00 + 100,100000.00 + 100,100000.00",
+    "farms,birch 18,16666.68 + 16,16666.66 + 16,16666.66",
+    "farms,cedar 68,66666.68 + 66,66666.66 + 66,66666.66",
   ])
 }
 
@@ -134,8 +122,7 @@ fn summary(cells: Str, ranges: Str) -> CommandResult {
 }
 
 test "margins that are already enough are only listed" with scenarios {
-  with_tool(() => {
-    write_three_counties()
+  with_input(three_counties(), () => {
     expect run_command("{command}2").stdout
       == "12 cells with reports: 8 published, 1 sensitive, 3 hidden to protect those\n"
     expect run_protected(5) == summary(
@@ -154,8 +141,7 @@ test "margins that are already enough are only listed" with scenarios {
 }
 
 test "a margin that's too small is widened" with scenarios {
-  with_tool(() => {
-    write_three_counties()
+  with_input(three_counties(), () => {
     expect run_protected(6) == summary(
       "12 cells with reports: 6 published, 1 sensitive, 5",
       "2 more hidden, narrowest margin 25%",
@@ -165,18 +151,17 @@ test "a margin that's too small is widened" with scenarios {
   })
 }
 
-fn write_four_industries() {
-  write_survey("all, mills,all farms,all shops,all clinics,all", "state,", [
+fn four_industries() -> Input {
+  Input("all, mills,all farms,all shops,all clinics,all", "state,", [
     "mills,state 100,1000.00",
-    "farms,state 20,166.67 20,166.66 20,166.66",
-    "shops,state 24,100.00 23,100.00 23,100.00",
-    "clinics,state 1668,30000.00 1666,30000.00 1666,30000.00",
+    "farms,state 20,166.67 + 20,166.66 + 20,166.66",
+    "shops,state 24,100.00 + 23,100.00 + 23,100.00",
+    "clinics,state 1668,30000.00 + 1666,30000.00 + 1666,30000.00",
   ])
 }
 
 test "wages need a margin of their own" with scenarios {
-  with_tool(() => {
-    write_four_industries()
+  with_input(four_industries(), () => {
     expect run_protected(50) == summary(
       "5 cells with reports: 2 published, 1 sensitive, 2",
       "1 more hidden, narrowest margin 79%",
@@ -187,11 +172,11 @@ test "wages need a margin of their own" with scenarios {
 }
 
 test "the overall total is hidden if nothing less will do" with scenarios {
-  with_tool(() => {
-    write_survey("all, mills,all farms,all", "state,", [
-      "mills,state 100,100000.00",
-      "farms,state 10,10000.00 10,10000.00 10,10000.00",
-    ])
+  input = Input("all, mills,all farms,all", "state,", [
+    "mills,state 100,100000.00",
+    "farms,state 10,10000.00 + 10,10000.00 + 10,10000.00",
+  ])
+  with_input(input, () => {
     expect run_protected(31) == summary(
       "3 cells with reports: 0 published, 1 sensitive, 2",
       "1 more hidden, narrowest margin 100%",
@@ -202,17 +187,17 @@ test "the overall total is hidden if nothing less will do" with scenarios {
 }
 
 test "ranges are followed through hidden totals" with scenarios {
-  with_tool(() => {
-    write_survey(
-      "all, goods,all mills,goods farms,goods services,all shops,services clinics,services",
-      "state,",
-      [
-        "mills,state 900,900000.00",
-        "farms,state 34,33333.34 33,33333.33 33,33333.33",
-        "shops,state 58,56666.68 56,56666.66 56,56666.66",
-        "clinics,state 1334,1333333.34 1333,1333333.33 1333,1333333.33",
-      ],
-    )
+  input = Input(
+    "all, goods,all mills,goods farms,goods services,all shops,services clinics,services",
+    "state,",
+    [
+      "mills,state 900,900000.00",
+      "farms,state 34,33333.34 + 33,33333.33 + 33,33333.33",
+      "shops,state 58,56666.68 + 56,56666.66 + 56,56666.66",
+      "clinics,state 1334,1333333.34 + 1333,1333333.33 + 1333,1333333.33",
+    ],
+  )
+  with_input(input, () => {
     expect run_protected(0) == summary(
       "7 cells with reports: 3 published, 2 sensitive, 2",
       "0 more hidden, narrowest margin 90%",
@@ -220,16 +205,15 @@ test "ranges are followed through hidden totals" with scenarios {
   })
 }
 
-fn write_nothing_sensitive() {
-  write_survey("all, mills,all farms,all", "state,", [
-    "mills,state 30,30000.00 30,30000.00 30,30000.00",
-    "farms,state 10,10000.00 10,10000.00 10,10000.00",
+fn nothing_sensitive() -> Input {
+  Input("all, mills,all farms,all", "state,", [
+    "mills,state 30,30000.00 + 30,30000.00 + 30,30000.00",
+    "farms,state 10,10000.00 + 10,10000.00 + 10,10000.00",
   ])
 }
 
 test "with no sensitive cell, the narrowest margin is 100%" with scenarios {
-  with_tool(() => {
-    write_nothing_sensitive()
+  with_input(nothing_sensitive(), () => {
     expect run_protected(100) == summary(
       "3 cells with reports: 3 published, 0 sensitive, 0",
       "0 more hidden, narrowest margin 100%",
@@ -239,7 +223,7 @@ test "with no sensitive cell, the narrowest margin is 100%" with scenarios {
 }
 
 test "the protection is a whole number from 0 to 100" with scenarios {
-  with_tool(() => {
+  with_input(one_mill(), () => {
     result =
       run_command("{command} --protection {each("101", "-1", "1.5", "15%", "1e1", "ten", "")}")
     expect result.exit_code == 2 and result.stdout == "" and result.stderr.contains("protection")
@@ -256,24 +240,24 @@ fn check_combined(printed: [Text], rows: [Text], option: Str = "") {
 }
 
 test "hidden parts are combined by industry and by region" with scenarios {
-  with_tool(() => {
-    write_survey(
-      "all, goods,all farms,goods mills,goods services,all cafes,services shops,services",
-      "state, ash,state birch,state cedar,state",
-      [
-        "mills,ash 85,1113500",
-        "farms,ash 14,113400 9,74115 12,100440",
-        "farms,birch 8,64800 11,90585 6,50220",
-        "farms,cedar 31,251100 24,197640 27,225990",
-        "mills,birch 19,235600 22,275770 15,190050",
-        "mills,cedar 44,545600 38,476330 51,646170",
-        "cafes,ash 7,37100 9,48915 5,27850",
-        "cafes,birch 6,31800 4,21740 8,44560",
-        "shops,ash 25,172500 18,126630 33,236610",
-        "shops,birch 12,82800 21,147735 16,114720",
-        "shops,cedar 17,117300 13,91455 22,157740",
-      ],
-    )
+  input = Input(
+    "all, goods,all farms,goods mills,goods services,all cafes,services shops,services",
+    "state, ash,state birch,state cedar,state",
+    [
+      "mills,ash 85,1113500",
+      "farms,ash 14,113400 + 9,74115 + 12,100440",
+      "farms,birch 8,64800 + 11,90585 + 6,50220",
+      "farms,cedar 31,251100 + 24,197640 + 27,225990",
+      "mills,birch 19,235600 + 22,275770 + 15,190050",
+      "mills,cedar 44,545600 + 38,476330 + 51,646170",
+      "cafes,ash 7,37100 + 9,48915 + 5,27850",
+      "cafes,birch 6,31800 + 4,21740 + 8,44560",
+      "shops,ash 25,172500 + 18,126630 + 33,236610",
+      "shops,birch 12,82800 + 21,147735 + 16,114720",
+      "shops,cedar 17,117300 + 13,91455 + 22,157740",
+    ],
+  )
+  with_input(input, () => {
     cells = "27 cells with reports: 23 published, 1 sensitive, 3 hidden to protect those"
     expect run_command("{command}2") == CommandResult { stdout: "{cells}\n" }
     check_combined(
@@ -289,8 +273,7 @@ test "hidden parts are combined by industry and by region" with scenarios {
 }
 
 test "the parts that --protection hides are combined too" with scenarios {
-  with_tool(() => {
-    write_three_counties()
+  with_input(three_counties(), () => {
     check_combined(
       [
         "12 cells with reports: 6 published, 1 sensitive, 5 hidden to protect those",
@@ -310,8 +293,7 @@ test "the parts that --protection hides are combined too" with scenarios {
 }
 
 test "published parts aren't combined" with scenarios {
-  with_tool(() => {
-    write_four_industries()
+  with_input(four_industries(), () => {
     check_combined(
       [
         "5 cells with reports: 3 published, 1 sensitive, 1 hidden to protect those",
@@ -323,19 +305,19 @@ test "published parts aren't combined" with scenarios {
 }
 
 test "a part with no reports isn't counted as hidden" with scenarios {
-  with_tool(() => {
-    write_survey(
-      "all,",
-      "state, north,state ash,north birch,north cedar,north dune,north "
-        + "south,state elm,south fir,south",
-      [
-        "all,ash 40,40000.00",
-        "all,birch 10,10000.00 10,10000.00 10,10000.00",
-        "all,cedar 100,100000.00 100,100000.00 100,100000.00",
-        "all,elm 20,20000.00",
-        "all,fir 20,20000.00 20,20000.00 20,20000.00",
-      ],
-    )
+  input = Input(
+    "all,",
+    "state, north,state ash,north birch,north cedar,north dune,north "
+      + "south,state elm,south fir,south",
+    [
+      "all,ash 40,40000.00",
+      "all,birch 10,10000.00 + 10,10000.00 + 10,10000.00",
+      "all,cedar 100,100000.00 + 100,100000.00 + 100,100000.00",
+      "all,elm 20,20000.00",
+      "all,fir 20,20000.00 + 20,20000.00 + 20,20000.00",
+    ],
+  )
+  with_input(input, () => {
     check_combined(
       [
         "8 cells with reports: 4 published, 2 sensitive, 2 hidden to protect those",
@@ -347,8 +329,7 @@ test "a part with no reports isn't counted as hidden" with scenarios {
 }
 
 test "with nothing hidden, combined.csv has only its header" with scenarios {
-  with_tool(() => {
-    write_nothing_sensitive()
+  with_input(nothing_sensitive(), () => {
     check_combined(
       [
         "3 cells with reports: 3 published, 0 sensitive, 0 hidden to protect those",
@@ -362,12 +343,12 @@ test "with nothing hidden, combined.csv has only its header" with scenarios {
 // A row for goods would be the one mill's own figures. One for services, which is hidden only as a
 // cover, would give the mill's figures when it's subtracted from the row for all.
 test "a hidden total's parts aren't combined, since that would give it away" with scenarios {
-  with_tool(() => {
-    write_survey(
-      "all, goods,all mills,goods services,all cafes,services shops,services",
-      "state,",
-      ["mills,state 100,100", "cafes,state 5,5 5,5 5,5", "shops,state 6,6 6,6 6,6"],
-    )
+  input = Input("all, goods,all mills,goods services,all cafes,services shops,services", "state,", [
+    "mills,state 100,100",
+    "cafes,state 5,5 + 5,5 + 5,5",
+    "shops,state 6,6 + 6,6 + 6,6",
+  ])
+  with_input(input, () => {
     check_combined(
       [
         "6 cells with reports: 1 published, 2 sensitive, 3 hidden to protect those",
@@ -379,44 +360,38 @@ test "a hidden total's parts aren't combined, since that would give it away" wit
 }
 
 test "the summary has plain digits" with scenarios {
-  with_tool(() => {
-    nested = ["0,"] + List.filled_by(31, n => "{n + 1},{n}")
-    write_survey(nested.join(" "), nested.join(" "), ["31,31 10,1000 10,1000 10,1000"])
+  nested = "0, " + List.filled_by(31, n => "{n + 1},{n}").join(" ")
+  with_input(Input(nested, nested, ["31,31 10,1000 + 10,1000 + 10,1000"]), () => {
     expect run_command(command).stdout
       == "1024 cells with reports: 1024 published, 0 sensitive, 0 hidden to protect those\n"
   })
 }
 
 // One industry. These three companies are alone in town a, and towns b and c are safe.
-fn write_three_names(names: [Text]) {
-  write_survey("all,", "state, a,state b,state c,state", [])
-  rows = names.map(name => "\"{name}\",all,a,30,30")
-    + samples.cell("all", "b", "60")
-    + samples.cell("all", "c", "150")
-  write_file("reports.csv", samples.reports_file(rows))
+fn three_names(names: [Text]) -> Input {
+  in_a = names.map(name => "30@{name}").join(" + ")
+  Input("all,", "state, a,state b,state c,state", ["all,a {in_a}", "all,b 60", "all,c 150"])
 }
 
 test "punctuation and full-width letters don't split a company" with scenarios {
-  with_tool(() => {
-    write_three_names(
-      each(["Acme Inc", "Acme Inc.", "Acme, Inc."], ["O'Neil Co", "O’Neil Co", "Ｏ'Neil Co"])
-    )
+  input = three_names(
+    each(["Acme Inc", "Acme Inc.", "Acme, Inc."], ["O'Neil Co", "O’Neil Co", "Ｏ'Neil Co"])
+  )
+  with_input(input, () => {
     expect run_command(command).stdout
       == "4 cells with reports: 2 published, 1 sensitive, 1 hidden to protect those\n"
   })
 }
 
 test "another word or an accent still makes another company" with scenarios {
-  with_tool(() => {
-    write_three_names(["Acme", "Acme Inc.", "Acmé Inc."])
+  with_input(three_names(["Acme", "Acme Inc.", "Acmé Inc."]), () => {
     expect run_command(command).stdout
       == "4 cells with reports: 4 published, 0 sensitive, 0 hidden to protect those\n"
   })
 }
 
 test "a company with no letter or digit is refused" with scenarios {
-  with_tool(() => {
-    write_three_names(["Acme", "Bolt", "--"])
+  with_input(three_names(["Acme", "Bolt", "--"]), () => {
     expect run_command(command)
       == failure(1, "reports.csv:4: the company is blank, apart from punctuation or symbols")
   })
@@ -424,18 +399,14 @@ test "a company with no letter or digit is refused" with scenarios {
 
 test "one town that's enough is hidden, and not sixteen with more of the same company"
     with scenarios {
-  with_tool(() => {
-    towns = List.filled_by(20, n => "t{n}")
-    write_survey("all,", "state, a,state b,state {towns.join(",state ")},state", [])
-    var rows: List<Text> = ["Acme,all,a,1000,100000"]
-    for firm in ["A", "B", "C"] { rows.push("b {firm},all,b,100,10000") }
-    for town in towns {
-      for (firm, jobs) in [("Acme", 195), ("{town} A", 22), ("{town} B", 22), ("{town} C", 21)] {
-        rows.push("{firm},all,{town},{jobs},{100 * jobs}")
-      }
-    }
+  towns = List.filled_by(20, n => "t{n}")
+  var cells: List<Text> = ["all,a 1000,100000@Acme", "all,b 100,10000 + 100,10000 + 100,10000"]
+  for town in towns {
+    cells.push("all,{town} 195,19500@Acme + 22,2200 + 22,2200 + 21,2100")
+  }
 
-    write_file("reports.csv", samples.reports_file(rows))
+  input = Input("all,", "state, a,state b,state {towns.join(",state ")},state", cells)
+  with_input(input, () => {
     expect run_command(command).stdout
       == "23 cells with reports: 21 published, 1 sensitive, 1 hidden to protect those\n"
     expect written("out", "private/blanks").contains("all,b,300,30000.00,exposed_remainder")
@@ -444,19 +415,18 @@ test "one town that's enough is hidden, and not sixteen with more of the same co
 
 // Three blocks of blanks are linked by c/v, which Acme dominates, and by a/y and b/u. Those two
 // have these figures. If they're 0, then so is a + b - w - x, and c + d - y - z is c/v.
-fn write_linked_blocks(idle: Str) {
+fn linked_blocks(idle: Str) -> Input {
   blocks = "a,w a,x b,w b,x c,y c,z d,y d,z e,u e,v f,u f,v".words()
-  write_survey(
+  Input(
     "all, a,all b,all c,all d,all e,all f,all",
     "state, u,state v,state w,state x,state y,state z,state",
-    blocks.map(cell => "{cell} 500,50000 500,50000")
-      + ["a,y {idle} {idle}", "b,u {idle} {idle}", "c,v 90,9000 5,500 5,500"],
+    blocks.map(cell => "{cell} 500,50000 + 500,50000")
+      + ["a,y {idle} + {idle}", "b,u {idle} + {idle}", "c,v 90,9000 + 5,500 + 5,500"],
   )
 }
 
 test "a blank of 0 is no cover, for jobs or for wages" with scenarios {
-  with_tool(() => {
-    write_linked_blocks(each("0,0", "0,500", "5,0"))
+  with_input(linked_blocks(each("0,0", "0,500", "5,0")), () => {
     expect run_command(command).stdout
       == "28 cells with reports: 11 published, 15 sensitive, 2 hidden to protect those\n"
     covers = written("out", "private/blanks").lines().filter(row => row.contains("chain_of_sums"))
@@ -467,11 +437,8 @@ test "a blank of 0 is no cover, for jobs or for wages" with scenarios {
   })
 }
 
-// Runs the command on these reports, and returns what it printed.
-fn run_on(world: World, rows: [Text], folder: Str, option: Str = "") -> Text {
-  write_file("industries.csv", world.industry_file())
-  write_file("regions.csv", world.region_file())
-  write_file("reports.csv", samples.reports_file(rows))
+// Runs the command with the survey's thresholds, and returns what it printed.
+fn run_on(world: World, folder: Str, option: Str = "") -> Text {
   thresholds = "--min-employers {world.min_employers} --max-share {world.max_share}"
   result = run_command("{command.replace("out out", "out {folder}")} {thresholds} {option}")
   expect result.exit_code == 0
@@ -489,14 +456,15 @@ fn four_files(folder: Str) -> List<Text> {
 }
 
 // Runs the command on these reports, and returns the four files that every run writes.
-fn published(world: World, rows: [Text], folder: Str, option: Str = "") -> List<Text> {
-  _ = run_on(world, rows, folder, option)
+fn published(world: World, folder: Str, option: Str = "") -> List<Text> {
+  _ = run_on(world, folder, option)
   four_files(folder)
 }
 
 // Checks a run against both models, and returns its blanks.csv.
 fn check_run(world: World) -> Text {
-  files = published(world, world.report_rows(), "out")
+  var files = List<Text>()
+  with_input(Input.of(world), () => { files = published(world, "out") })
   model.check(world, files)
   cover_model.check(world, files[3])
   files[3]
@@ -504,49 +472,54 @@ fn check_run(world: World) -> Text {
 
 test "every rule holds of a random survey's files" (seed: u32) with scenarios {
   world = World.random(seed).untidy(seed)
-  with_tool(() => { _ = check_run(world) })
+  _ = check_run(world)
 }
 
 // Only about one random survey in 250 has a blank that only a chain of sums reveals.
 test "every rule holds of some surveys that have such a chain" with scenarios {
   world = World.random(each(584, 675, 845, 1052, 1823, 2407, 2696, 3329))
-  with_tool(() => { expect check_run(world).contains("chain_of_sums") })
+  expect check_run(world).contains("chain_of_sums")
 }
 
 test "every rule holds of a survey that's built around a chain" (seed: u32) with scenarios {
-  with_tool(() => { _ = check_run(World.bridged(seed).untidy(seed)) })
+  _ = check_run(World.bridged(seed).untidy(seed))
 }
 
 test "every rule holds of a survey whose companies have cells to themselves" (seed: u32)
     with scenarios {
-  with_tool(() => { _ = check_run(World.branched(seed).untidy(seed)) })
+  _ = check_run(World.branched(seed).untidy(seed))
 }
 
 test "every rule holds of a survey whose large companies are in most cells" (seed: u32)
     with scenarios {
-  with_tool(() => { _ = check_run(World.crowded(seed).untidy(seed)) })
+  _ = check_run(World.crowded(seed).untidy(seed))
 }
 
 test "every rule holds of a survey that has many cells of 0" (seed: u32) with scenarios {
   set_time_limit(120s)
   world = each(World.random(seed), World.bridged(seed), World.branched(seed)).idle(seed)
-  with_tool(() => { _ = check_run(world.untidy(seed)) })
+  _ = check_run(world.untidy(seed))
 }
 
 // Checks a run with --protection against the rules and the model of ranges, and returns the rows
 // that it added to blanks.csv.
 fn check_protected_run(world: World, percent: Int) -> List<Text> {
-  plain = published(world, world.report_rows(), "plain")[3]
-  printed = run_on(world, world.report_rows(), "out", "--protection {percent}")
-  model.check(world, four_files("out"))
-  output = range_model.Output {
-    blank_list: written("out", "private/blanks"),
-    range_list: written("out", "private/ranges"),
-    summary: printed,
-  }
+  var added = List<Text>()
+  with_input(Input.of(world), () => {
+    plain = published(world, "plain")[3]
+    printed = run_on(world, "out", "--protection {percent}")
+    model.check(world, four_files("out"))
+    output = range_model.Output {
+      blank_list: written("out", "private/blanks"),
+      range_list: written("out", "private/ranges"),
+      summary: printed,
+    }
 
-  range_model.check(world, percent, plain, output)
-  output.blank_list.lines().filter(row => not plain.lines().has(row)).map(row => "{row}")
+    range_model.check(world, percent, plain, output)
+    added = output.blank_list.lines().filter(row => not plain.lines().has(row)).map(row => "{row}")
+  })
+
+  added
 }
 
 test "every rule holds of a random survey with any protection" (seed: u32, percent: Margin)
@@ -558,14 +531,12 @@ test "every rule holds of a random survey with any protection" (seed: u32, perce
     World.branched(seed),
     World.bridged(seed).idle(seed),
   )
-  with_tool(() => { _ = check_protected_run(world.untidy(seed), percent) })
+  _ = check_protected_run(world.untidy(seed), percent)
 }
 
 // A range that's too narrow seldom has no high.
 test "every rule holds of a survey that has such a range" with scenarios {
-  with_tool(() => {
-    expect check_protected_run(World.random(145), 40).any(row => row.contains("or more"))
-  })
+  expect check_protected_run(World.random(145), 40).any(row => row.contains("or more"))
 }
 
 test "--combined adds the right table to a random survey's files, and changes no other" (
@@ -575,9 +546,9 @@ test "--combined adds the right table to a random survey's files, and changes no
   set_time_limit(120s)
   world = each(World.random(seed), World.bridged(seed), World.branched(seed)).untidy(seed)
   option = if protection is some(percent) { "--protection {percent}" } else { "" }
-  with_tool(() => {
-    plain = run_on(world, world.report_rows(), "plain", option)
-    printed = run_on(world, world.report_rows(), "out", "--combined {option}")
+  with_input(Input.of(world), () => {
+    plain = run_on(world, "plain", option)
+    printed = run_on(world, "out", "--combined {option}")
     expect four_files("out") == four_files("plain")
     expect read_file("out/private/ranges.csv") == read_file("plain/private/ranges.csv")
     last_line =
@@ -588,11 +559,11 @@ test "--combined adds the right table to a random survey's files, and changes no
 
 test "the order of the reports doesn't change the public tables" (seed: u32) with scenarios {
   world = each(World.random(seed), World.branched(seed)).untidy(seed)
-  rows = world.report_rows()
   option = each("", "--protection 60")
-  with_tool(() => {
-    expect published(world, rows, "a", option)[..3]
-      == published(world, rows.reversed(), "b", option)[..3]
+  with_input(Input.of(world), () => {
+    first = published(world, "a", option)
+    write_file("reports.csv", samples.reports_file(world.report_rows().reversed()))
+    expect published(world, "b", option)[..3] == first[..3]
   })
 }
 
@@ -600,7 +571,7 @@ test "a damaged file is refused or read, and never crashes the program" (
   position: u16,
   new_byte: u8?,
 ) with scenarios {
-  with_tool(() => {
+  with_input(one_mill(), () => {
     name = each("industries.csv", "regions.csv", "reports.csv")
     var bytes = (read_file(name) else panic("with_tool writes it")).into_bytes()
     at = Int(position) % bytes.size

@@ -4,8 +4,13 @@ import ./grid { Grid }
 import ./hierarchy
 import ./reports { Survey }
 import ./sensitivity { Rules }
+import ./worlds { World }
 
 pub const rules = Rules { min_employers: 3, max_share: 80 }
+
+pub fn rules_of(world: World) -> Rules {
+  Rules { min_employers: world.min_employers, max_share: world.max_share }
+}
 
 pub const industries: Str = """
   code,parent,name
@@ -40,38 +45,88 @@ pub fn reports_file(rows: [Text]) -> Text {
   text
 }
 
-pub fn survey(rows: [Text]) -> Survey {
-  reports.parse(hierarchy.parse(industries), hierarchy.parse(regions), reports_file(rows))
-}
-
-// The reports for one cell. "50" is 50 jobs at five equal employers, "50@Acme" is 50 jobs at Acme,
-// and "-" is no reports.
+// The reports for one cell. A sketch is "-" for none, or else some of these with " + " between
+// them:
+//
+//   50              50 jobs at five equal employers
+//   50,400.25       one employer's jobs and wages
+//   50@Acme         50 jobs at Acme
+//   50,400.25@Acme  Acme's jobs and wages
+//
+// A job pays 1.00 unless wages are given. An employer that isn't named has no other branch.
 pub fn cell(industry: Str, region: Str, sketch: Str) -> List<Text> {
   if sketch == "-" { return [] }
-  (digits, owner) = sketch.cut('@')
-  jobs = digits.to_int() else panic("a sketch starts with a number")
-  if owner is some(company) { return ["{company},{industry},{region},{jobs},{jobs}"] }
-  List.filled_by(5, n => "{industry} {region} {n},{industry},{region},{jobs / 5},{jobs / 5}")
-}
 
-// A table with no subtotals. Each row is an industry (a, b, c …) under "all", and has a sketch for
-// each region (1, 2, 3 …) under "state".
-pub fn flat_grid(rows: [Text]) -> Grid {
-  var industry_file = "code,parent,name\nall,,\n", region_file = "code,parent,name\nstate,,\n"
-  for column in 1..=rows[0].words().count() { region_file.add("{column},state,\n") }
-
-  var filed = List<Text>()
-  for at, row in rows {
-    industry = "{Char(u8(97 + at))}"
-    industry_file.add("{industry},all,\n")
-    for column, sketch in row.words().list() {
-      filed.append(cell(industry, "{column + 1}", sketch))
+  var rows = List<Text>()
+  for item in sketch.split_text(" + ") {
+    (figures, name) = item.cut('@')
+    (digits, wages) = figures.cut(',')
+    employers = if name is none and wages is none { 5 } else { 1 }
+    jobs = (digits.to_int() else panic("each item starts with a number")) / employers
+    for _ in 0..employers {
+      unnamed = "{industry} {region} {rows.size}"
+      rows.push("\"{name else unnamed}\",{industry},{region},{jobs},{wages else "{jobs}"}")
     }
   }
 
-  Grid.of(
-    reports.parse(hierarchy.parse(industry_file), hierarchy.parse(region_file), reports_file(filed))
-  )
+  rows
+}
+
+// The text of the three files that a run reads.
+pub data Input { industries: Text, regions: Text, reports: Text }
+
+fn hierarchy_file(codes: Str) -> Text {
+  rows = codes.words().map(row => if row.count(",") == 1 { "{row},\n" } else { "{row}\n" })
+  "code,parent,name\n" + rows.join("")
+}
+
+// Each code is given as "code,parent" or "code,parent,name", and each cell as "industry,region" and
+// then its sketch.
+pub fn Input.new(industry_codes: Str, region_codes: Str, cells: [Text]) -> Input {
+  rows = cells.flat_map(line => {
+    (place, some(sketch)) = line.cut(' ') else panic("a cell has a sketch")
+    (industry, some(region)) = place.cut(',') else panic("a cell has two codes")
+    cell(industry, region, sketch)
+  })
+
+  Input {
+    industries: hierarchy_file(industry_codes),
+    regions: hierarchy_file(region_codes),
+    reports: reports_file(rows),
+  }
+}
+
+pub fn Input.of(world: World) -> Input {
+  Input {
+    industries: world.industry_file(),
+    regions: world.region_file(),
+    reports: reports_file(world.report_rows()),
+  }
+}
+
+fn Input.parse(self) -> Survey {
+  reports.parse(hierarchy.parse(@industries), hierarchy.parse(@regions), @reports)
+}
+
+pub fn Input.grid(self) -> Grid { Grid.of(@parse()) }
+
+// These rows, under the industries and the regions above.
+pub fn survey(rows: [Text]) -> Survey {
+  Input { industries, regions, reports: reports_file(rows) }.parse()
+}
+
+// A table with no subtotals. Each row is an industry (a, b, c …) under "all", and has a one-word
+// sketch for each region (1, 2, 3 …) under "state".
+pub fn flat_grid(rows: [Text]) -> Grid {
+  var industry_codes = "all,", region_codes = "state,", cells = List<Text>()
+  for column in 1..=rows[0].words().count() { region_codes.add(" {column},state") }
+  for at, row in rows {
+    industry = Char(u8(97 + at))
+    industry_codes.add(" {industry},all")
+    for column, sketch in row.words().list() { cells.push("{industry},{column + 1} {sketch}") }
+  }
+
+  Input(industry_codes, region_codes, cells).grid()
 }
 
 // The labels of the hidden cells, in order, with spaces between them.

@@ -1,7 +1,5 @@
 import csv
-import ./grid { Grid }
-import ./reports
-import ./samples
+import ./samples { Input }
 import ./suppression
 
 fn release_of(rows: [Text]) -> Release {
@@ -52,10 +50,12 @@ test "a total with hidden parts both ways has a row by industry, and then one by
 }
 
 test "a name can't shift a figure into another column, or run as a formula" {
-  industries = hierarchy.parse("code,parent,name\n=1+1,,\"Odds, \"\"ends\"\"\nand more\"\n")
-  regions = hierarchy.parse("code,parent,name\n@home,,-cmd\n")
-  filed = samples.reports_file(samples.cell("=1+1", "@home", "50"))
-  grid = Grid.of(reports.parse(industries, regions, filed))
+  grid = Input {
+    industries: "code,parent,name\n=1+1,,\"Odds, \"\"ends\"\"\nand more\"\n",
+    regions: "code,parent,name\n@home,,-cmd\n",
+    reports: samples.reports_file(samples.cell("=1+1", "@home", "50")),
+  }.grid()
+
   release = Release.of(grid, samples.rules, suppression.choose_blanks(grid, samples.rules))
 
   name = "Odds, \"ends\"\nand more"
