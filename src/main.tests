@@ -4,22 +4,11 @@ import server/scenarios {
 }
 import ./combined_model
 import ./cover_model
-import ./model
+import ./model { Output, PublicTables }
 import ./range_model
+import ./runs/tool { command, publish, with_input, written }
 import ./samples { Input }
 import ./worlds { World }
-
-const command: Str = "reports.csv --industries industries.csv --regions regions.csv --out out"
-
-// Runs a test's commands on a machine that has these files.
-fn with_input(input: Input, scene: fn()) {
-  scenarios.run(main, autostart: false, () => {
-    write_file("industries.csv", input.industries)
-    write_file("regions.csv", input.regions)
-    write_file("reports.csv", input.reports)
-    scene()
-  })
-}
 
 // One mill and five farms, all in Ash.
 fn one_mill() -> Input {
@@ -34,22 +23,22 @@ fn failure(exit_code: u8, message: Str) -> CommandResult {
 
 test "a run writes three public tables and the private list" with scenarios {
   with_input(one_mill(), () => {
-    expect run_command(command) == CommandResult {
+    expect publish() == CommandResult {
       stdout: "3 cells with reports: 1 published, 1 sensitive, 1 hidden to protect those\n",
     }
 
-    expect read_file("out/public/jobs.csv")
+    expect written("out/public/jobs.csv")
       == "industry,industry_name,ash\nall,All,80\nfarms,Farms,\nmills,Mills,\n"
-    expect read_file("out/public/wages.csv")
+    expect written("out/public/wages.csv")
       == "industry,industry_name,ash\nall,All,80.00\nfarms,Farms,\nmills,Mills,\n"
-    expect read_file("out/public/cells.csv") == """
+    expect written("out/public/cells.csv") == """
       industry,industry_name,industry_parent,region,region_name,region_parent,jobs,wages,status
       all,All,,ash,Ash,,80,80.00,published
       farms,Farms,all,ash,Ash,,,,hidden
       mills,Mills,all,ash,Ash,,,,hidden
 
       """
-    expect read_file("out/private/blanks.csv")?.lines().size == 3
+    expect written("out/private/blanks.csv").lines().size == 3
     expect read_file("out/private/ranges.csv") is none
     expect read_file("out/public/combined.csv") is none
   })
@@ -57,16 +46,16 @@ test "a run writes three public tables and the private list" with scenarios {
 
 test "each threshold can be made stricter" with scenarios {
   with_input(one_mill(), () => {
-    expect run_command("{command} --min-employers 7").stdout
+    expect publish("--min-employers 7").stdout
       == "3 cells with reports: 0 published, 3 sensitive, 0 hidden to protect those\n"
-    expect run_command("{command}2 --max-share 37").stdout
+    expect publish("--max-share 37", folder: "second").stdout
       == "3 cells with reports: 1 published, 2 sensitive, 0 hidden to protect those\n"
   })
 }
 
 test "a threshold that would expose a lone employer is refused" with scenarios {
   with_input(one_mill(), () => {
-    expect run_command("{command} {each("--min-employers 1", "--max-share 100")}").exit_code == 2
+    expect publish(each("--min-employers 1", "--max-share 100")).exit_code == 2
     expect read_file("out/public/jobs.csv") is none
   })
 }
@@ -74,8 +63,8 @@ test "a threshold that would expose a lone employer is refused" with scenarios {
 test "a mistake in the input is located, and nothing is written" with scenarios {
   with_input(one_mill(), () => {
     write_file("reports.csv", samples.reports_file(["A,farms,ash,1,1", "B,banks,ash,1,1"]))
-    expect run_command(command) == failure(1, "reports.csv:3: the industry \"banks\" isn't listed")
-    expect run_command(command.replace("regions.csv", "none.csv"))
+    expect publish() == failure(1, "reports.csv:3: the industry \"banks\" isn't listed")
+    expect run_command(command().replace("regions.csv", "none.csv"))
       == failure(2, "none.csv: no such file or folder")
     expect read_file("out/public/jobs.csv") is none
   })
@@ -83,25 +72,24 @@ test "a mistake in the input is located, and nothing is written" with scenarios 
 
 test "an earlier release is never replaced" with scenarios {
   with_input(one_mill(), () => {
-    expect run_command(command).exit_code == 0
+    expect publish().exit_code == 0
     first = read_file("out/public/jobs.csv")
-    expect run_command("{command} --min-employers 7") == failure(3, "out: it already exists")
-    expect read_file("out/public/jobs.csv") == first
+    expect publish("--min-employers 7") == failure(3, "out: it already exists")
+    expect written("out/public/jobs.csv") == first
   })
 }
 
 test "whatever fails, there's a whole release or none" with scenarios {
   set_time_limit(120s)
-  with_input(
-    one_mill(),
-    () => check_all_or_nothing(each(command, "{command} --protection 100", "{command} --combined")),
-  )
+  with_input(one_mill(), () => {
+    check_all_or_nothing(command(each("", "--protection 100", "--combined")))
+  })
 }
 
 test "two runs at once don't mix their tables" with scenarios {
-  with_input(one_mill(), () => check_concurrent(command, "{command} --min-employers 7", busy: [
-    "busy",
-  ]))
+  with_input(one_mill(), () => {
+    check_concurrent(command(), command("--min-employers 7"), busy: ["busy"])
+  })
 }
 
 fn three_counties() -> Input {
@@ -115,21 +103,19 @@ fn three_counties() -> Input {
   ])
 }
 
-fn run_protected(percent: Int) -> CommandResult { run_command("{command} --protection {percent}") }
-
 fn summary(cells: Str, ranges: Str) -> CommandResult {
   CommandResult { stdout: "{cells} hidden to protect those\nranges: {ranges}\n" }
 }
 
 test "margins that are already enough are only listed" with scenarios {
   with_input(three_counties(), () => {
-    expect run_command("{command}2").stdout
+    expect publish(folder: "plain").stdout
       == "12 cells with reports: 8 published, 1 sensitive, 3 hidden to protect those\n"
-    expect run_protected(5) == summary(
+    expect publish("--protection 5") == summary(
       "12 cells with reports: 8 published, 1 sensitive, 3",
       "0 more hidden, narrowest margin 5%",
     )
-    expect read_file("out/private/ranges.csv") == """
+    expect written("out/private/ranges.csv") == """
       industry,region,sensitive,jobs_low,jobs,jobs_high,wages_low,wages,wages_high,margin
       mills,ash,yes,950,1000,1300,950000.00,1000000.00,1300000.00,5
       mills,birch,no,0,300,350,0.00,300000.00,350000.00,16
@@ -142,11 +128,11 @@ test "margins that are already enough are only listed" with scenarios {
 
 test "a margin that's too small is widened" with scenarios {
   with_input(three_counties(), () => {
-    expect run_protected(6) == summary(
+    expect publish("--protection 6") == summary(
       "12 cells with reports: 6 published, 1 sensitive, 5",
       "2 more hidden, narrowest margin 25%",
     )
-    expect read_file("out/private/blanks.csv")?.lines().last()
+    expect written("out/private/blanks.csv").lines().last()
       == `farms,cedar,200,200000.00,narrow_range,"A reader could have put the jobs of mills/ash between 950 and 1300, which is too narrow a range."`
   })
 }
@@ -162,11 +148,11 @@ fn four_industries() -> Input {
 
 test "wages need a margin of their own" with scenarios {
   with_input(four_industries(), () => {
-    expect run_protected(50) == summary(
+    expect publish("--protection 50") == summary(
       "5 cells with reports: 2 published, 1 sensitive, 2",
       "1 more hidden, narrowest margin 79%",
     )
-    expect read_file("out/private/blanks.csv")?.lines().last()
+    expect written("out/private/blanks.csv").lines().last()
       == `shops,state,70,300.00,narrow_range,"A reader could have put the wages of mills/state between 0.00 and 1499.99, which is too narrow a range."`
   })
 }
@@ -177,11 +163,11 @@ test "the overall total is hidden if nothing less will do" with scenarios {
     "farms,state 10,10000.00 + 10,10000.00 + 10,10000.00",
   ])
   with_input(input, () => {
-    expect run_protected(31) == summary(
+    expect publish("--protection 31") == summary(
       "3 cells with reports: 0 published, 1 sensitive, 2",
       "1 more hidden, narrowest margin 100%",
     )
-    expect read_file("out/private/ranges.csv")?.lines().get(1)
+    expect written("out/private/ranges.csv").lines().get(1)
       == "all,state,no,0,130,,0.00,130000.00,,100"
   })
 }
@@ -198,7 +184,7 @@ test "ranges are followed through hidden totals" with scenarios {
     ],
   )
   with_input(input, () => {
-    expect run_protected(0) == summary(
+    expect publish("--protection 0") == summary(
       "7 cells with reports: 3 published, 2 sensitive, 2",
       "0 more hidden, narrowest margin 90%",
     )
@@ -214,18 +200,17 @@ fn nothing_sensitive() -> Input {
 
 test "with no sensitive cell, the narrowest margin is 100%" with scenarios {
   with_input(nothing_sensitive(), () => {
-    expect run_protected(100) == summary(
+    expect publish("--protection 100") == summary(
       "3 cells with reports: 3 published, 0 sensitive, 0",
       "0 more hidden, narrowest margin 100%",
     )
-    expect read_file("out/private/ranges.csv")?.lines().size == 1
+    expect written("out/private/ranges.csv").lines().size == 1
   })
 }
 
 test "the protection is a whole number from 0 to 100" with scenarios {
   with_input(one_mill(), () => {
-    result =
-      run_command("{command} --protection {each("101", "-1", "1.5", "15%", "1e1", "ten", "")}")
+    result = publish("--protection {each("101", "-1", "1.5", "15%", "1e1", "ten", "")}")
     expect result.exit_code == 2 and result.stdout == "" and result.stderr.contains("protection")
     expect read_file("out/public/jobs.csv") is none
   })
@@ -233,9 +218,9 @@ test "the protection is a whole number from 0 to 100" with scenarios {
 
 // Runs the command with --combined, and checks the lines that it prints and the rows of the table.
 fn check_combined(printed: [Text], rows: [Text], option: Str = "") {
-  expect run_command("{command} --combined {option}")
+  expect publish("--combined {option}")
     == CommandResult { stdout: printed.map(line => "{line}\n").join("") }
-  expect read_file("out/public/combined.csv")
+  expect written("out/public/combined.csv")
     == "industry,region,by,hidden_parts,jobs,wages\n" + rows.map(row => "{row}\n").join("")
 }
 
@@ -259,7 +244,7 @@ test "hidden parts are combined by industry and by region" with scenarios {
   )
   with_input(input, () => {
     cells = "27 cells with reports: 23 published, 1 sensitive, 3 hidden to protect those"
-    expect run_command("{command}2") == CommandResult { stdout: "{cells}\n" }
+    expect publish(folder: "plain") == CommandResult { stdout: "{cells}\n" }
     check_combined(
       [cells, "combined: 2 by industry, 2 by region"],
       [
@@ -362,7 +347,7 @@ test "a hidden total's parts aren't combined, since that would give it away" wit
 test "the summary has plain digits" with scenarios {
   nested = "0, " + List.filled_by(31, n => "{n + 1},{n}").join(" ")
   with_input(Input(nested, nested, ["31,31 10,1000 + 10,1000 + 10,1000"]), () => {
-    expect run_command(command).stdout
+    expect publish().stdout
       == "1024 cells with reports: 1024 published, 0 sensitive, 0 hidden to protect those\n"
   })
 }
@@ -378,21 +363,21 @@ test "punctuation and full-width letters don't split a company" with scenarios {
     each(["Acme Inc", "Acme Inc.", "Acme, Inc."], ["O'Neil Co", "O’Neil Co", "Ｏ'Neil Co"])
   )
   with_input(input, () => {
-    expect run_command(command).stdout
+    expect publish().stdout
       == "4 cells with reports: 2 published, 1 sensitive, 1 hidden to protect those\n"
   })
 }
 
 test "another word or an accent still makes another company" with scenarios {
   with_input(three_names(["Acme", "Acme Inc.", "Acmé Inc."]), () => {
-    expect run_command(command).stdout
+    expect publish().stdout
       == "4 cells with reports: 4 published, 0 sensitive, 0 hidden to protect those\n"
   })
 }
 
 test "a company with no letter or digit is refused" with scenarios {
   with_input(three_names(["Acme", "Bolt", "--"]), () => {
-    expect run_command(command)
+    expect publish()
       == failure(1, "reports.csv:4: the company is blank, apart from punctuation or symbols")
   })
 }
@@ -407,9 +392,9 @@ test "one town that's enough is hidden, and not sixteen with more of the same co
 
   input = Input("all,", "state, a,state b,state {towns.join(",state ")},state", cells)
   with_input(input, () => {
-    expect run_command(command).stdout
+    expect publish().stdout
       == "23 cells with reports: 21 published, 1 sensitive, 1 hidden to protect those\n"
-    expect written("out", "private/blanks").contains("all,b,300,30000.00,exposed_remainder")
+    expect written("out/private/blanks.csv").contains("all,b,300,30000.00,exposed_remainder")
   })
 }
 
@@ -427,47 +412,45 @@ fn linked_blocks(idle: Str) -> Input {
 
 test "a blank of 0 is no cover, for jobs or for wages" with scenarios {
   with_input(linked_blocks(each("0,0", "0,500", "5,0")), () => {
-    expect run_command(command).stdout
+    expect publish().stdout
       == "28 cells with reports: 11 published, 15 sensitive, 2 hidden to protect those\n"
-    covers = written("out", "private/blanks").lines().filter(row => row.contains("chain_of_sums"))
+    covers = written("out/private/blanks.csv").lines().filter(row => row.contains("chain_of_sums"))
     expect covers.size == 2 and covers.all(row => row.contains("c/v could have been worked out"))
 
-    expect run_command("{command}2 --protection {each(0, 100)}").exit_code == 0
-    expect covers.all(row => written("out2", "private/blanks").contains(row))
+    expect publish("--protection {each(0, 100)}", folder: "protected").exit_code == 0
+    expect covers.all(row => written("protected/private/blanks.csv").contains(row))
   })
 }
 
-// Runs the command with the survey's thresholds, and returns what it printed.
-fn run_on(world: World, folder: Str, option: Str = "") -> Text {
+// Runs the command with the survey's thresholds, and returns what it printed and wrote.
+fn output_of(world: World, options: Str = "", folder: Str = "out") -> Output {
   thresholds = "--min-employers {world.min_employers} --max-share {world.max_share}"
-  result = run_command("{command.replace("out out", "out {folder}")} {thresholds} {option}")
+  result = publish("{thresholds} {options}", folder)
   expect result.exit_code == 0
-  result.stdout
+  Output {
+    summary: result.stdout,
+    tables: PublicTables {
+      jobs: written("{folder}/public/jobs.csv"),
+      wages: written("{folder}/public/wages.csv"),
+      cells: written("{folder}/public/cells.csv"),
+    },
+    combined: read_file("{folder}/public/combined.csv"),
+    blanks: written("{folder}/private/blanks.csv"),
+    ranges: read_file("{folder}/private/ranges.csv"),
+  }
 }
 
-fn written(folder: Str, name: Str) -> Text {
-  read_file("{folder}/{name}.csv") else panic("{name} wasn't written")
-}
-
-fn four_files(folder: Str) -> List<Text> {
-  ["public/jobs", "public/wages", "public/cells", "private/blanks"].map(
-    name => written(folder, name)
-  )
-}
-
-// Runs the command on these reports, and returns the four files that every run writes.
-fn published(world: World, folder: Str, option: Str = "") -> List<Text> {
-  _ = run_on(world, folder, option)
-  four_files(folder)
-}
-
-// Checks a run against both models, and returns its blanks.csv.
+// Checks a run against the rules and the model of covers, and returns its blanks.csv.
 fn check_run(world: World) -> Text {
-  var files = List<Text>()
-  with_input(Input.of(world), () => { files = published(world, "out") })
-  model.check(world, files)
-  cover_model.check(world, files[3])
-  files[3]
+  var blanks = ""
+  with_input(Input.of(world), () => {
+    output = output_of(world)
+    model.check(world, output)
+    cover_model.check(world, output.blanks)
+    blanks = output.blanks
+  })
+
+  blanks
 }
 
 test "every rule holds of a random survey's files" (seed: u32) with scenarios {
@@ -506,17 +489,12 @@ test "every rule holds of a survey that has many cells of 0" (seed: u32) with sc
 fn check_protected_run(world: World, percent: Int) -> List<Text> {
   var added = List<Text>()
   with_input(Input.of(world), () => {
-    plain = published(world, "plain")[3]
-    printed = run_on(world, "out", "--protection {percent}")
-    model.check(world, four_files("out"))
-    output = range_model.Output {
-      blank_list: written("out", "private/blanks"),
-      range_list: written("out", "private/ranges"),
-      summary: printed,
-    }
-
+    plain = output_of(world, folder: "plain")
+    output = output_of(world, "--protection {percent}")
+    model.check(world, output)
     range_model.check(world, percent, plain, output)
-    added = output.blank_list.lines().filter(row => not plain.lines().has(row)).map(row => "{row}")
+    added =
+      output.blanks.lines().filter(row => not plain.blanks.lines().has(row)).map(row => "{row}")
   })
 
   added
@@ -547,13 +525,12 @@ test "--combined adds the right table to a random survey's files, and changes no
   world = each(World.random(seed), World.bridged(seed), World.branched(seed)).untidy(seed)
   option = if protection is some(percent) { "--protection {percent}" } else { "" }
   with_input(Input.of(world), () => {
-    plain = run_on(world, "plain", option)
-    printed = run_on(world, "out", "--combined {option}")
-    expect four_files("out") == four_files("plain")
-    expect read_file("out/private/ranges.csv") == read_file("plain/private/ranges.csv")
-    last_line =
-      combined_model.check(world, written("out", "public/cells"), written("out", "public/combined"))
-    expect printed == plain + last_line
+    plain = output_of(world, option, folder: "plain")
+    output = output_of(world, "--combined {option}")
+    expect output.tables == plain.tables
+    expect output.blanks == plain.blanks and output.ranges == plain.ranges
+    last_line = combined_model.check(world, output.tables.cells, written("out/public/combined.csv"))
+    expect output.summary == plain.summary + last_line
   })
 }
 
@@ -561,9 +538,9 @@ test "the order of the reports doesn't change the public tables" (seed: u32) wit
   world = each(World.random(seed), World.branched(seed)).untidy(seed)
   option = each("", "--protection 60")
   with_input(Input.of(world), () => {
-    first = published(world, "a", option)
+    first = output_of(world, option)
     write_file("reports.csv", samples.reports_file(world.report_rows().reversed()))
-    expect published(world, "b", option)[..3] == first[..3]
+    expect output_of(world, option, folder: "reversed").tables == first.tables
   })
 }
 
@@ -573,11 +550,11 @@ test "a damaged file is refused or read, and never crashes the program" (
 ) with scenarios {
   with_input(one_mill(), () => {
     name = each("industries.csv", "regions.csv", "reports.csv")
-    var bytes = (read_file(name) else panic("with_tool writes it")).into_bytes()
+    var bytes = written(name).into_bytes()
     at = Int(position) % bytes.size
     if new_byte is some(byte) { bytes[at] = byte } else { bytes.truncate(at) }
     write_file(name, bytes)
-    exit_code = run_command(command).exit_code
+    exit_code = publish().exit_code
     if bytes.utf8() is none { expect exit_code == 2 } else { expect exit_code <= 1 }
     expect (read_file("out/public/jobs.csv") is not none) == (exit_code == 0)
   })

@@ -190,9 +190,19 @@ fn check_secrets(world: World, hidden: Set<Spot>) {
   }
 }
 
-// Takes the text of jobs.csv, wages.csv, cells.csv and blanks.csv.
-pub fn check(world: World, files: [Text]) {
-  hidden = check_figures(world, files[0], files[1])
-  check_lists(world, hidden, files[2], files[3])
+pub data PublicTables { jobs: Text, wages: Text, cells: Text }
+
+// What a run printed, and the text of each file that it wrote.
+pub data Output {
+  summary: Text,
+  tables: PublicTables,
+  combined: Text?,
+  blanks: Text,
+  ranges: Text?,
+}
+
+pub fn check(world: World, output: Output) {
+  hidden = check_figures(world, output.tables.jobs, output.tables.wages)
+  check_lists(world, hidden, output.tables.cells, output.blanks)
   check_secrets(world, hidden)
 }

@@ -1,7 +1,7 @@
 // A slow, plain version of --protection, which follows README.md and NOTES.md. It calls nothing of
 // the program's, and works every range out afresh for each question.
 import csv
-import ./model
+import ./model { Output }
 import ./worlds { Spot, World, money }
 
 type Measure = jobs | wages
@@ -153,7 +153,7 @@ fn Tables.check_blanks(self, world: World, percent: Int, before: [List<Text>], r
 }
 
 // Returns the least margin of any sensitive cell.
-fn Tables.check_ranges(self, blanks: [Int], range_list: Str) -> Int {
+fn Tables.check_ranges(self, blanks: [Int], range_list: Text?) -> Int {
   ranges = Measure.all.map(measure => @ranges(Set.of(blanks), measure))
   var narrowest = 100
   var expected: Text =
@@ -177,17 +177,14 @@ fn Tables.check_ranges(self, blanks: [Int], range_list: Str) -> Int {
   narrowest
 }
 
-// What a run with the option wrote and printed.
-pub data Output { blank_list: Text, range_list: Text, summary: Text }
-
-// `plain_blank_list` is from a run without the option.
-pub fn check(world: World, percent: Int, plain_blank_list: Str, output: Output) {
+// `plain` is from a run without the option.
+pub fn check(world: World, percent: Int, plain: Output, output: Output) {
   tables = Tables(world)
-  before = csv.rows(plain_blank_list, ',')[1..]
-  rows = csv.rows(output.blank_list, ',')[1..]
+  before = csv.rows(plain.blanks, ',')[1..]
+  rows = csv.rows(output.blanks, ',')[1..]
   tables.check_blanks(world, percent, before, rows)
 
-  narrowest = tables.check_ranges(rows.map(row => tables.cell_of(row)), output.range_list)
+  narrowest = tables.check_ranges(rows.map(row => tables.cell_of(row)), output.ranges)
   expect narrowest >= percent
   expect output.summary.ends_with(
     " sensitive, {rows.size - tables.sensitive.size} hidden to protect those\n"

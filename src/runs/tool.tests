@@ -1,0 +1,25 @@
+// Runs the real main on a simulated machine, for main.tests and the tests in this folder.
+import server/scenarios { CommandResult, read_file, run_command, write_file }
+import /src/main
+import /src/samples { Input }
+
+// Runs a test's commands on a machine that has these files.
+pub fn with_input(input: Input, scene: fn()) {
+  scenarios.run(main.main, autostart: false, () => {
+    write_file("industries.csv", input.industries)
+    write_file("regions.csv", input.regions)
+    write_file("reports.csv", input.reports)
+    scene()
+  })
+}
+
+// The arguments for a run on those files.
+pub fn command(options: Str = "", folder: Str = "out") -> Text {
+  "reports.csv --industries industries.csv --regions regions.csv --out {folder} {options}"
+}
+
+pub fn publish(options: Str = "", folder: Str = "out") -> CommandResult {
+  run_command(command(options, folder))
+}
+
+pub fn written(path: Str) -> Text { read_file(path) else panic("{path} wasn't written") }
