@@ -129,6 +129,42 @@ pub fn flat_grid(rows: [Text]) -> Grid {
   Input(industry_codes, region_codes, cells).grid()
 }
 
+// One mill and five farms, all in Ash.
+pub fn one_mill() -> Input {
+  Input("all,,All farms,all,Farms mills,all,Mills", "ash,,Ash", [
+    "farms,ash 50", "mills,ash 30@Acme",
+  ])
+}
+
+// A lone mill in Ash, which has a margin of 5% once it's covered.
+pub fn three_counties() -> Input {
+  Input("all, mills,all farms,all", "state, ash,state birch,state cedar,state", [
+    "mills,ash 1000,1000000.00",
+    "mills,birch 100,100000.00 + 100,100000.00 + 100,100000.00",
+    "mills,cedar 134,133333.34 + 133,133333.33 + 133,133333.33",
+    "farms,ash 100,100000.00 + 100,100000.00 + 100,100000.00",
+    "farms,birch 18,16666.68 + 16,16666.66 + 16,16666.66",
+    "farms,cedar 68,66666.68 + 66,66666.66 + 66,66666.66",
+  ])
+}
+
+// A lone mill, whose cover leaves less room for its wages than for its jobs.
+pub fn four_industries() -> Input {
+  Input("all, mills,all farms,all shops,all clinics,all", "state,", [
+    "mills,state 100,1000.00",
+    "farms,state 20,166.67 + 20,166.66 + 20,166.66",
+    "shops,state 24,100.00 + 23,100.00 + 23,100.00",
+    "clinics,state 1668,30000.00 + 1666,30000.00 + 1666,30000.00",
+  ])
+}
+
+pub fn nothing_sensitive() -> Input {
+  Input("all, mills,all farms,all", "state,", [
+    "mills,state 30,30000.00 + 30,30000.00 + 30,30000.00",
+    "farms,state 10,10000.00 + 10,10000.00 + 10,10000.00",
+  ])
+}
+
 // The labels of the hidden cells, in order, with spaces between them.
 pub fn hidden(grid: Grid, blanks: Blanks) -> Text {
   var labels = List<Text>()

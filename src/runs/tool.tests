@@ -23,3 +23,7 @@ pub fn publish(options: Str = "", folder: Str = "out") -> CommandResult {
 }
 
 pub fn written(path: Str) -> Text { read_file(path) else panic("{path} wasn't written") }
+
+pub fn failure(exit_code: u8, message: Str) -> CommandResult {
+  CommandResult { exit_code, stderr: "employment-tables: {message}\n" }
+}
