@@ -3,7 +3,13 @@ import server/scenarios {
   CommandResult, check_all_or_nothing, check_concurrent, read_file, run_command, write_file,
 }
 import ./runs/tool { command, failure, publish, with_input, written }
-import ./samples { Input, one_mill }
+import ./samples { Input, one_mill, three_towns }
+
+// The text of the four files that every run writes.
+fn release_files() -> List<Text?> {
+  names = ["public/jobs", "public/wages", "public/cells", "private/blanks"]
+  names.map(name => read_file("out/{name}.csv"))
+}
 
 test "a run writes three public tables and the private list" with scenarios {
   with_input(one_mill(), () => {
@@ -38,12 +44,39 @@ test "a mistake in the input is located, and nothing is written" with scenarios 
   })
 }
 
+test "a report under a region that has parts is refused, and nothing is written" with scenarios {
+  input = Input("all,", "state, a,state b,state c,state", [
+    "all,state 30,3000.00@Acme",
+    "all,b 20,2000.00 + 20,2000.00 + 20,2000.00",
+    "all,c 50,5000.00 + 50,5000.00 + 50,5000.00",
+  ])
+  with_input(input, () => {
+    expect publish() == failure(
+      1,
+      "reports.csv:2: the region \"state\" has parts, so the report has to name one of them",
+    )
+    expect release_files().all(text => text is none)
+  })
+}
+
+test "a report may be under the overall totals, if they have no parts" with scenarios {
+  with_input(Input("all,", "state,", ["all,state 30,3000.00@Acme"]), () => {
+    expect publish() == CommandResult {
+      stdout: "1 cell with reports: 0 published, 1 sensitive, 0 hidden to protect those\n",
+    }
+  })
+}
+
 test "an earlier release is never replaced" with scenarios {
-  with_input(one_mill(), () => {
+  (input, stricter) = each(
+    (one_mill(), "--min-employers 7"),
+    (three_towns("80,8000.00@Acme + 10,1000.00@Bolt + 10,1000.00@Cog"), "--max-share 79"),
+  )
+  with_input(input, () => {
     expect publish().exit_code == 0
-    first = read_file("out/public/jobs.csv")
-    expect publish("--min-employers 7") == failure(3, "out: it already exists")
-    expect written("out/public/jobs.csv") == first
+    first = release_files()
+    expect publish(stricter) == failure(3, "out: it already exists")
+    expect release_files() == first
   })
 }
 

@@ -165,6 +165,15 @@ pub fn nothing_sensitive() -> Input {
   ])
 }
 
+// One industry in three towns. Towns b and c are safe, with 60 and 150 jobs.
+pub fn three_towns(sketch_of_a: Str) -> Input {
+  Input("all,", "state, a,state b,state c,state", [
+    "all,a {sketch_of_a}",
+    "all,b 20,2000.00 + 20,2000.00 + 20,2000.00",
+    "all,c 50,5000.00 + 50,5000.00 + 50,5000.00",
+  ])
+}
+
 // The labels of the hidden cells, in order, with spaces between them.
 pub fn hidden(grid: Grid, blanks: Blanks) -> Text {
   var labels = List<Text>()

@@ -1,13 +1,10 @@
 // Whole runs that turn on which names are one company.
 import server/scenarios
-import /src/samples { Input }
+import /src/samples { Input, three_towns }
 import ./tool { failure, publish, with_input }
 
-// One industry. These three companies are alone in town a, and towns b and c are safe.
-fn three_names(names: [Text]) -> Input {
-  in_a = names.map(name => "30@{name}").join(" + ")
-  Input("all,", "state, a,state b,state c,state", ["all,a {in_a}", "all,b 60", "all,c 150"])
-}
+// These three companies are alone in town a.
+fn three_names(names: [Text]) -> Input { three_towns(names.map(name => "30@{name}").join(" + ")) }
 
 test "punctuation and full-width letters don't split a company" with scenarios {
   input = three_names(

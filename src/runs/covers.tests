@@ -1,7 +1,7 @@
 // Whole runs that turn on the choice of covers.
-import server/scenarios
+import server/scenarios { CommandResult }
 import /src/samples { Input }
-import ./tool { publish, with_input, written }
+import ./tool { cells_marked, publish, with_input, written }
 
 test "one town that's enough is hidden, and not sixteen with more of the same company"
     with scenarios {
@@ -16,6 +16,22 @@ test "one town that's enough is hidden, and not sixteen with more of the same co
     expect publish().stdout
       == "23 cells with reports: 21 published, 1 sensitive, 1 hidden to protect those\n"
     expect written("out/private/blanks.csv").contains("all,b,300,30000.00,exposed_remainder")
+  })
+}
+
+test "two lone employers in opposite corners leave only the state's totals" with scenarios {
+  input = Input("all, mills,all farms,all", "state, ash,state birch,state", [
+    "mills,ash 28,2800.00@Acme",
+    "farms,birch 31,3100.00@Bolt",
+    "mills,birch 7,700.00 + 7,700.00 + 7,700.00",
+    "farms,ash 9,900.00 + 9,900.00 + 9,900.00",
+  ])
+  with_input(input, () => {
+    expect publish() == CommandResult {
+      stdout: "9 cells with reports: 3 published, 2 sensitive, 4 hidden to protect those\n",
+    }
+
+    expect cells_marked("published") == "all/state mills/state farms/state"
   })
 }
 

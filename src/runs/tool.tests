@@ -1,4 +1,5 @@
 // Runs the real main on a simulated machine, for main.tests and the tests in this folder.
+import csv
 import server/scenarios { CommandResult, read_file, run_command, write_file }
 import /src/main
 import /src/samples { Input }
@@ -26,4 +27,10 @@ pub fn written(path: Str) -> Text { read_file(path) else panic("{path} wasn't wr
 
 pub fn failure(exit_code: u8, message: Str) -> CommandResult {
   CommandResult { exit_code, stderr: "employment-tables: {message}\n" }
+}
+
+// The labels of the cells that out/public/cells.csv gives this status, with spaces between them.
+pub fn cells_marked(status: Str) -> Text {
+  rows = csv.rows(written("out/public/cells.csv"), ',').filter(row => row.last() == status)
+  rows.map(row => "{row[0]}/{row[3]}").join(" ")
 }
