@@ -9,7 +9,9 @@ import pathlib
 import sys
 
 sys.path.append(f"{pathlib.Path(__file__).resolve().parent.parent}/test")
-from large_sparse import check_all_rules, check_memory, five_levels, jobs_in_covers, post_offices, sample, states
+from support.program import Release, run_sparse
+from support.rules import check_rules
+from support.surveys import five_levels, forty_states, post_offices, sample
 
 owners = {
     "separate": lambda n: n,
@@ -21,7 +23,7 @@ owners = {
 
 def surveys():
     """Yields a name, a survey and the company that has the most branches."""
-    for part_counts in [[3000], states, [10, 20, 15], five_levels]:
+    for part_counts in [[3000], forty_states, [10, 20, 15], five_levels]:
         for count in [1_000, 3_000, 7_000, 10_000, 14_000, 30_000]:
             for name, company in owners.items():
                 yield f"{len(part_counts)}-{count}-{name}", sample(count, part_counts, company), 0
@@ -33,10 +35,9 @@ def surveys():
 # The runs all come first, since a child's memory counts this script's.
 for name, survey, _ in surveys():
     print(name, end=": ", flush=True)
-    jobs_in_covers(name, survey)
-    check_memory()
+    run_sparse(name, survey)
 
 for name, survey, company in surveys():
     if "-10000-" in name or name.endswith("-post-0"):
         print(name, flush=True)
-        check_all_rules(name, survey, company)
+        check_rules(Release(name), survey, company)

@@ -2,12 +2,14 @@
 """Runs the built program, $PROGRAM, with --protection at a real size, and checks its ranges too."""
 import math
 
-from large import add_up, check_rules, is_safe, read, run, state
+from support import surveys
+from support.program import place_of, run
+from support.rules import check_rules, is_safe
 
 
-def check_ranges(out, shares, sums, protection):
+def check_ranges(release, shares, sums, protection):
     """Rules 9 and 10. Each job pays the same, so the wages' ranges follow from the jobs'."""
-    blanks = [(row["industry"], row["region"]) for row in read(f"{out}/private/blanks.csv")]
+    blanks = list(release.blanks)
     hidden = set(blanks)
     jobs = {place: sum(by_company.values()) for place, by_company in shares.items()}
     low = {place: 0 if place in hidden else jobs[place] for place in jobs}
@@ -36,8 +38,8 @@ def check_ranges(out, shares, sums, protection):
                     others = math.inf if without_high else highs - high[part]
                 narrow(part, low[total] - others, high[total] - (lows - low[part]))
 
-    rows = read(f"{out}/private/ranges.csv")
-    assert [(row["industry"], row["region"]) for row in rows] == blanks
+    rows = release.rows("private/ranges.csv")
+    assert [place_of(row) for row in rows] == blanks
     for row, place in zip(rows, blanks):
         assert low[place] <= jobs[place] <= high[place], place
         room = min(jobs[place] - low[place], high[place] - jobs[place])
@@ -52,34 +54,25 @@ def check_ranges(out, shares, sums, protection):
         ], place
 
 
-def check(out, industries, regions, reports, protection):
-    """Returns the jobs in each cover."""
-    run(out, industries, regions, reports, "--protection", f"{protection}")
-    shares, sums = add_up(industries, regions, reports)
-    check_ranges(out, shares, sums, protection)
-    return check_rules(out, (industries, regions), shares, sums)
+def check(out, survey, protection):
+    release = run(out, survey, "--protection", f"{protection}")
+    shares, sums = check_rules(release, survey)
+    check_ranges(release, shares, sums, protection)
+    return release
 
 
-def long_list(other_jobs):
-    """A giant needs more room than its first cover gives. Nearby, one total has 60,000 parts."""
-    trades = [f"small.{n}" for n in range(60_000)]
-    industries = {"i": "", "giant": "i", "cover": "i", "other": "i", "small": "i"}
-    industries.update({trade: "small" for trade in trades})
-    reports = [("giant", "giant", "r", 1_000_000)]
-    for trade, jobs in [("cover", 90_000), ("other", other_jobs), *[(trade, 1) for trade in trades]]:
-        reports += [(company, trade, "r", jobs) for company in "abc"]
-    return industries, {"r": ""}, reports
+# Each limit is within 5% of what the option adds today: 2,612 covers, with 219,835 jobs.
+state = surveys.state()
+protected = check("protected", state, protection=15)
+covers = protected.jobs_by_cover()
+assert len(covers) <= surveys.state_cover_count + 2_700, len(covers)
+assert sum(covers) <= surveys.state_cover_jobs + 229_000, sum(covers)
 
-
-# This is within 5% of what the option adds today: 2,612 covers, with 219,835 jobs.
-survey = state()
-covers = check("protected", *survey, protection=15)
-assert len(covers) <= 25_145 + 2_700 and sum(covers) <= 1_630_108 + 229_000, (len(covers), sum(covers))
-
-run("plain", *survey)
-with open("plain/private/blanks.csv") as plain, open("protected/private/blanks.csv") as protected:
-    assert set(plain) <= set(protected)
+plain = run("plain", state)
+assert plain.lines("private/blanks.csv") <= protected.lines("private/blanks.csv")
 
 # The giant needs 130,000 jobs more: from one cell if that's the smaller, or else from the long list.
-assert sorted(check("beside", *long_list(50_000), protection=40)) == [150_000, 270_000]
-assert sorted(check("within", *long_list(70_000), protection=40)) == [3] * 43_334 + [180_000, 270_000]
+beside = check("beside", surveys.long_list(50_000), protection=40)
+assert sorted(beside.jobs_by_cover()) == [150_000, 270_000]
+within = check("within", surveys.long_list(70_000), protection=40)
+assert sorted(within.jobs_by_cover()) == [3] * 43_334 + [180_000, 270_000]
