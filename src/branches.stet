@@ -8,7 +8,7 @@ import ./blanks { Blanks }
 import ./elimination { Equations, Term }
 import ./grid { Grid }
 import ./lone_employers { Holding, Leak }
-import ./sums { Sums }
+import ./solved_sums { SolvedSums }
 
 // A sensitive cell, and the known cells that it can be worked out from. A known cell has one too,
 // since another company may be able to work it out.
@@ -22,19 +22,19 @@ fn cells_of(holdings: [Holding]) -> Set<Size> {
 }
 
 fn Knowledge.of(grid: Grid, blanks: Blanks, known: Set<Size>, edit rng: random.Rng) -> Knowledge {
-  var sums = Sums.of(grid, cell => {
+  var solved = SolvedSums.of(grid, cell => {
     if not blanks.has(cell) { :left_out } else if known.has(cell) { :known } else { :unknown }
   })
 
-  change = sums.random_change(edit rng)
+  change = solved.random_change(edit rng)
   var deductions = List<Deduction>()
   for cell in 0..grid.cells.size {
     if change[cell] != 0 or not blanks.is_sensitive(cell) { continue }
-    terms = sums.work_out([Term.plus(cell)]) else continue
+    terms = solved.work_out([Term.plus(cell)]) else continue
     deductions.push(Deduction { cell, terms })
   }
 
-  Knowledge { ties: sums.among_known(grid), deductions }
+  Knowledge { ties: solved.among_known(grid), deductions }
 }
 
 // What still follows if only these cells are known. The ties may stand in for some of the others.

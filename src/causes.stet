@@ -1,7 +1,7 @@
 // Defines, for claims, what makes a reason true. It's about the moment before its cell is hidden.
 import ./blanks { Blanks, Reason }
 import ./grid { Grid }
-import ./subtraction { left_over }
+import ./subtraction { left_of_all }
 
 pub spec fn is_only_blank(blanks: Blanks, blank: Int, total: Int, parts: [Int]) -> Bool {
   cells = [total] + parts
@@ -13,7 +13,7 @@ pub spec fn is_cause(grid: Grid, blanks: Blanks, at: Int, reason: Reason) -> Boo
   match reason {
     :sensitive(risk) => risk.is_true_of(grid.survey.reports, cell.members, blanks.rules)
     :exposed_remainder(total, axis, risk) => {
-      left = left_over(grid, blanks, axis, grid.parts(total, axis))
+      left = left_of_all(grid, blanks, axis, grid.parts(total, axis))
       not blanks.hides(total)
         and left.size > 0
         and risk.is_true_of(grid.survey.reports, left, blanks.rules)

@@ -1,7 +1,7 @@
 // Even if every sum has two blanks, adding some sums and subtracting others may leave just one.
 //
-// A blank is safe from that if one of the changes of sums.stet alters it. That module proposes the
-// change, and this one checks it against the tables.
+// A blank is safe from that if one of the changes of solved_sums.stet alters it. That module
+// proposes the change, and this one checks it against the tables.
 import random
 import ./blanks { Blanks }
 import ./elimination { Factor, Term, cancels, is_zero, prime }
@@ -9,7 +9,7 @@ import ./figures { Measure }
 import ./grid { Grid, Line }
 import ./lone_blanks
 import ./sensitivity { Rules }
-import ./sums { Role, Sums }
+import ./solved_sums { Role, SolvedSums }
 
 part proofs/chains
 
@@ -93,7 +93,12 @@ fn is_change(grid: Grid, blanks: Blanks, zeros: Measure?, change: [Factor]) -> B
 // Covers the blanks that a random change misses, or returns the sums if it misses none. One that's
 // missed by chance gets no cover, and only costs another try. With `zeros`, only sensitive cells
 // count.
-fn try_change(grid: Grid, zeros: Measure?, edit rng: random.Rng, edit blanks: Blanks) -> Sums? {
+fn try_change(
+  grid: Grid,
+  zeros: Measure?,
+  edit rng: random.Rng,
+  edit blanks: Blanks,
+) -> SolvedSums? {
   proved require blanks.reasons.size == grid.cells.size
   claim blanks.extends(old blanks)
   claim if result is not none {
@@ -104,8 +109,8 @@ fn try_change(grid: Grid, zeros: Measure?, edit rng: random.Rng, edit blanks: Bl
     }
   }
 
-  sums = Sums.of(grid, cell => role_of(grid, blanks, zeros, cell))
-  change = sums.random_change(edit rng)
+  solved = SolvedSums.of(grid, cell => role_of(grid, blanks, zeros, cell))
+  change = solved.random_change(edit rng)
   exposed = List.filled_by(grid.cells.size, cell => Size(cell)).filter(cell => {
     change[cell] == 0
       and role_of(grid, blanks, zeros, cell) == :unknown
@@ -115,10 +120,10 @@ fn try_change(grid: Grid, zeros: Measure?, edit rng: random.Rng, edit blanks: Bl
   if exposed.is_empty() {
     if not is_change(grid, blanks, zeros, change) { panic("the sums were solved") }
     proof change_protects(grid, blanks, zeros, change)
-    return sums
+    return solved
   }
 
-  for found in sums.covers(grid, exposed.map(cell => [Term.plus(cell)])) {
+  for found in solved.covers(grid, exposed.map(cell => [Term.plus(cell)])) {
     blanks.hide(grid, found.cell, :chain_of_sums(exposed[found.leak], zeros))
   }
 
@@ -126,14 +131,14 @@ fn try_change(grid: Grid, zeros: Measure?, edit rng: random.Rng, edit blanks: Bl
 }
 
 // Hides cells until no blank can be worked out, and returns the sums as they then stand.
-pub fn cover(grid: Grid, edit blanks: Blanks) -> Sums {
+pub fn cover(grid: Grid, edit blanks: Blanks) -> SolvedSums {
   proved require blanks.reasons.size == grid.cells.size
   claim blanks.extends(old blanks)
   claim reveal_nothing(grid, blanks)
 
   var rng = random.new(1)
   loop {
-    if try_change(grid, none, edit rng, edit blanks) is some(sums) { return sums }
+    if try_change(grid, none, edit rng, edit blanks) is some(solved) { return solved }
   }
 }
 

@@ -9,14 +9,15 @@ import ./reports { sum_of }
 import ./sensitivity { Rules }
 import ./totals { Place }
 
-// The hidden direct parts of `total` along one axis: how many there are, and their sums.
+// A row of combined.csv: how many hidden direct parts `total` has along one axis, and their
+// figures.
 pub data Combined { total: Place, axis: Axis, hidden_parts: Size, figures: Figures }
 
 spec fn blanks_in(grid: Grid, blanks: Blanks, total: Int, axis: Axis) -> [Int] {
   grid.parts(total, axis).filter(part => blanks.hides(part))
 }
 
-spec fn needs_sum(grid: Grid, blanks: Blanks, total: Int, axis: Axis) -> Bool {
+spec fn needs_row(grid: Grid, blanks: Blanks, total: Int, axis: Axis) -> Bool {
   not blanks.hides(total) and blanks_in(grid, blanks, total, axis).size > 0
 }
 
@@ -25,7 +26,7 @@ spec fn Combined.is_right(self, grid: Grid, blanks: Blanks, total: Int) -> Bool 
   cell = grid.cells.get(total) else return false
   hidden = blanks_in(grid, blanks, total, @axis)
   @total == cell.place
-    and needs_sum(grid, blanks, total, @axis)
+    and needs_row(grid, blanks, total, @axis)
     and @hidden_parts == hidden.size
     and every measure: Measure {
       @figures.get(measure) == sum_of(grid.survey.reports, grid.members_of_all(hidden), measure)
@@ -36,29 +37,29 @@ spec fn Combined.is_before(self, total: Place, axis: Axis) -> Bool {
   @total.is_before(total) or (@total == total and @axis == :industry and axis == :region)
 }
 
-// These are all the sums for the first `count` cells, in order, and each is right.
-pub spec fn are_right(sums: [Combined], grid: Grid, blanks: Blanks, count: Int) -> Bool {
+// These are all the rows for the first `count` cells, in order, and each is right.
+pub spec fn are_right(rows: [Combined], grid: Grid, blanks: Blanks, count: Int) -> Bool {
   opaque
-  each_is_right = every sum in sums {
-    any total in 0..count { sum.is_right(grid, blanks, total) }
+  each_is_right = every row in rows {
+    any total in 0..count { row.is_right(grid, blanks, total) }
   }
 
   none_is_missing = every total in 0..count, axis: Axis {
-    if needs_sum(grid, blanks, total, axis) {
-      any sum in sums { sum.axis == axis and sum.is_right(grid, blanks, total) }
+    if needs_row(grid, blanks, total, axis) {
+      any row in rows { row.axis == axis and row.is_right(grid, blanks, total) }
     }
   }
 
-  in_order = every i in 0..sums.size, j in 0..i { sums[j].is_before(sums[i].total, sums[i].axis) }
+  in_order = every i in 0..rows.size, j in 0..i { rows[j].is_before(rows[i].total, rows[i].axis) }
   each_is_right and none_is_missing and in_order
 }
 
 fn combine(grid: Grid, blanks: Blanks, total: Size, axis: Axis) -> Combined? {
   proved require blanks.reasons.size == grid.cells.size
-  claim (result is not none) == needs_sum(grid, blanks, total, axis)
-  claim if result is some(sum) { sum.axis == axis and sum.is_right(grid, blanks, total) }
+  claim (result is not none) == needs_row(grid, blanks, total, axis)
+  claim if result is some(row) { row.axis == axis and row.is_right(grid, blanks, total) }
 
-  // Adding its published parts to this sum would give a hidden total away.
+  // Adding its published parts to this row would give a hidden total away.
   if blanks.has(total) { return none }
 
   line = try grid.split(total, axis)
@@ -78,7 +79,7 @@ fn combine(grid: Grid, blanks: Blanks, total: Size, axis: Axis) -> Combined? {
 }
 
 // They're in the order of their totals, and by industry before region.
-pub fn sums(grid: Grid, blanks: Blanks) -> List<Combined> {
+pub fn find_rows(grid: Grid, blanks: Blanks) -> List<Combined> {
   proved require blanks.reasons.size == grid.cells.size
   claim are_right(result, grid, blanks, grid.cells.size)
 
@@ -87,7 +88,7 @@ pub fn sums(grid: Grid, blanks: Blanks) -> List<Combined> {
     invariant are_right(found, grid, blanks, total)
 
     for axis in Axis.all {
-      if combine(grid, blanks, total, axis) is some(sum) { found.push(sum) }
+      if combine(grid, blanks, total, axis) is some(row) { found.push(row) }
     }
   }
 
@@ -98,34 +99,34 @@ spec fn amount(grid: Grid, cell: Int, measure: Measure) -> Int {
   if grid.cells.get(cell) is some(found) { found.figures.get(measure) } else { 0 }
 }
 
-// A sum is a published total less its published parts. So it gives no blank away, and narrows no
+// A row is a published total less its published parts. So it gives no blank away, and narrows no
 // range, that the other tables don't.
 pub proof fn tells_nothing_new(
-  sum: Combined,
+  row: Combined,
   grid: Grid,
   blanks: Blanks,
   total: Int,
   measure: Measure,
 ) {
-  require sum.is_right(grid, blanks, total)
+  require row.is_right(grid, blanks, total)
 
-  spec published = grid.parts(total, sum.axis).filter(part => not blanks.hides(part))
+  spec published = grid.parts(total, row.axis).filter(part => not blanks.hides(part))
   claim not blanks.hides(total)
-  claim sum.figures.get(measure)
+  claim row.figures.get(measure)
     == amount(grid, total, measure) - published.sum(part => amount(grid, part, measure))
 
-  parts = grid.parts(total, sum.axis)
-  parts_add_up(grid, total, sum.axis)
+  parts = grid.parts(total, row.axis)
+  parts_add_up(grid, total, row.axis)
   cell_adds_up(grid, total, measure)
   cells_add_up(grid, parts, measure)
   filter_sum(parts, part => blanks.hides(part), part => amount(grid, part, measure))
 }
 
-// The reports in a sum have enough employers between them, and no dominant one.
-pub proof fn exposes_nobody(sum: Combined, grid: Grid, rules: Rules, blanks: Blanks, total: Int) {
-  require sum.is_right(grid, blanks, total), remainders.are_harmless(grid, rules, blanks)
+// The reports in a row have enough employers between them, and no dominant one.
+pub proof fn exposes_nobody(row: Combined, grid: Grid, rules: Rules, blanks: Blanks, total: Int) {
+  require row.is_right(grid, blanks, total), remainders.are_harmless(grid, rules, blanks)
 
-  spec hidden = blanks_in(grid, blanks, total, sum.axis)
+  spec hidden = blanks_in(grid, blanks, total, row.axis)
   claim sensitivity.is_safe(grid.survey.reports, grid.members_of_all(hidden), rules)
 
   prove grid.members(hidden[0]).size > 0

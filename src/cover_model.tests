@@ -119,7 +119,7 @@ fn Plan.published_below(self, spot: Spot, by_industry: Bool) -> List<Spot> {
 // Hides cells below `spot` until what's left of the sum is safe.
 fn Plan.cover_remainder(edit self, sum: Sum, spot: Spot) {
   loop {
-    left = @world.filed_in(model.left_over(@world, sum.total, sum.by_industry, @hidden()))
+    left = @world.filed_in(model.left_of(@world, sum.total, sum.by_industry, @hidden()))
     (_, how) = @risk(left) else return
     candidates = @published_below(spot, sum.by_industry)
     enough = candidates.filter(other => @risk(left + @world.filed_in([other])) is none)

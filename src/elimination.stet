@@ -32,10 +32,10 @@ pub fn Term.plus(index: Size) -> Term { Term { index, factor: 1 } }
 pub fn Term.minus(index: Size) -> Term { Term { index, factor: prime - 1 } }
 
 // Adds up terms, in a time that doesn't depend on how many it already has.
-type Sum { factors: List<Factor?>, indexes: List<Size> = [] }
+type Accumulator { factors: List<Factor?>, indexes: List<Size> = [] }
 
 // Returns true if it's the first term with its index.
-fn Sum.add(edit self, term: Term, times: Factor) -> Bool {
+fn Accumulator.add(edit self, term: Term, times: Factor) -> Bool {
   before = @factors[term.index]
   @factors[term.index] = ((before else 0) + term.factor * times) % prime
   if before is none { @indexes.push(term.index) }
@@ -43,7 +43,7 @@ fn Sum.add(edit self, term: Term, times: Factor) -> Bool {
 }
 
 // Returns the terms that haven't canceled out, and starts again.
-fn Sum.finish(edit self) -> List<Term> {
+fn Accumulator.finish(edit self) -> List<Term> {
   var terms = List<Term>()
   for index in @indexes {
     if @factors[index].take() is some(factor) and factor != 0 { terms.push(Term { index, factor }) }
@@ -61,14 +61,14 @@ pub type Equations {
   solutions: List<Solution> = [],
   solution_of: List<Size?>,  // for each variable, a position in `solutions`
   uses: List<Int>,  // for each variable, how many equations that are waiting to be solved have it
-  sum: Sum,
+  accumulator: Accumulator,
 }
 
 pub fn Equations.new(variables: Size) -> Equations {
   Equations {
     solution_of: List.filled(variables, none),
     uses: List.filled(variables, 0),
-    sum: Sum { factors: List.filled(variables, none) },
+    accumulator: Accumulator { factors: List.filled(variables, none) },
   }
 }
 
@@ -85,13 +85,13 @@ pub fn Equations.simplify(edit self, terms: [Term]) -> List<Term> {
   var waiting = Heap<Size>(), next = terms, times: Factor = 1
   loop {
     for term in next {
-      if @sum.add(term, times) and @solution_of[term.index] is some(at) {
+      if @accumulator.add(term, times) and @solution_of[term.index] is some(at) {
         waiting.push(at, (a, b) => a < b)
       }
     }
 
-    at = waiting.pop((a, b) => a < b) else return @sum.finish()
-    times = @sum.factors[@solutions[at].index].take() else panic("it was added with a term")
+    at = waiting.pop((a, b) => a < b) else return @accumulator.finish()
+    times = @accumulator.factors[@solutions[at].index].take() else panic("it was added with a term")
     next = if times == 0 { [] } else { @solutions[at].terms }
   }
 }
@@ -105,8 +105,8 @@ pub fn Equations.solve(edit self, take terms: List<Term>, chosen: Term) {
   @solutions.push(Solution { index: chosen.index, terms })
 }
 
-// Solves the equations for the variables that `is_wanted` picks. Returns what's left over:
-// equations that have none of those.
+// Solves the equations for the variables that `is_wanted` picks. Returns the equations that stay
+// unsolved, since none of those is left in them.
 //
 // A solution is copied into each equation that has its variable, which makes that one longer. So
 // the shortest are solved first, each for the variable that the fewest others have.
@@ -117,7 +117,7 @@ pub fn Equations.solve_all(
 ) -> List<List<Term>> {
   for terms in waiting { @count_uses(terms, 1) }
 
-  var left_over = List<List<Term>>(), longest = 1
+  var unsolved = List<List<Term>>(), longest = 1
   while not waiting.is_empty() {
     for equation in replace(edit waiting, []) {
       @count_uses(equation, -1)
@@ -129,14 +129,14 @@ pub fn Equations.solve_all(
       } else if wanted.min_by(term => @uses[term.index]) is some(chosen) {
         @solve(terms, chosen)
       } else if not terms.is_empty() {
-        left_over.push(terms)
+        unsolved.push(terms)
       }
     }
 
     longest += 1 + longest / 4
   }
 
-  left_over
+  unsolved
 }
 
 fn Equations.count_uses(edit self, terms: [Term], step: Int) {
@@ -153,12 +153,12 @@ pub fn Equations.fill_in(self, edit values: [Factor]) {
 
 // The same, where each value is itself a list of terms, in this many other variables.
 pub fn Equations.fill_in_terms(self, edit values: [List<Term>], variables: Size) {
-  var sum = Sum { factors: List.filled(variables, none) }
+  var accumulator = Accumulator { factors: List.filled(variables, none) }
   for solution in reverse @solutions {
     for term in solution.terms {
-      for inner in values[term.index] { _ = sum.add(inner, term.factor) }
+      for inner in values[term.index] { _ = accumulator.add(inner, term.factor) }
     }
 
-    values[solution.index] = sum.finish()
+    values[solution.index] = accumulator.finish()
   }
 }

@@ -26,10 +26,10 @@ test "signs count, and so do factors other than 1" {
   expect equations.simplify([Term.plus(2)]).is_empty()
 }
 
-test "what's left over has none of the variables that were wanted" {
+test "what stays unsolved has none of the variables that were wanted" {
   var equations = Equations(3)
-  left_over = equations.solve_all([same(1, 0), same(0, 2), []], index => index == 0)
-  expect left_over.map(terms => in_order(terms)) == [same(1, 2)]
+  unsolved = equations.solve_all([same(1, 0), same(0, 2), []], index => index == 0)
+  expect unsolved.map(terms => in_order(terms)) == [same(1, 2)]
 }
 
 test "simplifying adds no equation, and clearing forgets them all" {

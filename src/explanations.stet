@@ -124,7 +124,7 @@ pub fn range_summary(grid: Grid, blanks: Blanks, ranges: Ranges, added: Int) -> 
   "ranges: {added} more hidden, narrowest margin {ranges.narrowest_margin(grid, blanks)}%"
 }
 
-pub fn combined_summary(sums: [Combined]) -> Text {
-  by_industry = sums.count(sum => sum.axis == :industry)
-  "combined: {by_industry} by industry, {sums.size - by_industry} by region"
+pub fn combined_summary(rows: [Combined]) -> Text {
+  by_industry = rows.count(row => row.axis == :industry)
+  "combined: {by_industry} by industry, {rows.size - by_industry} by region"
 }

@@ -57,23 +57,23 @@ pub spec fn cell_list(release: Release) -> List<Row> {
   [list_header()] + release.entries.keys().map(place => list_row(release, place))
 }
 
-pub spec fn combined_row(release: Release, sum: Combined) -> Row {
-  industry = release.industries.nodes.get(sum.total.industry) else return Row { cells: [] }
-  region = release.regions.nodes.get(sum.total.region) else return Row { cells: [] }
+pub spec fn combined_row(release: Release, row: Combined) -> Row {
+  industry = release.industries.nodes.get(row.total.industry) else return Row { cells: [] }
+  region = release.regions.nodes.get(row.total.region) else return Row { cells: [] }
   Row {
     cells: [
       industry.code,
       region.code,
-      if sum.axis == :industry { "industry" } else { "region" },
-      signed_decimal(sum.hidden_parts),
-      Measure.jobs.numeral(sum.figures.jobs),
-      Measure.wages.numeral(sum.figures.wages),
+      if row.axis == :industry { "industry" } else { "region" },
+      signed_decimal(row.hidden_parts),
+      Measure.jobs.numeral(row.figures.jobs),
+      Measure.wages.numeral(row.figures.wages),
     ],
   }
 }
 
 pub spec fn combined_list(release: Release) -> List<Row> {
-  sums = release.combined else return []
+  rows = release.combined else return []
   [Row { cells: ["industry", "region", "by", "hidden_parts", "jobs", "wages"] }]
-    + sums.map(sum => combined_row(release, sum))
+    + rows.map(row => combined_row(release, row))
 }

@@ -9,7 +9,7 @@ import ./elimination { Factor, Term, inverse, prime }
 import ./figures { Figures }
 import ./grid { Grid }
 import ./sensitivity { Rules }
-import ./sums { Sums }
+import ./solved_sums { SolvedSums }
 
 // The company that has a cell to itself. Another's report of nothing doesn't change that.
 fn owner(grid: Grid, cell: Size) -> Size? {
@@ -78,11 +78,11 @@ fn find_pairs(
   grid: Grid,
   rules: Rules,
   blanks: Blanks,
-  sums: Sums,
+  solved: SolvedSums,
   holdings: [Holding],
   edit rng: random.Rng,
 ) -> List<Leak> {
-  changes = List.filled_by(3, _ => sums.random_change(edit rng))
+  changes = List.filled_by(3, _ => solved.random_change(edit rng))
 
   // The companies that have cells with these proportions, and the first such cell of each.
   var in_step = Map<(Factor, Factor), Map<Size, Size>>()
@@ -111,11 +111,16 @@ fn find_pairs(
 }
 
 // Hides the covers for these leaks, and returns the sums as they then stand.
-fn close_leaks(grid: Grid, take sums: Sums, leaks: [Leak], edit blanks: Blanks) -> Sums {
+fn close_leaks(
+  grid: Grid,
+  take solved: SolvedSums,
+  leaks: [Leak],
+  edit blanks: Blanks,
+) -> SolvedSums {
   proved require blanks.reasons.size == grid.cells.size
   claim blanks.extends(old blanks) and reveal_nothing(grid, blanks)
 
-  for found in sums.covers(grid, leaks.map(leak => leak.terms)) {
+  for found in solved.covers(grid, leaks.map(leak => leak.terms)) {
     leak = leaks[found.leak]
     if not blanks.has(leak.protected) { panic("a leak has only blanks") }
     blanks.hide(grid, found.cell, leak.reason(grid))
@@ -126,7 +131,7 @@ fn close_leaks(grid: Grid, take sums: Sums, leaks: [Leak], edit blanks: Blanks) 
 }
 
 // `sums` are those of the blanks so far.
-pub fn cover(grid: Grid, rules: Rules, take sums: Sums, edit blanks: Blanks) {
+pub fn cover(grid: Grid, rules: Rules, take solved: SolvedSums, edit blanks: Blanks) {
   proved require blanks.reasons.size == grid.cells.size and reveal_nothing(grid, blanks)
   claim blanks.extends(old blanks) and reveal_nothing(grid, blanks)
 
@@ -134,17 +139,17 @@ pub fn cover(grid: Grid, rules: Rules, take sums: Sums, edit blanks: Blanks) {
   // far the commonest, and their covers make the sums much quicker to solve.
   var holdings = find_holdings(grid), rng = random.new(2)
   loop {
-    leaks = find_pairs(grid, rules, blanks, sums, holdings, edit rng)
+    leaks = find_pairs(grid, rules, blanks, solved, holdings, edit rng)
     if leaks.is_empty() { break }
-    sums = close_leaks(grid, sums, leaks, edit blanks)
+    solved = close_leaks(grid, solved, leaks, edit blanks)
   }
 
   holdings.retain(holding => holding.cells.size > 1)
   loop {
-    leaks = branches.find_leaks(grid, blanks, holdings, sums.freedom(), edit rng)
+    leaks = branches.find_leaks(grid, blanks, holdings, solved.freedom(), edit rng)
       .filter(leak => is_at_stake(grid, rules, leak.protected, leak.company))
     if leaks.is_empty() { return }
-    sums = close_leaks(grid, sums, leaks, edit blanks)
+    solved = close_leaks(grid, solved, leaks, edit blanks)
 
     // Hiding more never gives a company a leak.
     leaking = Set.of(leaks.map(leak => leak.company))

@@ -100,7 +100,7 @@ fn run(options: Options) {
     Console.print(explanations.range_summary(grid, blanks, ranges, blanks.count() - hidden_before))
   }
 
-  if release.combined is some(sums) { Console.print(explanations.combined_summary(sums)) }
+  if release.combined is some(rows) { Console.print(explanations.combined_summary(rows)) }
 }
 
 // Prints the message on standard error, with any control characters escaped, and returns the code.

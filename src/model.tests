@@ -25,7 +25,7 @@ pub fn next_below(world: World, spot: Spot, by_industry: Bool) -> List<Spot> {
 }
 
 // What's left of a cell after subtracting all that's published below it.
-pub fn left_over(world: World, spot: Spot, by_industry: Bool, hidden: Set<Spot>) -> List<Spot> {
+pub fn left_of(world: World, spot: Spot, by_industry: Bool, hidden: Set<Spot>) -> List<Spot> {
   inside = next_below(world, spot, by_industry)
   if inside.is_empty() {
     return if hidden.has(spot) { [spot] } else { [] }
@@ -33,7 +33,7 @@ pub fn left_over(world: World, spot: Spot, by_industry: Bool, hidden: Set<Spot>)
 
   inside
     .filter(part => hidden.has(part))
-    .flat_map(part => left_over(world, part, by_industry, hidden))
+    .flat_map(part => left_of(world, part, by_industry, hidden))
 }
 
 // Takes out of a row what the `known` rows account for.
@@ -160,7 +160,7 @@ fn check_secrets(world: World, hidden: Set<Spot>) {
     expect not is_sensitive(world, [spot])
     for by_industry in [true, false] {
       expect world.parts_of(spot, by_industry).count(part => hidden.has(part)) != 1
-      expect not is_sensitive(world, left_over(world, spot, by_industry, hidden))
+      expect not is_sensitive(world, left_of(world, spot, by_industry, hidden))
     }
   }
 

@@ -36,28 +36,28 @@ pub fn Range.margin(self, figure: Amount) -> Margin {
 }
 
 // What the ranges of some cells add up to. `highs` leaves out the cells that have no high.
-data Sum { lows: i128, highs: i128, without_high: Int }
+data Extremes { lows: i128, highs: i128, without_high: Int }
 
-fn Sum.of(cells: [Size], ranges: [Range]) -> Sum {
+fn Extremes.of(cells: [Size], ranges: [Range]) -> Extremes {
   claim result.lows == lows(ranges, cells) and result.highs == highs(ranges, cells)
   claim result.without_high == without_high(ranges, cells)
 
-  Sum {
+  Extremes {
     lows: cells.sum(cell => ranges[cell].low),
     highs: cells.sum(cell => ranges[cell].high else 0),
     without_high: cells.count(cell => ranges[cell].high is none),
   }
 }
 
-fn Sum.less(self, range: Range) -> Sum {
-  Sum {
+fn Extremes.less(self, range: Range) -> Extremes {
+  Extremes {
     lows: @lows - range.low,
     highs: @highs - (range.high else 0),
     without_high: @without_high - Int(range.high is none),
   }
 }
 
-fn Sum.high(self) -> i128? {
+fn Extremes.high(self) -> i128? {
   if @without_high == 0 { @highs } else { none }
 }
 
@@ -70,7 +70,7 @@ fn steps_in(line: Line, ranges: [Range]) -> List<Step> {
 
   var steps = List<Step>()
   total = ranges[line.total]
-  parts = Sum.of(line.parts, ranges)
+  parts = Extremes.of(line.parts, ranges)
   added_up = total.narrowed(parts.lows, parts.high())
   prove every other: List<Range> {
     if are_within(other, ranges) and is_settled(other, line) {

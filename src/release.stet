@@ -91,14 +91,14 @@ pub fn Release.of(grid: Grid, rules: Rules, blanks: Blanks, has_combined: Bool =
   }
 
   claim (result.combined is not none) == has_combined
-  claim if result.combined is some(sums) { combined.are_right(sums, grid, blanks, grid.cells.size) }
+  claim if result.combined is some(rows) { combined.are_right(rows, grid, blanks, grid.cells.size) }
 
   entries = entries_of(grid.cells, blanks)
   Release {
     industries: grid.survey.industries,
     regions: grid.survey.regions,
     entries,
-    combined: if has_combined { combined.sums(grid, blanks) } else { none },
+    combined: if has_combined { combined.find_rows(grid, blanks) } else { none },
   }
 }
 

@@ -8,7 +8,7 @@ import ./causes
 import ./grid { Axis, Grid, Line, parts_add_up, parts_are_apart, stays_at_bottom }
 import ./sensitivity { Risk, Rules, Tally, harmless_together, is_harmless }
 import ./totals { Place }
-import ./subtraction { left_of, left_over, next_below }
+import ./subtraction { left_of, left_of_all, next_below }
 
 part proofs/remainders
 
@@ -16,7 +16,7 @@ part proofs/remainders
 pub spec fn are_harmless(grid: Grid, rules: Rules, blanks: Blanks) -> Bool {
   opaque
   every total in 0..grid.cells.size, axis: Axis {
-    left = left_over(grid, blanks, axis, grid.parts(total, axis))
+    left = left_of_all(grid, blanks, axis, grid.parts(total, axis))
     hidden_parts = grid.parts(total, axis).filter(part => blanks.hides(part))
     if not blanks.hides(total) {
       is_harmless(grid.survey.reports, grid.members_of_all(hidden_parts), rules)

@@ -32,6 +32,6 @@ pub spec fn left_below(grid: Grid, blanks: Blanks, axis: Axis, cell: Int, count:
 }
 
 // The same, for a total that has these parts.
-pub spec fn left_over(grid: Grid, blanks: Blanks, axis: Axis, parts: [Int]) -> [Int] {
+pub spec fn left_of_all(grid: Grid, blanks: Blanks, axis: Axis, parts: [Int]) -> [Int] {
   parts.flat_map(part => left_of(grid, blanks, axis, part))
 }

@@ -33,8 +33,8 @@ pub fn choose_blanks(grid: Grid, rules: Rules) -> Blanks {
   var blanks = Blanks.of_sensitive(grid, rules)
   remainders.cover(grid, rules, edit blanks)
   lone_blanks.cover(grid, edit blanks)
-  sums = chains.cover(grid, edit blanks)
-  lone_employers.cover(grid, rules, sums, edit blanks)
+  solved = chains.cover(grid, edit blanks)
+  lone_employers.cover(grid, rules, solved, edit blanks)
   chains.cover_despite_zeros(grid, proof_only(rules), :jobs, edit blanks)
   spec before_wages = blanks
   chains.cover_despite_zeros(grid, proof_only(rules), :wages, edit blanks)

@@ -87,17 +87,17 @@ pub fn cell_list(release: Release) -> Text {
   out.into_text(proof_only(layout.cell_list(release)))
 }
 
-fn combined_row(release: Release, sum: Combined) -> List<Text> {
-  claim result.size > 0 and layout.combined_row(release, sum).is_spelled_by(result)
+fn combined_row(release: Release, row: Combined) -> List<Text> {
+  claim result.size > 0 and layout.combined_row(release, row).is_spelled_by(result)
 
-  prove sum.axis.name == if sum.axis == :industry { "industry" } else { "region" }
+  prove row.axis.name == if row.axis == :industry { "industry" } else { "region" }
   [
-    release.industries.nodes[sum.total.industry].code,
-    release.regions.nodes[sum.total.region].code,
-    sum.axis.name,
-    "{sum.hidden_parts}",
-    Measure.jobs.format(sum.figures.jobs),
-    Measure.wages.format(sum.figures.wages),
+    release.industries.nodes[row.total.industry].code,
+    release.regions.nodes[row.total.region].code,
+    row.axis.name,
+    "{row.hidden_parts}",
+    Measure.jobs.format(row.figures.jobs),
+    Measure.wages.format(row.figures.wages),
   ]
 }
 
@@ -106,13 +106,13 @@ pub fn combined_list(release: Release) -> Text? {
   claim (result is none) == (release.combined is none)
   claim if result is some(text) { sheet.reads_as(text, layout.combined_list(release)) }
 
-  sums = try release.combined
+  rows = try release.combined
   var out = Sheet()
   out.add(["industry", "region", "by", "hidden_parts", "jobs", "wages"])
-  for at, sum in sums {
+  for at, row in rows {
     invariant out.has(layout.combined_list(release)[..1 + at])
 
-    out.add(combined_row(release, sum))
+    out.add(combined_row(release, row))
   }
 
   out.into_text(proof_only(layout.combined_list(release)))

@@ -18,18 +18,21 @@ spec fn Remainder.pieces(self, more: [Int]) -> Pieces {
 
 proof fn left_of_a_total(grid: Grid, blanks: Blanks, axis: Axis, cell: Int) {
   claim if blanks.hides(cell) and next_below(grid, cell, axis).size > 0 {
-    left_of(grid, blanks, axis, cell) == left_over(grid, blanks, axis, next_below(grid, cell, axis))
+    left_of(grid, blanks, axis, cell)
+      == left_of_all(grid, blanks, axis, next_below(grid, cell, axis))
   }
 
-  left_below_is_left_over(grid, blanks, axis, cell, next_below(grid, cell, axis).size)
+  left_below_is_left_of_all(grid, blanks, axis, cell, next_below(grid, cell, axis).size)
 }
 
-proof fn left_below_is_left_over(grid: Grid, blanks: Blanks, axis: Axis, cell: Int, count: Int) {
+proof fn left_below_is_left_of_all(grid: Grid, blanks: Blanks, axis: Axis, cell: Int, count: Int) {
   require 0 <= count <= next_below(grid, cell, axis).size
   claim subtraction.left_below(grid, blanks, axis, cell, count)
-    == left_over(grid, blanks, axis, next_below(grid, cell, axis)[..count])
+    == left_of_all(grid, blanks, axis, next_below(grid, cell, axis)[..count])
 
-  if count > 0 { left_below_is_left_over(grid, blanks, axis, cell, count - 1) }
+  if count > 0 {
+    left_below_is_left_of_all(grid, blanks, axis, cell, count - 1)
+  }
 }
 
 spec fn times_left(grid: Grid, blanks: Blanks, axis: Axis, cells: [Int], report: Int) -> Int {
@@ -37,7 +40,7 @@ spec fn times_left(grid: Grid, blanks: Blanks, axis: Axis, cells: [Int], report:
 }
 
 proof fn times_left_counts(grid: Grid, blanks: Blanks, axis: Axis, cells: [Int], report: Int) {
-  claim left_over(grid, blanks, axis, cells).count_of(report)
+  claim left_of_all(grid, blanks, axis, cells).count_of(report)
     == times_left(grid, blanks, axis, cells, report)
 
   if cells.size > 0 {
@@ -142,7 +145,7 @@ spec fn stays_harmless(grid: Grid, rules: Rules, blanks: Blanks, line: Line) -> 
   opaque
   blanks.hides(line.total) or every later: Blanks {
     if later.extends(blanks) {
-      is_harmless(grid.survey.reports, left_over(grid, later, line.axis, line.parts), rules)
+      is_harmless(grid.survey.reports, left_of_all(grid, later, line.axis, line.parts), rules)
     }
   }
 }
@@ -154,7 +157,7 @@ proof fn every_total_has_a_line(grid: Grid, rules: Rules, blanks: Blanks, later:
   claim are_harmless(grid, rules, later)
 
   prove every total in 0..grid.cells.size, axis: Axis {
-    left = left_over(grid, later, axis, grid.parts(total, axis))
+    left = left_of_all(grid, later, axis, grid.parts(total, axis))
     later.hides(total) or is_harmless(grid.survey.reports, left, rules)
   } by {
     prove grid.parts(total, axis).size == 0
@@ -197,25 +200,25 @@ proof fn harmless_to_subtract_less(
 ) {
   require blanks.hides_all_sensitive(grid, rules), total < grid.cells.size
   require every cell in cells { 0 <= total < cell < grid.cells.size }
-  require is_harmless(grid.survey.reports, left_over(grid, blanks, axis, cells) + others, rules)
+  require is_harmless(grid.survey.reports, left_of_all(grid, blanks, axis, cells) + others, rules)
   decreases (grid.cells.size - total, cells.size)
   claim is_harmless(grid.survey.reports, grid.members_of_all(cells) + others, rules)
 
   if cells.last() is some(last) {
     reports = grid.survey.reports
     earlier = cells[..cells.size - 1]
-    rest = left_over(grid, blanks, axis, earlier) + others
+    rest = left_of_all(grid, blanks, axis, earlier) + others
     below = next_below(grid, last, axis)
-    widened = left_over(grid, blanks, axis, earlier) + (grid.members(last) + others)
+    widened = left_of_all(grid, blanks, axis, earlier) + (grid.members(last) + others)
     if not blanks.hides(last) {
       harmless_together(reports, rest, grid.members(last), widened, rules)
     } else if below.size > 0 {
       left_of_a_total(grid, blanks, axis, last)
       harmless_together(
         reports,
-        left_over(grid, blanks, axis, cells) + others,
+        left_of_all(grid, blanks, axis, cells) + others,
         [],
-        left_over(grid, blanks, axis, below) + rest,
+        left_of_all(grid, blanks, axis, below) + rest,
         rules,
       )
       harmless_to_subtract_less(grid, rules, blanks, axis, last, below, rest)
@@ -302,16 +305,16 @@ proof fn all_harmless(grid: Grid, rules: Rules, blanks: Blanks, axis: Axis, cell
     is_harmless(grid.survey.reports, left_of(grid, blanks, axis, cell), rules)
   }
 
-  claim is_harmless(grid.survey.reports, left_over(grid, blanks, axis, cells), rules)
+  claim is_harmless(grid.survey.reports, left_of_all(grid, blanks, axis, cells), rules)
 
   if cells.last() is some(last) {
     others = cells[..cells.size - 1]
     all_harmless(grid, rules, blanks, axis, others)
     harmless_together(
       grid.survey.reports,
-      left_over(grid, blanks, axis, others),
+      left_of_all(grid, blanks, axis, others),
       left_of(grid, blanks, axis, last),
-      left_over(grid, blanks, axis, cells),
+      left_of_all(grid, blanks, axis, cells),
       rules,
     )
   }
@@ -338,11 +341,11 @@ proof fn one_pass_is_enough(
 
   prove every later: Blanks {
     if later.extends(blanks) {
-      is_harmless(grid.survey.reports, left_over(grid, later, line.axis, line.parts), rules)
+      is_harmless(grid.survey.reports, left_of_all(grid, later, line.axis, line.parts), rules)
     }
   } by {
-    added = left_over(grid, later, line.axis, pieces.cells)
-    left = left_over(grid, later, line.axis, line.parts)
+    added = left_of_all(grid, later, line.axis, pieces.cells)
+    left = left_of_all(grid, later, line.axis, line.parts)
     prove every cell in pieces.cells {
       is_harmless(grid.survey.reports, left_of(grid, later, line.axis, cell), rules)
     } by {
@@ -365,12 +368,12 @@ proof fn same_reports_are_left(
 ) {
   require refines(grid, blanks, axis, pieces, whole), later.extends(blanks), whole.reports.size == 0
   claim is_permutation(
-    left_over(grid, later, axis, whole.cells),
-    pieces.reports + left_over(grid, later, axis, pieces.cells),
+    left_of_all(grid, later, axis, whole.cells),
+    pieces.reports + left_of_all(grid, later, axis, pieces.cells),
   )
 
-  left = left_over(grid, later, axis, whole.cells)
-  found = pieces.reports + left_over(grid, later, axis, pieces.cells)
+  left = left_of_all(grid, later, axis, whole.cells)
+  found = pieces.reports + left_of_all(grid, later, axis, pieces.cells)
   prove every at in left + found { left.count_of(at) == found.count_of(at) } by {
     report = Position { at }
     prove pieces.times_left(grid, later, axis, report.at)
@@ -406,8 +409,8 @@ proof fn cover_has_cause(
     prove 1 <= pieces.cells.count_of(cell) <= pieces.depth(grid, place) <= whole.depth(grid, place)
   }
 
-  left = left_over(grid, blanks, line.axis, line.parts)
+  left = left_of_all(grid, blanks, line.axis, line.parts)
   same_reports_are_left(grid, blanks, blanks, line.axis, pieces, whole)
-  prove left_over(grid, blanks, line.axis, pieces.cells).size == 0
+  prove left_of_all(grid, blanks, line.axis, pieces.cells).size == 0
   sensitivity.true_in_any_order(risk, grid.survey.reports, pieces.reports, left, blanks.rules)
 }

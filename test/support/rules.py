@@ -68,16 +68,16 @@ def check_tables(release, survey, shares):
 
 def check_remainders(shares, sums, hidden):
     """Rule 3: what's left of each published total is safe."""
-    def left_over(place, axis):
+    def left_of(place, axis):
         parts = sums.get((place, axis)) or sums.get((place, 1 - axis))
         if not parts:
             return [place]
-        return [finest for part in parts if part in hidden for finest in left_over(part, axis)]
+        return [finest for part in parts if part in hidden for finest in left_of(part, axis)]
 
     for total, axis in sums:
         if total not in hidden:
             left = collections.Counter()
-            for place in left_over(total, axis):
+            for place in left_of(total, axis):
                 left.update(shares[place])
             assert not left or is_safe(left), (total, axis)
 

@@ -12,10 +12,11 @@ import ./grid { Grid, Line }
 pub type Role = unknown | known | left_out
 
 // The sums, solved for the unknown cells.
-pub type Sums {
+pub type SolvedSums {
   roles: List<Role>,
   equations: Equations,
-  left_over: List<List<Term>>,  // what the sums that have unknown cells say of the known ones alone
+  // what the sums that have unknown cells say of the known ones alone
+  known_only: List<List<Term>>,
 }
 
 // If a total has parts both ways, its sum by region follows from those of its parts by industry.
@@ -41,22 +42,24 @@ fn equations_of(grid: Grid, roles: [Role], include: fn(Line) -> Bool) -> List<Li
   equations
 }
 
-pub fn Sums.of(grid: Grid, role_of: fn(Size) -> Role) -> Sums {
+pub fn SolvedSums.of(grid: Grid, role_of: fn(Size) -> Role) -> SolvedSums {
   roles = List.filled_by(grid.cells.size, cell => role_of(cell))
   var equations = Equations(grid.cells.size)
-  left_over = equations.solve_all(
+  known_only = equations.solve_all(
     equations_of(grid, roles, line => has_role(line, roles, :unknown)),
     cell => roles[cell] == :unknown,
   )
-  Sums { roles, equations, left_over }
+  SolvedSums { roles, equations, known_only }
 }
 
 // How many cells can be changed at will, before the rest follow.
-pub fn Sums.freedom(self) -> Int { @roles.count(role => role == :unknown) - @equations.count() }
+pub fn SolvedSums.freedom(self) -> Int {
+  @roles.count(role => role == :unknown) - @equations.count()
+}
 
 // Returns how much each cell changes. What any change alters, this one does too, but for a chance
 // of one in the prime.
-pub fn Sums.random_change(self, edit rng: random.Rng) -> List<Factor> {
+pub fn SolvedSums.random_change(self, edit rng: random.Rng) -> List<Factor> {
   var change = List.filled(@roles.size, Factor(0))
   for cell, role in @roles {
     if role == :unknown { change[cell] = rng.below(prime) }
@@ -67,18 +70,18 @@ pub fn Sums.random_change(self, edit rng: random.Rng) -> List<Factor> {
 }
 
 // Returns how to work out this combination from known cells, or none if a reader can't.
-pub fn Sums.work_out(edit self, terms: [Term]) -> List<Term>? {
+pub fn SolvedSums.work_out(edit self, terms: [Term]) -> List<Term>? {
   found = @equations.simplify(terms)
   if found.all(term => @roles[term.index] == :known) { found } else { none }
 }
 
 // Equations for all that the sums say of the known cells alone.
-pub fn Sums.among_known(self, grid: Grid) -> List<List<Term>> {
-  unsolved = equations_of(grid, @roles, line => {
+pub fn SolvedSums.among_known(self, grid: Grid) -> List<List<Term>> {
+  all_known = equations_of(grid, @roles, line => {
     has_role(line, @roles, :known) and not has_role(line, @roles, :unknown)
   })
 
-  unsolved + @left_over
+  all_known + @known_only
 }
 
 fn smallest(grid: Grid, terms: [Term]) -> read Term? {
@@ -90,7 +93,7 @@ pub data Cover { cell: Size, leak: Size }
 
 // Each *leak* is a combination of blanks. If a reader knows it, it's covered by a *circuit*: the
 // published cells that a change needs in order to alter it. The largest is as small as it can be.
-pub fn Sums.covers(take self, grid: Grid, leaks: [List<Term>]) -> List<Cover> {
+pub fn SolvedSums.covers(take self, grid: Grid, leaks: [List<Term>]) -> List<Cover> {
   claim every cover in result { cover.cell < grid.cells.size }
 
   // Each equation is solved for its smallest cell. So a free cell is the largest in its circuit.
