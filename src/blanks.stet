@@ -8,7 +8,7 @@ import ./sensitivity { Risk, Rules }
 // Cells are given by their positions in `Grid.cells`.
 pub type Reason =
   | sensitive(Risk)
-  // Subtracting the published parts of `total` left a sum with this risk.
+  // Subtracting the published parts of `total` left a remainder with this risk.
   | exposed_remainder(total: Size, axis: Axis, risk: Risk)
   // `protected` was the only blank among `total` and its parts.
   | lone_blank(protected: Size, total: Size, axis: Axis)
@@ -27,7 +27,7 @@ pub type Reason =
 pub type Blanks {
   pub readonly reasons: List<Reason?>,
   pub readonly rules: ProofOnly<Rules>,  // the thresholds that the reasons go by
-  line_has_blank: List<Bool>,
+  sum_has_blank: List<Bool>,
 }
 
 pub fn Blanks.has(self, cell: Size) -> Bool { @reasons[cell] is not none }
@@ -49,16 +49,16 @@ pub fn Blanks.hide(edit self, grid: Grid, cell: Size, reason: Reason) {
   claim every other: Int { @hides(other) == (other == cell or (old self).hides(other)) }
 
   @reasons[cell] = reason
-  for line in grid.lines_through[cell] { @line_has_blank[line] = true }
+  for sum in grid.sums_through[cell] { @sum_has_blank[sum] = true }
 }
 
 // The jobs that hiding `cell` would take out of the tables: its own, and those of the smallest
 // other cell in each sum where it would be the first blank. Its size settles a tie.
 pub fn Blanks.cost(self, grid: Grid, cell: Size) -> (i128, (Int, Int, Int)) {
   var lost = i128(grid.cells[cell].figures.jobs)
-  for at in grid.lines_through[cell] {
-    if @line_has_blank[at] { continue }
-    next = grid.lines[at].smallest_besides(cell)
+  for at in grid.sums_through[cell] {
+    if @sum_has_blank[at] { continue }
+    next = grid.sums[at].smallest_besides(cell)
     lost += grid.cells[next].figures.jobs
   }
 
@@ -98,7 +98,7 @@ pub fn Blanks.of_sensitive(grid: Grid, rules: Rules) -> Blanks {
   var blanks = Blanks {
     reasons: List.filled(grid.cells.size, none),
     rules: proof_only(rules),
-    line_has_blank: List.filled(grid.lines.size, false),
+    sum_has_blank: List.filled(grid.sums.size, false),
   }
 
   for at, cell in grid.cells {

@@ -6,30 +6,30 @@ import random
 import ./blanks { Blanks }
 import ./elimination { Factor, Term, cancels, is_zero, prime }
 import ./figures { Measure }
-import ./grid { Grid, Line }
+import ./grid { Grid, Sum }
 import ./lone_blanks
 import ./sensitivity { Rules }
 import ./solved_sums { Role, SolvedSums }
 
 part proofs/chains
 
-// A number for each line.
+// A number for each sum.
 spec data Weights { values: List<Int> }
 
 spec fn Weights.at(self, position: Int) -> Int { @values.get(position) else 0 }
 
-// A line says that its parts less its total are 0. This is a cell's factor in the line at `at`,
+// A sum says that its parts less its total are 0. This is a cell's factor in the sum at `at`,
 // once that's multiplied by its number in `times`.
 spec fn factor_in(grid: Grid, times: Weights, at: Int, cell: Int) -> Int {
-  line = grid.lines.get(at) else return 0
-  if line.total == cell { return -times.at(at) }
-  if line.parts.any(part => part == cell) { times.at(at) } else { 0 }
+  sum = grid.sums.get(at) else return 0
+  if sum.total == cell { return -times.at(at) }
+  if sum.parts.any(part => part == cell) { times.at(at) } else { 0 }
 }
 
-// A cell's factor in the equation that a reader gets by adding up each line so many times.
+// A cell's factor in the equation that a reader gets by adding up each sum so many times.
 spec fn factor(grid: Grid, times: Weights, cell: Int) -> Int {
   opaque
-  range_list(0, grid.lines.size).sum(at => factor_in(grid, times, at, cell))
+  range_list(0, grid.sums.size).sum(at => factor_in(grid, times, at, cell))
 }
 
 // `zeros` is a measure in which the reader knows which blanks are 0, if there is one.
@@ -87,7 +87,7 @@ fn is_change(grid: Grid, blanks: Blanks, zeros: Measure?, change: [Factor]) -> B
     and (every cell, amount in change {
       amount == 0 or role_of(grid, blanks, zeros, cell) == :unknown
     })
-    and grid.lines.all(line => line.parts.sum(part => change[part]) % prime == change[line.total])
+    and grid.sums.all(sum => sum.parts.sum(part => change[part]) % prime == change[sum.total])
 }
 
 // Covers the blanks that a random change misses, or returns the sums if it misses none. One that's

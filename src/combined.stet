@@ -62,9 +62,9 @@ fn combine(grid: Grid, blanks: Blanks, total: Size, axis: Axis) -> Combined? {
   // Adding its published parts to this row would give a hidden total away.
   if blanks.has(total) { return none }
 
-  line = try grid.split(total, axis)
-  hidden = line.parts.filter(part => blanks.has(part))
-  proof filter_same(line.parts, part => blanks.has(part), part => blanks.hides(part))
+  sum = try grid.split(total, axis)
+  hidden = sum.parts.filter(part => blanks.has(part))
+  proof filter_same(sum.parts, part => blanks.has(part), part => blanks.hides(part))
   prove hidden == blanks_in(grid, blanks, total, axis)
   if hidden.is_empty() { return none }
 

@@ -14,7 +14,7 @@ pub fn Axis.other(self) -> Axis {
 
 // A total and its parts along one axis, as positions in `Grid.cells`. A part that has no reports
 // is left out, since everyone knows that it's 0 and hiding it would protect nothing.
-pub data Line {
+pub data Sum {
   axis: Axis,
   total: Size,
   parts: List<Size>,
@@ -22,35 +22,35 @@ pub data Line {
   next_smallest: Size,  // the total, if there's no other part
 }
 
-fn Line.new(cells: [Cell], axis: Axis, total: Size, take parts: List<Size>) -> Line {
-  smallest = parts.min_by(part => cells[part].figures.jobs) else panic("a line has parts")
+fn Sum.new(cells: [Cell], axis: Axis, total: Size, take parts: List<Size>) -> Sum {
+  smallest = parts.min_by(part => cells[part].figures.jobs) else panic("a sum has parts")
   others = parts.filter(part => part != smallest)
   next_smallest = others.min_by(part => cells[part].figures.jobs) else total
-  Line { axis, total, parts, smallest, next_smallest }
+  Sum { axis, total, parts, smallest, next_smallest }
 }
 
-pub fn Line.smallest_besides(self, cell: Size) -> Size {
+pub fn Sum.smallest_besides(self, cell: Size) -> Size {
   if cell == @smallest { @next_smallest } else { @smallest }
 }
 
-// A line comes after the lines of all the cells inside its total. `lines_through` has,
-// for each cell, the positions of the lines that it's the total or a part of: at most four.
+// A sum comes after the sums of all the cells inside its total. `sums_through` has,
+// for each cell, the positions of the sums that it's the total or a part of: at most four.
 pub type Grid {
   pub readonly survey: Survey,
   pub readonly cells: List<Cell>,
-  pub readonly lines: List<Line>,
-  pub readonly lines_through: List<List<Size>>,
+  pub readonly sums: List<Sum>,
+  pub readonly sums_through: List<List<Size>>,
 }
   claim totals.are_distinct(@cells) and totals.are_in_order(@cells)
   claim every cell in @cells { totals.is_exact(@survey, cell) and cell.members.size > 0 }
   claim every place: Place {
     totals.has_no_reports(@survey, place) or any cell in @cells { cell.place == place }
   }
-  claim every total in 0..@cells.size, axis: Axis { has_line(@survey, @cells, @lines, total, axis) }
-  claim every line in @lines { is_sum(@survey, @cells, line) }
-  claim every i in 0..@lines.size, j in 0..i { @lines[i].total <= @lines[j].total }
-  claim @lines_through.size == @cells.size
-  claim every cell, found in @lines_through { found == lines_with(@lines, cell, @lines.size) }
+  claim every total in 0..@cells.size, axis: Axis { has_sum(@survey, @cells, @sums, total, axis) }
+  claim every sum in @sums { is_whole_sum(@survey, @cells, sum) }
+  claim every i in 0..@sums.size, j in 0..i { @sums[i].total <= @sums[j].total }
+  claim @sums_through.size == @cells.size
+  claim every cell, found in @sums_through { found == sums_with(@sums, cell, @sums.size) }
 
 // The total that this place is a part of. It's none at the top of the axis.
 fn enclosing(survey: Survey, place: Place, axis: Axis) -> Place? {
@@ -87,41 +87,41 @@ pub spec fn parts_of(survey: Survey, cells: [Cell], total: Place, axis: Axis, co
   }
 }
 
-// If the cell at `total` has any parts along the axis, one of the lines has exactly those.
-pub spec fn has_line(survey: Survey, cells: [Cell], lines: [Line], total: Int, axis: Axis) -> Bool {
+// If the cell at `total` has any parts along the axis, one of the sums has exactly those.
+pub spec fn has_sum(survey: Survey, cells: [Cell], sums: [Sum], total: Int, axis: Axis) -> Bool {
   cell = cells.get(total) else return true
   parts = parts_of(survey, cells, cell.place, axis, cells.size)
-  parts.size == 0 or any line in lines {
-    line.axis == axis and line.total == total and line.parts == parts
+  parts.size == 0 or any sum in sums {
+    sum.axis == axis and sum.total == total and sum.parts == parts
   }
 }
 
-// The line is a cell and all its parts.
-spec fn is_sum(survey: Survey, cells: [Cell], line: Line) -> Bool {
-  claim if result { line.has_no_repeats() }
+// The sum is a cell and all its parts.
+spec fn is_whole_sum(survey: Survey, cells: [Cell], sum: Sum) -> Bool {
+  claim if result { sum.has_no_repeats() }
 
-  line.total < cells.size
-    and line.parts.size > 0
-    and line.parts == parts_of(survey, cells, cells[line.total].place, line.axis, cells.size)
+  sum.total < cells.size
+    and sum.parts.size > 0
+    and sum.parts == parts_of(survey, cells, cells[sum.total].place, sum.axis, cells.size)
 }
 
-pub spec fn Line.has(self, cell: Size) -> Bool { @total == cell or @parts.has(cell) }
+pub spec fn Sum.has(self, cell: Size) -> Bool { @total == cell or @parts.has(cell) }
 
-pub spec fn Line.has_no_repeats(self) -> Bool {
+pub spec fn Sum.has_no_repeats(self) -> Bool {
   not @parts.has(@total) and every cell: Size { @parts.count_of(cell) <= 1 }
 }
 
-// The positions of the lines that a cell is in, among the first `count`.
-pub spec fn lines_with(lines: [Line], cell: Size, count: Int) -> [Int] {
+// The positions of the sums that a cell is in, among the first `count`.
+pub spec fn sums_with(sums: [Sum], cell: Size, count: Int) -> [Int] {
   decreases count
-  claim every at in result { 0 <= at < lines.size and lines[at].has(cell) }
-  claim every at, line in lines {
-    if at < count <= lines.size and line.has(cell) { result.has(at) }
+  claim every at in result { 0 <= at < sums.size and sums[at].has(cell) }
+  claim every at, sum in sums {
+    if at < count <= sums.size and sum.has(cell) { result.has(at) }
   }
 
-  if count <= 0 or count > lines.size { return [] }
-  earlier = lines_with(lines, cell, count - 1)
-  if lines[count - 1].has(cell) { earlier + [count - 1] } else { earlier }
+  if count <= 0 or count > sums.size { return [] }
+  earlier = sums_with(sums, cell, count - 1)
+  if sums[count - 1].has(cell) { earlier + [count - 1] } else { earlier }
 }
 
 fn positions_of(cells: [Cell]) -> Map<Place, Size> {
@@ -156,35 +156,35 @@ fn find_parts(survey: Survey, cells: [Cell], axis: Axis) -> List<List<Size>> {
   parts
 }
 
-fn find_lines(survey: Survey, cells: [Cell], axis: Axis) -> List<Line> {
+fn find_sums(survey: Survey, cells: [Cell], axis: Axis) -> List<Sum> {
   proved require totals.are_distinct(cells)
-  claim every total in 0..cells.size { has_line(survey, cells, result, total, axis) }
-  claim every line in result { is_sum(survey, cells, line) }
+  claim every total in 0..cells.size { has_sum(survey, cells, result, total, axis) }
+  claim every sum in result { is_whole_sum(survey, cells, sum) }
 
-  var lines = List<Line>()
+  var sums = List<Sum>()
   for total, parts in find_parts(survey, cells, axis) {
-    invariant every done in 0..total { has_line(survey, cells, lines, done, axis) }
+    invariant every done in 0..total { has_sum(survey, cells, sums, done, axis) }
 
-    if not parts.is_empty() { lines.push(Line(cells, axis, total, parts)) }
+    if not parts.is_empty() { sums.push(Sum(cells, axis, total, parts)) }
   }
 
-  lines
+  sums
 }
 
-fn find_lines_through(lines: [Line], cell_count: Size) -> List<List<Size>> {
-  proved require every line in lines { line.has_no_repeats() }
+fn find_sums_through(sums: [Sum], cell_count: Size) -> List<List<Size>> {
+  proved require every sum in sums { sum.has_no_repeats() }
   claim result.size == cell_count
-  claim every cell, found in result { found == lines_with(lines, cell, lines.size) }
+  claim every cell, found in result { found == sums_with(sums, cell, sums.size) }
 
   var through = List.filled(cell_count, List<Size>())
-  for at, line in lines {
-    invariant every cell, found in through { found == lines_with(lines, cell, at) }
+  for at, sum in sums {
+    invariant every cell, found in through { found == sums_with(sums, cell, at) }
 
-    through[line.total].push(at)
-    for done, part in line.parts {
+    through[sum.total].push(at)
+    for done, part in sum.parts {
       invariant every cell, found in through {
-        is_done = cell == line.total or line.parts[..done].has(cell)
-        found == lines_with(lines, cell, if is_done { at + 1 } else { at })
+        is_done = cell == sum.total or sum.parts[..done].has(cell)
+        found == sums_with(sums, cell, if is_done { at + 1 } else { at })
       }
 
       through[part].push(at)
@@ -198,11 +198,11 @@ pub fn Grid.of(take survey: Survey) -> Grid {
   claim identical(result.survey, old survey)
 
   cells = totals.cells(survey)
-  var lines = find_lines(survey, cells, :industry) + find_lines(survey, cells, :region)
-  lines.sort_by_int(line => -line.total)  // A total comes before its parts in `cells`.
+  var sums = find_sums(survey, cells, :industry) + find_sums(survey, cells, :region)
+  sums.sort_by_int(sum => -sum.total)  // A total comes before its parts in `cells`.
 
-  lines_through = find_lines_through(lines, cells.size)
-  Grid { survey, cells, lines, lines_through }
+  sums_through = find_sums_through(sums, cells.size)
+  Grid { survey, cells, sums, sums_through }
 }
 
 // The positions of a cell's parts, which all come after it.
@@ -229,15 +229,13 @@ pub spec fn Grid.contains(self, cell: Int, place: Place) -> Bool {
     and @survey.regions.is_within(place.region, outer.place.region)
 }
 
-// The line that has this cell as its total. It's none at the bottom of the axis.
-pub fn Grid.split(self, cell: Size, axis: Axis) -> read Line? {
+// The sum that has this cell as its total. It's none at the bottom of the axis.
+pub fn Grid.split(self, cell: Size, axis: Axis) -> read Sum? {
   claim (result is none) == (@parts(cell, axis).size == 0)
-  claim if result is some(line) { line.parts == @parts(cell, axis) }
+  claim if result is some(sum) { sum.parts == @parts(cell, axis) }
 
-  at = try @lines_through[cell].first_where(
-    at => @lines[at].total == cell and @lines[at].axis == axis
-  )
-  @lines[at]
+  at = try @sums_through[cell].first_where(at => @sums[at].total == cell and @sums[at].axis == axis)
+  @sums[at]
 }
 
 // Smaller cells are hidden first. The position settles a tie, so the reports' order never matters.

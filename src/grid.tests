@@ -2,11 +2,11 @@ import ./samples
 
 test "each total is split along each axis, from the bottom up" {
   grid = Grid.of(samples.survey(["A,mills,ash,1,1", "B,farms,ash,1,1", "C,farms,elm,1,1"]))
-  sums = grid.lines.map(line => {
-    "{grid.label(line.total)} = {line.parts.map(part => grid.label(part)).join(" + ")}"
+  described = grid.sums.map(sum => {
+    "{grid.label(sum.total)} = {sum.parts.map(part => grid.label(part)).join(" + ")}"
   })
 
-  expect sums == [
+  expect described == [
     "mills/north = mills/ash",
     "mills/state = mills/north",
     "farms/south = farms/elm",

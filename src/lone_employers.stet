@@ -27,7 +27,7 @@ fn owner(grid: Grid, cell: Size) -> Size? {
 }
 
 fn is_finest(grid: Grid, cell: Size) -> Bool {
-  grid.lines_through[cell].all(at => grid.lines[at].total != cell)
+  grid.sums_through[cell].all(at => grid.sums[at].total != cell)
 }
 
 // The cells with no parts that a company has to itself.

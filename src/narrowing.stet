@@ -2,7 +2,7 @@
 // ranges.stet.
 import ./blanks { Blanks }
 import ./figures { Measure }
-import ./grid { Grid, Line }
+import ./grid { Grid, Sum }
 import ./ranges { Range }
 
 pub spec fn low_of(ranges: [Range], cell: Int) -> Int {
@@ -42,11 +42,11 @@ pub spec fn part_is_settled(ranges: [Range], total: Int, part: Int, others: [Int
       or is_at_most(ranges, part, high_of(ranges, total) - lows(ranges, others)))
 }
 
-// No step in this line narrows anything.
-pub spec fn is_settled(ranges: [Range], line: Line) -> Bool {
+// No step in this sum narrows anything.
+pub spec fn is_settled(ranges: [Range], sum: Sum) -> Bool {
   opaque
-  total_is_settled(ranges, line.total, line.parts) and every at, part in line.parts {
-    part_is_settled(ranges, line.total, part, line.parts.without(at))
+  total_is_settled(ranges, sum.total, sum.parts) and every at, part in sum.parts {
+    part_is_settled(ranges, sum.total, part, sum.parts.without(at))
   }
 }
 
@@ -69,7 +69,7 @@ pub spec fn knows_published(grid: Grid, blanks: Blanks, measure: Measure, ranges
 
 pub spec fn nothing_narrows(grid: Grid, blanks: Blanks, measure: Measure, ranges: [Range]) -> Bool {
   knows_published(grid, blanks, measure, ranges)
-    and every line in grid.lines { is_settled(ranges, line) }
+    and every sum in grid.sums { is_settled(ranges, sum) }
 }
 
 // In whatever order the steps are taken, they end at the widest ranges that none of them narrows.

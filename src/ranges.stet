@@ -2,7 +2,7 @@
 // out as a reader would, from one total and its parts at a time.
 import ./blanks { Blanks }
 import ./figures { Amount, Bound, Figures, Measure }
-import ./grid { Grid, Line, parts_add_up }
+import ./grid { Grid, Sum, parts_add_up }
 import ./narrowing {
   are_exact, are_within, contains, has_high, high_of, highs, is_settled, is_within, knows_published,
   low_of, lows, nothing_narrows, part_is_settled, reaches, total_is_settled, without_high,
@@ -64,41 +64,41 @@ fn Extremes.high(self) -> i128? {
 data Step { cell: Size, range: Range }
 
 // The narrower ranges that follow from one total and its parts.
-fn steps_in(line: Line, ranges: [Range]) -> List<Step> {
-  claim every step in result { step.follows(line, ranges) and line.has(step.cell) }
-  claim if result.size == 0 { is_settled(ranges, line) }
+fn steps_in(sum: Sum, ranges: [Range]) -> List<Step> {
+  claim every step in result { step.follows(sum, ranges) and sum.has(step.cell) }
+  claim if result.size == 0 { is_settled(ranges, sum) }
 
   var steps = List<Step>()
-  total = ranges[line.total]
-  parts = Extremes.of(line.parts, ranges)
+  total = ranges[sum.total]
+  parts = Extremes.of(sum.parts, ranges)
   added_up = total.narrowed(parts.lows, parts.high())
   prove every other: List<Range> {
-    if are_within(other, ranges) and is_settled(other, line) {
-      is_within(other[line.total], added_up)
+    if are_within(other, ranges) and is_settled(other, sum) {
+      is_within(other[sum.total], added_up)
     }
   } by {
-    sums_are_within(other, ranges, line.parts)
+    extremes_are_within(other, ranges, sum.parts)
   }
 
-  if added_up != total { steps.push(Step { cell: line.total, range: added_up }) }
+  if added_up != total { steps.push(Step { cell: sum.total, range: added_up }) }
 
-  for at, cell in line.parts {
+  for at, cell in sum.parts {
     invariant if steps.size == 0 {
-      total_is_settled(ranges, line.total, line.parts) and every done in 0..at {
-        part_is_settled(ranges, line.total, line.parts[done], line.parts.without(done))
+      total_is_settled(ranges, sum.total, sum.parts) and every done in 0..at {
+        part_is_settled(ranges, sum.total, sum.parts[done], sum.parts.without(done))
       }
     }
 
-    proof one_left_out(ranges, line.parts, at)
+    proof one_left_out(ranges, sum.parts, at)
     others = parts.less(ranges[cell])
     range = ranges[cell].narrowed(
       if others.high() is some(high) { total.low - high } else { 0 },
       if total.high is some(high) { high - others.lows } else { none },
     )
     prove every other: List<Range> {
-      if are_within(other, ranges) and is_settled(other, line) { is_within(other[cell], range) }
+      if are_within(other, ranges) and is_settled(other, sum) { is_within(other[cell], range) }
     } by {
-      sums_are_within(other, ranges, line.parts.without(at))
+      extremes_are_within(other, ranges, sum.parts.without(at))
     }
 
     if range != ranges[cell] { steps.push(Step { cell, range }) }
@@ -113,29 +113,29 @@ fn starting_range(grid: Grid, blanks: Blanks, cell: Size, measure: Measure) -> R
   Range { low: figure, high: figure }
 }
 
-// Takes a line's steps, and adds each line that may then have more to `waiting`.
-fn follow_line(grid: Grid, at: Size, edit ranges: List<Range>, edit waiting: Set<Size>) {
+// Takes a sum's steps, and adds each sum that may then have more to `waiting`.
+fn follow_sum(grid: Grid, at: Size, edit ranges: List<Range>, edit waiting: Set<Size>) {
   proved require ranges.size == grid.cells.size and has_all_unsettled(grid, ranges, waiting)
   claim are_within(ranges, old ranges) and has_all_unsettled(grid, ranges, waiting)
-  claim goes_no_further(grid.lines[at], old ranges, ranges)
+  claim goes_no_further(grid.sums[at], old ranges, ranges)
 
   _ = waiting.swap_remove(at)
-  steps = steps_in(grid.lines[at], ranges)
+  steps = steps_in(grid.sums[at], ranges)
   for done, step in steps {
-    invariant are_within(ranges, old ranges) and goes_no_further(grid.lines[at], old ranges, ranges)
-    invariant every number, line in grid.lines {
+    invariant are_within(ranges, old ranges) and goes_no_further(grid.sums[at], old ranges, ranges)
+    invariant every number, sum in grid.sums {
       waiting.has(number)
-        or is_settled(ranges, line)
+        or is_settled(ranges, sum)
         or (number == at and done == 0 and steps.size > 0)
     }
 
     spec before = ranges
     ranges[step.cell] = step.range
-    waiting.extend(grid.lines_through[step.cell])
-    prove every line in grid.lines {
-      if is_settled(before, line) and not line.has(step.cell) { is_settled(ranges, line) }
+    waiting.extend(grid.sums_through[step.cell])
+    prove every sum in grid.sums {
+      if is_settled(before, sum) and not sum.has(step.cell) { is_settled(ranges, sum) }
     } by {
-      stays_settled(before, ranges, line)
+      stays_settled(before, ranges, sum)
     }
   }
 }
@@ -146,7 +146,7 @@ fn work_out(grid: Grid, blanks: Blanks, measure: Measure) -> List<Range> {
   claim are_exact(grid, blanks, measure, result)
 
   var ranges = List.filled_by(grid.cells.size, cell => starting_range(grid, blanks, cell, measure))
-  var waiting = Set.of(List.filled_by(grid.lines.size, at => Size(at)))
+  var waiting = Set.of(List.filled_by(grid.sums.size, at => Size(at)))
   while not waiting.is_empty() {
     invariant is_on_course(grid, blanks, measure, ranges)
       and has_all_unsettled(grid, ranges, waiting)
@@ -156,7 +156,7 @@ fn work_out(grid: Grid, blanks: Blanks, measure: Measure) -> List<Range> {
         and has_all_unsettled(grid, ranges, waiting)
 
       spec before = ranges
-      follow_line(grid, at, edit ranges, edit waiting)
+      follow_sum(grid, at, edit ranges, edit waiting)
       proof stays_on_course(grid, blanks, measure, at, before, ranges)
     }
   }

@@ -27,9 +27,9 @@ test "a blank with no published total above it has no high" {
 }
 
 test "a high may be more than any figure could be" {
-  line = Line { axis: :region, total: 0, parts: [1, 2], smallest: 1, next_smallest: 2 }
+  sum = Sum { axis: :region, total: 0, parts: [1, 2], smallest: 1, next_smallest: 2 }
   part = Range { high: Int.max_value() }
-  expect steps_in(line, [Range {}, part, part])
+  expect steps_in(sum, [Range {}, part, part])
     == [Step { cell: 0, range: Range { high: 2 * i128(Int.max_value()) } }]
 }
 

@@ -1,11 +1,11 @@
-// Anyone can subtract a published total's published parts, and get the sum of its hidden ones. Two
+// Anyone can subtract a published total's published parts, and get its hidden ones together. Two
 // blanks aren't enough if both are Acme's branches, so that remainder is judged like a cell.
 //
 // Safe groups of reports are still safe when they're taken together. So a remainder that has
-// passed stays safe whatever else is hidden later, and one pass over the lines is enough.
+// passed stays safe whatever else is hidden later, and one pass over the sums is enough.
 import ./blanks { Blanks }
 import ./causes
-import ./grid { Axis, Grid, Line, parts_add_up, parts_are_apart, stays_at_bottom }
+import ./grid { Axis, Grid, Sum, parts_add_up, parts_are_apart, stays_at_bottom }
 import ./sensitivity { Risk, Rules, Tally, harmless_together, is_harmless }
 import ./totals { Place }
 import ./subtraction { left_of, left_of_all, next_below }
@@ -55,8 +55,8 @@ fn Remainder.absorb(edit self, grid: Grid, blanks: Blanks, cells: [Size]) {
     if not blanks.has(cell) {
       visible.push(cell)
       proof after_reordering(grid, blanks, @axis, start, before, @pieces(visible + waiting))
-    } else if (grid.split(cell, @axis) else grid.split(cell, @axis.other())) is some(line) {
-      waiting.extend(line.parts)
+    } else if (grid.split(cell, @axis) else grid.split(cell, @axis.other())) is some(sum) {
+      waiting.extend(sum.parts)
       proof after_opening(grid, blanks, @axis, start, before, cell, @pieces(visible + waiting))
     } else {
       @is_empty = false
@@ -95,31 +95,31 @@ fn Remainder.take_cover(edit self, grid: Grid, rules: Rules, blanks: Blanks) -> 
   group.swap_remove(at)
 }
 
-fn cover_line(grid: Grid, rules: Rules, line: Line, edit blanks: Blanks) {
+fn cover_sum(grid: Grid, rules: Rules, sum: Sum, edit blanks: Blanks) {
   proved require blanks.hides_all_sensitive(grid, rules)
-  proved require line.parts == grid.parts(line.total, line.axis)
-  proved require is_done_after(grid, rules, blanks, line.total)
+  proved require sum.parts == grid.parts(sum.total, sum.axis)
+  proved require is_done_after(grid, rules, blanks, sum.total)
   claim blanks.extends(old blanks)
-  claim stays_harmless(grid, rules, blanks, line)
+  claim stays_harmless(grid, rules, blanks, sum)
 
-  if blanks.has(line.total) { return }
+  if blanks.has(sum.total) { return }
 
-  var remainder = Remainder { axis: line.axis, tally: Tally.of(grid.survey.reports, []) }
-  spec whole = remainder.pieces(line.parts)
-  remainder.absorb(grid, blanks, line.parts)
+  var remainder = Remainder { axis: sum.axis, tally: Tally.of(grid.survey.reports, []) }
+  spec whole = remainder.pieces(sum.parts)
+  remainder.absorb(grid, blanks, sum.parts)
   while not remainder.is_empty {
-    invariant refines(grid, blanks, line.axis, remainder.pieces([]), whole)
+    invariant refines(grid, blanks, sum.axis, remainder.pieces([]), whole)
     invariant every cell in remainder.cells() { not blanks.hides(cell) }
 
     risk = remainder.tally.risk(proof_only(grid.survey.reports), rules) else break
     cell = remainder.take_cover(grid, rules, blanks)
     spec middle = remainder.pieces([cell])
-    proof cover_has_cause(grid, blanks, line, whole, middle, risk)
-    blanks.hide(grid, cell, :exposed_remainder(line.total, line.axis, risk))
+    proof cover_has_cause(grid, blanks, sum, whole, middle, risk)
+    blanks.hide(grid, cell, :exposed_remainder(sum.total, sum.axis, risk))
     remainder.absorb(grid, blanks, [cell])
   }
 
-  proof one_pass_is_enough(grid, rules, old blanks, blanks, line, remainder.pieces([]), whole)
+  proof one_pass_is_enough(grid, rules, old blanks, blanks, sum, remainder.pieces([]), whole)
 }
 
 pub fn cover(grid: Grid, rules: Rules, edit blanks: Blanks) {
@@ -128,17 +128,17 @@ pub fn cover(grid: Grid, rules: Rules, edit blanks: Blanks) {
   claim every later: Blanks {
     if later.extends(blanks) { are_harmless(grid, rules, later) }
   } by {
-    every_total_has_a_line(grid, rules, blanks, later)
+    every_total_has_a_sum(grid, rules, blanks, later)
   }
 
-  for at, line in grid.lines {
-    // A line that's been covered never needs another look.
-    invariant every done in 0..at { stays_harmless(grid, rules, blanks, grid.lines[done]) }
+  for at, sum in grid.sums {
+    // A sum that's been covered never needs another look.
+    invariant every done in 0..at { stays_harmless(grid, rules, blanks, grid.sums[done]) }
 
     spec before = blanks
-    cover_line(grid, rules, line, edit blanks)
-    prove every done in 0..at { stays_harmless(grid, rules, blanks, grid.lines[done]) } by {
-      still_stays_harmless(grid, rules, before, blanks, grid.lines[done])
+    cover_sum(grid, rules, sum, edit blanks)
+    prove every done in 0..at { stays_harmless(grid, rules, blanks, grid.sums[done]) } by {
+      still_stays_harmless(grid, rules, before, blanks, grid.sums[done])
     }
   }
 }

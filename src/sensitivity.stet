@@ -53,7 +53,7 @@ pub spec fn is_safe(reports: [Report], members: [Int], rules: Rules) -> Bool {
   }
 }
 
-// A sum of no reports is 0, which exposes nobody.
+// The total of no reports is 0, which exposes nobody.
 pub spec fn is_harmless(reports: [Report], members: [Int], rules: Rules) -> Bool {
   members.size == 0 or is_safe(reports, members, rules)
 }

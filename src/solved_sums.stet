@@ -5,7 +5,7 @@
 // alters it. In the equations here, a variable is how much the cell at that position changes.
 import random
 import ./elimination { Equations, Factor, Term, prime }
-import ./grid { Grid, Line }
+import ./grid { Grid, Sum }
 
 // A reader has to work out the `unknown` cells. The rest don't change, so they can be `left_out` of
 // the equations, unless the question is which of them the reader uses.
@@ -20,21 +20,21 @@ pub type SolvedSums {
 }
 
 // If a total has parts both ways, its sum by region follows from those of its parts by industry.
-fn is_needed(grid: Grid, line: Line) -> Bool {
-  line.axis == :industry or grid.split(line.total, :industry) is none
+fn is_needed(grid: Grid, sum: Sum) -> Bool {
+  sum.axis == :industry or grid.split(sum.total, :industry) is none
 }
 
-fn has_role(line: Line, roles: [Role], role: Role) -> Bool {
-  roles[line.total] == role or line.parts.any(part => roles[part] == role)
+fn has_role(sum: Sum, roles: [Role], role: Role) -> Bool {
+  roles[sum.total] == role or sum.parts.any(part => roles[part] == role)
 }
 
-// The equations of the lines that `include` picks.
-fn equations_of(grid: Grid, roles: [Role], include: fn(Line) -> Bool) -> List<List<Term>> {
+// The equations of the sums that `include` picks.
+fn equations_of(grid: Grid, roles: [Role], include: fn(Sum) -> Bool) -> List<List<Term>> {
   var equations = List<List<Term>>()
-  for line in grid.lines {
-    if not include(line) or not is_needed(grid, line) { continue }
-    var terms = line.parts.map(part => Term.plus(part))
-    terms.push(Term.minus(line.total))
+  for sum in grid.sums {
+    if not include(sum) or not is_needed(grid, sum) { continue }
+    var terms = sum.parts.map(part => Term.plus(part))
+    terms.push(Term.minus(sum.total))
     terms.retain(term => roles[term.index] != :left_out)
     equations.push(terms)
   }
@@ -46,7 +46,7 @@ pub fn SolvedSums.of(grid: Grid, role_of: fn(Size) -> Role) -> SolvedSums {
   roles = List.filled_by(grid.cells.size, cell => role_of(cell))
   var equations = Equations(grid.cells.size)
   known_only = equations.solve_all(
-    equations_of(grid, roles, line => has_role(line, roles, :unknown)),
+    equations_of(grid, roles, sum => has_role(sum, roles, :unknown)),
     cell => roles[cell] == :unknown,
   )
   SolvedSums { roles, equations, known_only }
@@ -77,8 +77,8 @@ pub fn SolvedSums.work_out(edit self, terms: [Term]) -> List<Term>? {
 
 // Equations for all that the sums say of the known cells alone.
 pub fn SolvedSums.among_known(self, grid: Grid) -> List<List<Term>> {
-  all_known = equations_of(grid, @roles, line => {
-    has_role(line, @roles, :known) and not has_role(line, @roles, :unknown)
+  all_known = equations_of(grid, @roles, sum => {
+    has_role(sum, @roles, :known) and not has_role(sum, @roles, :unknown)
   })
 
   all_known + @known_only

@@ -13,7 +13,7 @@ import ./sensitivity { Rules }
 // Rules 1, 3 and 4 of NOTES.md.
 pub spec fn protects(grid: Grid, rules: Rules, blanks: Blanks) -> Bool {
   blanks.hides_all_sensitive(grid, rules)
-    and (every line in grid.lines { lone_blanks.is_covered(line, blanks) })
+    and (every sum in grid.sums { lone_blanks.is_covered(sum, blanks) })
     and remainders.are_harmless(grid, rules, blanks)
     and chains.reveal_nothing(grid, blanks)
     and every measure: Measure { chains.zeros_reveal_nothing(grid, rules, blanks, measure) }
@@ -41,7 +41,7 @@ pub fn choose_blanks(grid: Grid, rules: Rules) -> Blanks {
   proof chains.zeros_still_reveal_nothing(grid, rules, before_wages, blanks, :jobs)
 
   // One sum is the shortest chain.
-  prove every at, line in grid.lines { lone_blanks.is_covered(line, blanks) } by {
+  prove every at, sum in grid.sums { lone_blanks.is_covered(sum, blanks) } by {
     chains.no_blank_is_alone(grid, blanks, at)
   }
 
@@ -76,7 +76,7 @@ pub fn widen_ranges(
   // Several sums together may give a new blank away. No other rule can be broken by hiding more.
   _ = chains.cover(grid, edit blanks)
 
-  prove every at, line in grid.lines { lone_blanks.is_covered(line, blanks) } by {
+  prove every at, sum in grid.sums { lone_blanks.is_covered(sum, blanks) } by {
     chains.no_blank_is_alone(grid, blanks, at)
   }
 

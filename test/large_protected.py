@@ -14,7 +14,6 @@ def check_ranges(release, shares, sums, protection):
     jobs = {place: sum(by_company.values()) for place, by_company in shares.items()}
     low = {place: 0 if place in hidden else jobs[place] for place in jobs}
     high = {place: math.inf if place in hidden else jobs[place] for place in jobs}
-    lines = [(total, parts) for (total, _), parts in sums.items()]
     changed = hidden
     while changed:
         last, changed = changed, set()
@@ -24,7 +23,7 @@ def check_ranges(release, shares, sums, protection):
                 low[place], high[place] = max(low[place], at_least), min(high[place], at_most)
                 changed.add(place)
 
-        for total, parts in lines:
+        for (total, _), parts in sums.items():
             if total not in last and last.isdisjoint(parts):
                 continue
             lows = sum(low[part] for part in parts)

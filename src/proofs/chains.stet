@@ -5,7 +5,7 @@ spec fn keeps_tables(grid: Grid, blanks: Blanks, zeros: Measure?, change: [Int])
     and (every cell, amount in change {
       0 <= amount < prime and (amount == 0 or is_unknown(grid, blanks, zeros, cell))
     })
-    and every line in grid.lines { is_zero(gap(line, change)) }
+    and every sum in grid.sums { is_zero(gap(sum, change)) }
 }
 
 spec fn amount_at(change: [Int], cell: Int) -> Int { change.get(cell) else 0 }
@@ -28,37 +28,37 @@ proof fn parts_are_picked_out(parts: [Int], change: [Int]) {
   }
 }
 
-// How much the change alters a line, once that's multiplied by its number in `times`.
-spec fn line_shift(grid: Grid, times: Weights, change: [Int], at: Int) -> Int {
+// How much the change alters a sum, once that's multiplied by its number in `times`.
+spec fn sum_shift(grid: Grid, times: Weights, change: [Int], at: Int) -> Int {
   range_list(0, grid.cells.size)
     .sum(cell => factor_in(grid, times, at, cell) * amount_at(change, cell))
 }
 
-// A line's parts less its total.
-spec fn gap(line: Line, change: [Int]) -> Int {
-  line.parts.sum(part => amount_at(change, part)) - amount_at(change, line.total)
+// A sum's parts less its total.
+spec fn gap(sum: Sum, change: [Int]) -> Int {
+  sum.parts.sum(part => amount_at(change, part)) - amount_at(change, sum.total)
 }
 
-spec fn sign_in(line: Line, cell: Int) -> Int {
-  if cell == line.total { -1 } else { line.parts.count_of(cell) }
+spec fn sign_in(sum: Sum, cell: Int) -> Int {
+  if cell == sum.total { -1 } else { sum.parts.count_of(cell) }
 }
 
-proof fn gap_by_cells(line: Line, change: [Int]) {
-  require line.total < change.size, not line.parts.has(line.total)
-  require every part in line.parts { part < change.size }
-  claim range_list(0, change.size).sum(cell => sign_in(line, cell) * amount_at(change, cell))
-    == gap(line, change)
+proof fn gap_by_cells(sum: Sum, change: [Int]) {
+  require sum.total < change.size, not sum.parts.has(sum.total)
+  require every part in sum.parts { part < change.size }
+  claim range_list(0, change.size).sum(cell => sign_in(sum, cell) * amount_at(change, cell))
+    == gap(sum, change)
 
-  parts_are_picked_out(line.parts, change)
+  parts_are_picked_out(sum.parts, change)
   sum_differs_at(
     range_list(0, change.size),
-    line.total,
-    cell => sign_in(line, cell) * amount_at(change, cell),
-    cell => line.parts.count_of(cell) * amount_at(change, cell),
+    sum.total,
+    cell => sign_in(sum, cell) * amount_at(change, cell),
+    cell => sum.parts.count_of(cell) * amount_at(change, cell),
   )
 }
 
-proof fn line_stays_right(
+proof fn sum_stays_right(
   grid: Grid,
   blanks: Blanks,
   zeros: Measure?,
@@ -66,25 +66,25 @@ proof fn line_stays_right(
   change: [Int],
   at: Int,
 ) {
-  require keeps_tables(grid, blanks, zeros, change), 0 <= at < grid.lines.size
-  claim is_zero(line_shift(grid, times, change, at))
+  require keeps_tables(grid, blanks, zeros, change), 0 <= at < grid.sums.size
+  claim is_zero(sum_shift(grid, times, change, at))
 
-  line = grid.lines[at]
-  prove line.has_no_repeats() and line.total < grid.cells.size
-  gap_by_cells(line, change)
+  sum = grid.sums[at]
+  prove sum.has_no_repeats() and sum.total < grid.cells.size
+  gap_by_cells(sum, change)
 
   sum_scaled(
     range_list(0, grid.cells.size),
     times.at(at),
-    cell => sign_in(line, cell) * amount_at(change, cell),
+    cell => sign_in(sum, cell) * amount_at(change, cell),
     cell => factor_in(grid, times, at, cell) * amount_at(change, cell),
   )
 
-  // So it's a multiple of the line's gap, which the change keeps at 0.
-  prove line_shift(grid, times, change, at) == times.at(at) * gap(line, change)
+  // So it's a multiple of the sum's gap, which the change keeps at 0.
+  prove sum_shift(grid, times, change, at) == times.at(at) * gap(sum, change)
 }
 
-proof fn lines_stay_right(
+proof fn sums_stay_right(
   grid: Grid,
   blanks: Blanks,
   zeros: Measure?,
@@ -92,16 +92,16 @@ proof fn lines_stay_right(
   change: [Int],
   count: Int,
 ) {
-  require keeps_tables(grid, blanks, zeros, change), 0 <= count <= grid.lines.size
-  claim is_zero(range_list(0, count).sum(at => line_shift(grid, times, change, at)))
+  require keeps_tables(grid, blanks, zeros, change), 0 <= count <= grid.sums.size
+  claim is_zero(range_list(0, count).sum(at => sum_shift(grid, times, change, at)))
 
   if count > 0 {
-    lines_stay_right(grid, blanks, zeros, times, change, count - 1)
-    line_stays_right(grid, blanks, zeros, times, change, count - 1)
+    sums_stay_right(grid, blanks, zeros, times, change, count - 1)
+    sum_stays_right(grid, blanks, zeros, times, change, count - 1)
   }
 }
 
-// A change that leaves each line right does the same for any equation that's made from them.
+// A change that leaves each sum right does the same for any equation that's made from them.
 proof fn equation_stays_right(
   grid: Grid,
   blanks: Blanks,
@@ -114,18 +114,18 @@ proof fn equation_stays_right(
     range_list(0, grid.cells.size).sum(cell => factor(grid, times, cell) * amount_at(change, cell))
   )
 
-  lines = range_list(0, grid.lines.size)
-  lines_stay_right(grid, blanks, zeros, times, change, grid.lines.size)
+  sums = range_list(0, grid.sums.size)
+  sums_stay_right(grid, blanks, zeros, times, change, grid.sums.size)
   prove every cell in 0..grid.cells.size {
     factor(grid, times, cell) * amount_at(change, cell)
-      == lines.sum(at => factor_in(grid, times, at, cell) * amount_at(change, cell))
+      == sums.sum(at => factor_in(grid, times, at, cell) * amount_at(change, cell))
   }
 
   sum_by_rows_or_columns(
-    lines,
+    sums,
     range_list(0, grid.cells.size),
     (at, cell) => factor_in(grid, times, at, cell) * amount_at(change, cell),
-    at => line_shift(grid, times, change, at),
+    at => sum_shift(grid, times, change, at),
     cell => factor(grid, times, cell) * amount_at(change, cell),
   )
 }
@@ -186,16 +186,16 @@ pub proof fn zeros_still_reveal_nothing(
 }
 
 pub proof fn no_blank_is_alone(grid: Grid, blanks: Blanks, at: Int) {
-  require reveal_nothing(grid, blanks), 0 <= at < grid.lines.size
-  claim lone_blanks.is_covered(grid.lines[at], blanks)
+  require reveal_nothing(grid, blanks), 0 <= at < grid.sums.size
+  claim lone_blanks.is_covered(grid.sums[at], blanks)
 
-  line = grid.lines[at]
-  once = Weights { values: range_list(0, grid.lines.size).map(each => Int(each == at)) }
+  sum = grid.sums[at]
+  once = Weights { values: range_list(0, grid.sums.size).map(each => Int(each == at)) }
   prove every cell in 0..grid.cells.size {
-    factor(grid, once, cell) == if cell == line.total { -1 } else { Int(line.parts.has(cell)) }
+    factor(grid, once, cell) == if cell == sum.total { -1 } else { Int(sum.parts.has(cell)) }
   } by {
     sum_differs_at(
-      range_list(0, grid.lines.size),
+      range_list(0, grid.sums.size),
       at,
       each => factor_in(grid, once, each, cell),
       _ => 0,
@@ -203,12 +203,12 @@ pub proof fn no_blank_is_alone(grid: Grid, blanks: Blanks, at: Int) {
   }
 
   prove every cell in 0..grid.cells.size {
-    if line.has(cell) and blanks.hides(cell) {
-      any other in 0..grid.cells.size { other != cell and blanks.hides(other) and line.has(other) }
+    if sum.has(cell) and blanks.hides(cell) {
+      any other in 0..grid.cells.size { other != cell and blanks.hides(other) and sum.has(other) }
     }
   }
 
-  if line.parts.find_where(part => blanks.hides(part)) is some(first) {
-    prove blanks.hides(line.total) or line.parts.without(first).any(part => blanks.hides(part))
+  if sum.parts.find_where(part => blanks.hides(part)) is some(first) {
+    prove blanks.hides(sum.total) or sum.parts.without(first).any(part => blanks.hides(part))
   }
 }

@@ -1,22 +1,22 @@
 part of ranges
 
-// The step narrows a range, and no further than the line makes it.
-spec fn Step.follows(self, line: Line, ranges: [Range]) -> Bool {
+// The step narrows a range, and no further than the sum makes it.
+spec fn Step.follows(self, sum: Sum, ranges: [Range]) -> Bool {
   opaque
   @cell < ranges.size and is_within(@range, ranges[@cell]) and every other: List<Range> {
-    if are_within(other, ranges) and is_settled(other, line) { is_within(other[@cell], @range) }
+    if are_within(other, ranges) and is_settled(other, sum) { is_within(other[@cell], @range) }
   }
 }
 
-spec fn goes_no_further(line: Line, before: [Range], after: [Range]) -> Bool {
+spec fn goes_no_further(sum: Sum, before: [Range], after: [Range]) -> Bool {
   opaque
   every other: List<Range> {
-    if are_within(other, before) and is_settled(other, line) { are_within(other, after) }
+    if are_within(other, before) and is_settled(other, sum) { are_within(other, after) }
   }
 }
 
 spec fn has_all_unsettled(grid: Grid, ranges: [Range], waiting: Set<Size>) -> Bool {
-  every at, line in grid.lines { waiting.has(at) or is_settled(ranges, line) }
+  every at, sum in grid.sums { waiting.has(at) or is_settled(ranges, sum) }
 }
 
 // Nothing has been narrowed that the steps wouldn't narrow.
@@ -36,19 +36,19 @@ proof fn stays_on_course(
   after: [Range],
 ) {
   require is_on_course(grid, blanks, measure, before), are_within(after, before)
-  require 0 <= at < grid.lines.size, goes_no_further(grid.lines[at], before, after)
+  require 0 <= at < grid.sums.size, goes_no_further(grid.sums[at], before, after)
   claim is_on_course(grid, blanks, measure, after)
 }
 
 // Narrower ranges add up to a narrower range.
-proof fn sums_are_within(inner: [Range], outer: [Range], cells: [Int]) {
+proof fn extremes_are_within(inner: [Range], outer: [Range], cells: [Int]) {
   require are_within(inner, outer)
   claim lows(inner, cells) >= lows(outer, cells)
   claim if without_high(outer, cells) == 0 {
     without_high(inner, cells) == 0 and highs(inner, cells) <= highs(outer, cells)
   }
 
-  if cells.size > 0 { sums_are_within(inner, outer, cells[..cells.size - 1]) }
+  if cells.size > 0 { extremes_are_within(inner, outer, cells[..cells.size - 1]) }
 }
 
 proof fn one_left_out(ranges: [Range], cells: [Int], at: Int) {
@@ -59,21 +59,21 @@ proof fn one_left_out(ranges: [Range], cells: [Int], at: Int) {
     == without_high(ranges, cells) - Int(not has_high(ranges, cells[at]))
 }
 
-proof fn same_sums(before: [Range], after: [Range], cells: [Int]) {
+proof fn same_extremes(before: [Range], after: [Range], cells: [Int]) {
   require every cell in cells { before.get(cell) == after.get(cell) }
   claim lows(before, cells) == lows(after, cells) and highs(before, cells) == highs(after, cells)
   claim without_high(before, cells) == without_high(after, cells)
 
-  if cells.size > 0 { same_sums(before, after, cells[..cells.size - 1]) }
+  if cells.size > 0 { same_extremes(before, after, cells[..cells.size - 1]) }
 }
 
-// A change to a cell only unsettles the lines that it's in.
-proof fn stays_settled(before: [Range], after: [Range], line: Line) {
-  require is_settled(before, line), before.get(line.total) == after.get(line.total)
-  require every part in line.parts { before.get(part) == after.get(part) }
-  claim is_settled(after, line)
+// A change to a cell only unsettles the sums that it's in.
+proof fn stays_settled(before: [Range], after: [Range], sum: Sum) {
+  require is_settled(before, sum), before.get(sum.total) == after.get(sum.total)
+  require every part in sum.parts { before.get(part) == after.get(part) }
+  claim is_settled(after, sum)
 
-  same_sums(before, after, line.parts)
+  same_extremes(before, after, sum.parts)
 }
 
 spec fn figure_of(grid: Grid, cell: Int, measure: Measure) -> Int {
@@ -94,30 +94,30 @@ spec fn are_true_figures(grid: Grid, measure: Measure, ranges: [Range]) -> Bool 
   }
 }
 
-proof fn true_sums(grid: Grid, measure: Measure, truth: [Range], cells: [Int]) {
+proof fn true_extremes(grid: Grid, measure: Measure, truth: [Range], cells: [Int]) {
   require are_true_figures(grid, measure, truth), every cell in cells { 0 <= cell < truth.size }
   claim lows(truth, cells) == sum_of(grid.survey.reports, grid.members_of_all(cells), measure)
   claim highs(truth, cells) == lows(truth, cells) and without_high(truth, cells) == 0
 
   if cells.last() is some(last) {
-    true_sums(grid, measure, truth, cells[..cells.size - 1])
+    true_extremes(grid, measure, truth, cells[..cells.size - 1])
     figure_is_sum(grid, last, measure)
   }
 }
 
 // Every total is the sum of its parts, so no step narrows the true figures.
 proof fn truth_is_settled(grid: Grid, measure: Measure, truth: [Range], at: Int) {
-  require are_true_figures(grid, measure, truth), 0 <= at < grid.lines.size
-  claim is_settled(truth, grid.lines[at])
+  require are_true_figures(grid, measure, truth), 0 <= at < grid.sums.size
+  claim is_settled(truth, grid.sums[at])
 
-  line = grid.lines[at]
-  parts_add_up(grid, line.total, line.axis)
-  figure_is_sum(grid, line.total, measure)
-  true_sums(grid, measure, truth, line.parts)
-  prove every position, part in line.parts {
-    part_is_settled(truth, line.total, part, line.parts.without(position))
+  sum = grid.sums[at]
+  parts_add_up(grid, sum.total, sum.axis)
+  figure_is_sum(grid, sum.total, measure)
+  true_extremes(grid, measure, truth, sum.parts)
+  prove every position, part in sum.parts {
+    part_is_settled(truth, sum.total, part, sum.parts.without(position))
   } by {
-    one_left_out(truth, line.parts, position)
+    one_left_out(truth, sum.parts, position)
   }
 }
 
@@ -130,7 +130,7 @@ proof fn truth_is_within(grid: Grid, blanks: Blanks, measure: Measure, ranges: [
     Range { low: cell.figures.get(measure), high: cell.figures.get(measure) }
   })
 
-  prove every at, line in grid.lines { is_settled(truth, line) } by {
+  prove every at, sum in grid.sums { is_settled(truth, sum) } by {
     truth_is_settled(grid, measure, truth, at)
   }
 }

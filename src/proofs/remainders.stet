@@ -140,19 +140,18 @@ proof fn after_opening(
   prove every each in after.cells { before.cells.has(each) or below.has(each) }
 }
 
-// What's left of the line's total exposes nobody, whatever else is hidden later.
-spec fn stays_harmless(grid: Grid, rules: Rules, blanks: Blanks, line: Line) -> Bool {
+// What's left of the sum's total exposes nobody, whatever else is hidden later.
+spec fn stays_harmless(grid: Grid, rules: Rules, blanks: Blanks, sum: Sum) -> Bool {
   opaque
-  blanks.hides(line.total) or every later: Blanks {
+  blanks.hides(sum.total) or every later: Blanks {
     if later.extends(blanks) {
-      is_harmless(grid.survey.reports, left_of_all(grid, later, line.axis, line.parts), rules)
+      is_harmless(grid.survey.reports, left_of_all(grid, later, sum.axis, sum.parts), rules)
     }
   }
 }
 
-proof fn every_total_has_a_line(grid: Grid, rules: Rules, blanks: Blanks, later: Blanks) {
-  require later.extends(blanks),
-    every line in grid.lines { stays_harmless(grid, rules, blanks, line) }
+proof fn every_total_has_a_sum(grid: Grid, rules: Rules, blanks: Blanks, later: Blanks) {
+  require later.extends(blanks), every sum in grid.sums { stays_harmless(grid, rules, blanks, sum) }
   require later.hides_all_sensitive(grid, rules)
   claim are_harmless(grid, rules, later)
 
@@ -161,10 +160,10 @@ proof fn every_total_has_a_line(grid: Grid, rules: Rules, blanks: Blanks, later:
     later.hides(total) or is_harmless(grid.survey.reports, left, rules)
   } by {
     prove grid.parts(total, axis).size == 0
-      or any line in grid.lines { line.total == total and line.axis == axis }
-    if grid.lines.first_where(line => line.total == total and line.axis == axis) is some(line) {
-      prove line.parts == grid.parts(total, axis)
-      prove stays_harmless(grid, rules, blanks, line)
+      or any sum in grid.sums { sum.total == total and sum.axis == axis }
+    if grid.sums.first_where(sum => sum.total == total and sum.axis == axis) is some(sum) {
+      prove sum.parts == grid.parts(total, axis)
+      prove stays_harmless(grid, rules, blanks, sum)
     }
   }
 
@@ -238,22 +237,16 @@ proof fn harmless_to_subtract_less(
   }
 }
 
-// The lines of all the cells after this one have been covered.
+// The sums of all the cells after this one have been covered.
 spec fn is_done_after(grid: Grid, rules: Rules, blanks: Blanks, cell: Int) -> Bool {
-  every line in grid.lines {
-    if line.total > cell { stays_harmless(grid, rules, blanks, line) }
+  every sum in grid.sums {
+    if sum.total > cell { stays_harmless(grid, rules, blanks, sum) }
   }
 }
 
-proof fn still_stays_harmless(
-  grid: Grid,
-  rules: Rules,
-  earlier: Blanks,
-  blanks: Blanks,
-  line: Line,
-) {
-  require stays_harmless(grid, rules, earlier, line), blanks.extends(earlier)
-  claim stays_harmless(grid, rules, blanks, line)
+proof fn still_stays_harmless(grid: Grid, rules: Rules, earlier: Blanks, blanks: Blanks, sum: Sum) {
+  require stays_harmless(grid, rules, earlier, sum), blanks.extends(earlier)
+  claim stays_harmless(grid, rules, blanks, sum)
 }
 
 // At the bottom of one axis, it makes no difference which axis goes first.
@@ -279,7 +272,7 @@ proof fn either_axis(grid: Grid, blanks: Blanks, axis: Axis, cell: Int) {
   )
 }
 
-// If a published cell is hidden after its own lines were covered, what's left of it is harmless.
+// If a published cell is hidden after its own sums were covered, what's left of it is harmless.
 proof fn harmless_if_hidden_later(
   grid: Grid,
   rules: Rules,
@@ -296,7 +289,7 @@ proof fn harmless_if_hidden_later(
   left_of_a_total(grid, later, along, cell)
   if along != axis { either_axis(grid, later, axis, cell) }
   if grid.parts(cell, along).size > 0 {
-    prove any line in grid.lines { line.total == cell and line.axis == along }
+    prove any sum in grid.sums { sum.total == cell and sum.axis == along }
   }
 }
 
@@ -327,33 +320,33 @@ proof fn one_pass_is_enough(
   rules: Rules,
   earlier: Blanks,
   blanks: Blanks,
-  line: Line,
+  sum: Sum,
   pieces: Pieces,
   whole: Pieces,
 ) {
-  require earlier.hides_all_sensitive(grid, rules), is_done_after(grid, rules, earlier, line.total)
-  require line.parts == grid.parts(line.total, line.axis), blanks.extends(earlier)
-  require whole.reports.size == 0, whole.cells == line.parts
-  require refines(grid, blanks, line.axis, pieces, whole)
+  require earlier.hides_all_sensitive(grid, rules), is_done_after(grid, rules, earlier, sum.total)
+  require sum.parts == grid.parts(sum.total, sum.axis), blanks.extends(earlier)
+  require whole.reports.size == 0, whole.cells == sum.parts
+  require refines(grid, blanks, sum.axis, pieces, whole)
   require is_harmless(grid.survey.reports, pieces.reports, rules)
   require every cell in pieces.cells { not earlier.hides(cell) }
-  claim stays_harmless(grid, rules, blanks, line)
+  claim stays_harmless(grid, rules, blanks, sum)
 
   prove every later: Blanks {
     if later.extends(blanks) {
-      is_harmless(grid.survey.reports, left_of_all(grid, later, line.axis, line.parts), rules)
+      is_harmless(grid.survey.reports, left_of_all(grid, later, sum.axis, sum.parts), rules)
     }
   } by {
-    added = left_of_all(grid, later, line.axis, pieces.cells)
-    left = left_of_all(grid, later, line.axis, line.parts)
+    added = left_of_all(grid, later, sum.axis, pieces.cells)
+    left = left_of_all(grid, later, sum.axis, sum.parts)
     prove every cell in pieces.cells {
-      is_harmless(grid.survey.reports, left_of(grid, later, line.axis, cell), rules)
+      is_harmless(grid.survey.reports, left_of(grid, later, sum.axis, cell), rules)
     } by {
-      harmless_if_hidden_later(grid, rules, earlier, later, line.axis, cell)
+      harmless_if_hidden_later(grid, rules, earlier, later, sum.axis, cell)
     }
 
-    all_harmless(grid, rules, later, line.axis, pieces.cells)
-    same_reports_are_left(grid, blanks, later, line.axis, pieces, whole)
+    all_harmless(grid, rules, later, sum.axis, pieces.cells)
+    same_reports_are_left(grid, blanks, later, sum.axis, pieces, whole)
     harmless_together(grid.survey.reports, pieces.reports, added, left, rules)
   }
 }
@@ -386,31 +379,31 @@ proof fn same_reports_are_left(
 proof fn cover_has_cause(
   grid: Grid,
   blanks: Blanks,
-  line: Line,
+  sum: Sum,
   whole: Pieces,
   pieces: Pieces,
   risk: Risk,
 ) {
-  require line.parts == grid.parts(line.total, line.axis), not blanks.hides(line.total)
-  require whole.reports.size == 0, whole.cells == line.parts
-  require refines(grid, blanks, line.axis, pieces, whole)
+  require sum.parts == grid.parts(sum.total, sum.axis), not blanks.hides(sum.total)
+  require whole.reports.size == 0, whole.cells == sum.parts
+  require refines(grid, blanks, sum.axis, pieces, whole)
   require every cell in pieces.cells { not blanks.hides(cell) }
   require pieces.reports.size > 0,
     risk.is_true_of(grid.survey.reports, pieces.reports, blanks.rules)
   claim every cell in pieces.cells {
     if 0 <= cell < grid.cells.size {
       pieces.cells.count_of(cell) == 1
-        and causes.is_cause(grid, blanks, cell, :exposed_remainder(line.total, line.axis, risk))
+        and causes.is_cause(grid, blanks, cell, :exposed_remainder(sum.total, sum.axis, risk))
     }
   } by {
     place = grid.cells[cell].place
-    parts_are_apart(grid, line.total, line.axis, place)
+    parts_are_apart(grid, sum.total, sum.axis, place)
     prove grid.contains(cell, place)
     prove 1 <= pieces.cells.count_of(cell) <= pieces.depth(grid, place) <= whole.depth(grid, place)
   }
 
-  left = left_of_all(grid, blanks, line.axis, line.parts)
-  same_reports_are_left(grid, blanks, blanks, line.axis, pieces, whole)
-  prove left_of_all(grid, blanks, line.axis, pieces.cells).size == 0
+  left = left_of_all(grid, blanks, sum.axis, sum.parts)
+  same_reports_are_left(grid, blanks, blanks, sum.axis, pieces, whole)
+  prove left_of_all(grid, blanks, sum.axis, pieces.cells).size == 0
   sensitivity.true_in_any_order(risk, grid.survey.reports, pieces.reports, left, blanks.rules)
 }
