@@ -1,5 +1,5 @@
 // Which cells are hidden, and why.
-import ./causes
+import ./specs/causes
 import ./figures { Measure }
 import ./grid { Axis, Grid }
 import ./ranges { Range }

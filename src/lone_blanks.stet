@@ -1,6 +1,6 @@
 // A sum with one blank in it gives that blank away, so this hides a second cell.
 import ./blanks { Blanks }
-import ./causes
+import ./specs/causes
 import ./grid { Axis, Grid, Sum, has_sum }
 
 pub spec fn is_covered(sum: Sum, blanks: Blanks) -> Bool {

@@ -2,7 +2,7 @@
 import ./combined { Combined }
 import ./figures { Measure }
 import ./hierarchy { Hierarchy }
-import ./layout
+import ./specs/layout
 import ./release { Entry, Release }
 import ./sheet { Sheet }
 import ./totals { Place }

@@ -1,6 +1,6 @@
 // Defines, for claims, what a reader has left after subtracting published cells from a total.
-import ./blanks { Blanks }
-import ./grid { Axis, Grid }
+import ../blanks { Blanks }
+import ../grid { Axis, Grid }
 
 // Subtraction goes on through hidden subtotals, since the published cells below those can be
 // subtracted too: first along `axis`, and from the bottom of that along the other.

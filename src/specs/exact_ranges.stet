@@ -1,9 +1,9 @@
 // Defines, for claims, the ranges that README.md's steps give. Don't share any of it with
 // ranges.stet.
-import ./blanks { Blanks }
-import ./figures { Measure }
-import ./grid { Grid, Sum }
-import ./ranges { Range }
+import ../blanks { Blanks }
+import ../figures { Measure }
+import ../grid { Grid, Sum }
+import ../ranges { Range }
 
 pub spec fn low_of(ranges: [Range], cell: Int) -> Int {
   if ranges.get(cell) is some(range) { range.low } else { 0 }

@@ -1,10 +1,10 @@
 // Defines, for claims, all that's in the public tables. Don't share any of it with tables.stet.
-import ./combined { Combined }
-import ./figures { Measure }
-import ./hierarchy { Hierarchy }
-import ./release { Release }
-import ./sheet { Row }
-import ./totals { Place }
+import ../combined { Combined }
+import ../figures { Measure }
+import ../hierarchy { Hierarchy }
+import ../release { Release }
+import ../sheet { Row }
+import ../totals { Place }
 
 // Every figure in every table is one of these.
 pub spec fn figure(release: Release, place: Place, measure: Measure) -> List<u8> {

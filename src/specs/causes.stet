@@ -1,6 +1,6 @@
 // Defines, for claims, what makes a reason true. It's about the moment before its cell is hidden.
-import ./blanks { Blanks, Reason }
-import ./grid { Grid }
+import ../blanks { Blanks, Reason }
+import ../grid { Grid }
 import ./subtraction { left_of_all }
 
 pub spec fn is_only_blank(blanks: Blanks, blank: Int, total: Int, parts: [Int]) -> Bool {
