@@ -1,7 +1,6 @@
-// The private account of every blank, as CSV. It holds hidden figures and companies' names.
+// The private files, blanks.csv and ranges.csv. They hold hidden figures and companies' names.
 import csv
 import ./blanks { Blanks, Reason }
-import ./combined { Combined }
 import ./figures { Measure }
 import ./grid { Grid }
 import ./ranges { Range, Ranges }
@@ -109,22 +108,4 @@ pub fn range_list(grid: Grid, blanks: Blanks, ranges: Ranges) -> Text {
   }
 
   out.take_text()
-}
-
-// One line for the person who ran the command.
-pub fn summary(blanks: Blanks) -> Text {
-  hidden = blanks.count()
-  sensitive = blanks.reasons.count(reason => reason is some(:sensitive(_)))
-  cells = blanks.reasons.size
-  "{cells} {if cells == 1 { "cell" } else { "cells" }} with reports: {cells - hidden} published, "
-    + "{sensitive} sensitive, {hidden - sensitive} hidden to protect those"
-}
-
-pub fn range_summary(grid: Grid, blanks: Blanks, ranges: Ranges, added: Int) -> Text {
-  "ranges: {added} more hidden, narrowest margin {ranges.narrowest_margin(grid, blanks)}%"
-}
-
-pub fn combined_summary(rows: [Combined]) -> Text {
-  by_industry = rows.count(row => row.axis == :industry)
-  "combined: {by_industry} by industry, {rows.size - by_industry} by region"
 }

@@ -14,6 +14,7 @@ import ./ranges { Margin }
 import ./release { Release }
 import ./reports { Survey }
 import ./sensitivity { Rules }
+import ./summary
 import ./suppression
 import ./tables
 
@@ -95,12 +96,12 @@ fn run(options: Options) {
     fail Failure.write_failed("{options.out.text()}: {e.text()}")
   }
 
-  Console.print(explanations.summary(blanks))
+  Console.print(summary.cells_line(blanks))
   if found is some(ranges) {
-    Console.print(explanations.range_summary(grid, blanks, ranges, blanks.count() - hidden_before))
+    Console.print(summary.ranges_line(grid, blanks, ranges, blanks.count() - hidden_before))
   }
 
-  if release.combined is some(rows) { Console.print(explanations.combined_summary(rows)) }
+  if release.combined is some(rows) { Console.print(summary.combined_line(rows)) }
 }
 
 // Prints the message on standard error, with any control characters escaped, and returns the code.
