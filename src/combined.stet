@@ -1,9 +1,7 @@
 // What the hidden parts of each published total come to together.
-part proofs/combined
-
 import ./blanks { Blanks }
 import ./figures { Figures, Measure }
-import ./grid { Axis, Grid, parts_add_up }
+import ./grid { Axis, Grid, cell_adds_up, cells_add_up, parts_add_up }
 import ./remainders
 import ./reports { sum_of }
 import ./sensitivity { Rules }
@@ -95,10 +93,6 @@ pub fn find_rows(grid: Grid, blanks: Blanks) -> List<Combined> {
   found
 }
 
-spec fn amount(grid: Grid, cell: Int, measure: Measure) -> Int {
-  if grid.cells.get(cell) is some(found) { found.figures.get(measure) } else { 0 }
-}
-
 // A row is a published total less its published parts. So it gives no blank away, and narrows no
 // range, that the other tables don't.
 pub proof fn tells_nothing_new(
@@ -113,13 +107,13 @@ pub proof fn tells_nothing_new(
   spec published = grid.parts(total, row.axis).filter(part => not blanks.hides(part))
   claim not blanks.hides(total)
   claim row.figures.get(measure)
-    == amount(grid, total, measure) - published.sum(part => amount(grid, part, measure))
+    == grid.figure(total, measure) - published.sum(part => grid.figure(part, measure))
 
   parts = grid.parts(total, row.axis)
   parts_add_up(grid, total, row.axis)
   cell_adds_up(grid, total, measure)
   cells_add_up(grid, parts, measure)
-  filter_sum(parts, part => blanks.hides(part), part => amount(grid, part, measure))
+  filter_sum(parts, part => blanks.hides(part), part => grid.figure(part, measure))
 }
 
 // The reports in a row have enough employers between them, and no dominant one.

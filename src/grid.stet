@@ -1,7 +1,8 @@
 // The cells, and the sums that tie them together. Every table is a view of this one grid.
 part proofs/grid
 
-import ./reports { Report, Survey }
+import ./figures { Measure }
+import ./reports { Report, Survey, sum_of }
 import ./totals { Cell, Place }
 
 pub type Axis = industry | region
@@ -211,6 +212,10 @@ pub spec fn Grid.parts(self, cell: Int, axis: Axis) -> [Int] {
 
   total = @cells.get(cell) else return []
   parts_of(@survey, @cells, total.place, axis, @cells.size)
+}
+
+pub spec fn Grid.figure(self, cell: Int, measure: Measure) -> Int {
+  if @cells.get(cell) is some(found) { found.figures.get(measure) } else { 0 }
 }
 
 // A cell's reports, as positions in `Survey.reports`.

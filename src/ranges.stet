@@ -2,13 +2,12 @@
 // out as a reader would, from one total and its parts at a time.
 import ./blanks { Blanks }
 import ./figures { Amount, Bound, Figures, Measure }
-import ./grid { Grid, Sum, parts_add_up }
+import ./grid { Grid, Sum, cell_adds_up, parts_add_up }
 import ./specs/exact_ranges {
   are_exact, are_within, contains, has_high, high_of, highs, is_settled, is_within, knows_published,
   low_of, lows, nothing_narrows, part_is_settled, reaches, total_is_settled, without_high,
 }
 import ./reports { sum_of }
-import ./totals
 
 part proofs/ranges
 

@@ -49,7 +49,7 @@ pub proof fn parts_are_apart(grid: Grid, cell: Int, axis: Axis, place: Place) {
     first = grid.cells[parts[at]].place
     prove parts.count_of(parts[at]) == 1
     prove is_part_of(grid.survey, first, outer, axis)
-    if axis == :industry {} else {
+    if axis == :region {
       grid.survey.regions.is_within_parent(place.region, first.region, outer.region)
     }
 
@@ -130,5 +130,25 @@ pub proof fn parts_add_up(grid: Grid, cell: Int, axis: Axis) {
       parts_are_apart(grid, cell, axis, place_of(report))
       if grid.contains(cell, place_of(report)) { is_in_a_part(grid, cell, axis, at) }
     }
+  }
+}
+
+// A cell's figure is the total of its reports.
+pub proof fn cell_adds_up(grid: Grid, cell: Int, measure: Measure) {
+  claim grid.figure(cell, measure) == sum_of(grid.survey.reports, grid.members(cell), measure)
+
+  if grid.cells.get(cell) is some(found) {
+    totals.members_add_up(grid.survey, found.place, measure, grid.survey.reports.size)
+  }
+}
+
+// Adding up some cells' figures is the same as adding up their reports.
+pub proof fn cells_add_up(grid: Grid, cells: [Int], measure: Measure) {
+  claim cells.sum(cell => grid.figure(cell, measure))
+    == sum_of(grid.survey.reports, grid.members_of_all(cells), measure)
+
+  if cells.last() is some(last) {
+    cells_add_up(grid, cells[..cells.size - 1], measure)
+    cell_adds_up(grid, last, measure)
   }
 }

@@ -76,21 +76,9 @@ proof fn stays_settled(before: [Range], after: [Range], sum: Sum) {
   same_extremes(before, after, sum.parts)
 }
 
-spec fn figure_of(grid: Grid, cell: Int, measure: Measure) -> Int {
-  if grid.cells.get(cell) is some(found) { found.figures.get(measure) } else { 0 }
-}
-
-proof fn figure_is_sum(grid: Grid, cell: Int, measure: Measure) {
-  claim figure_of(grid, cell, measure) == sum_of(grid.survey.reports, grid.members(cell), measure)
-
-  if grid.cells.get(cell) is some(found) {
-    totals.members_add_up(grid.survey, found.place, measure, grid.survey.reports.size)
-  }
-}
-
 spec fn are_true_figures(grid: Grid, measure: Measure, ranges: [Range]) -> Bool {
   ranges.size == grid.cells.size and every at, range in ranges {
-    range.low == figure_of(grid, at, measure) and range.high == range.low
+    range.low == grid.figure(at, measure) and range.high == range.low
   }
 }
 
@@ -101,7 +89,7 @@ proof fn true_extremes(grid: Grid, measure: Measure, truth: [Range], cells: [Int
 
   if cells.last() is some(last) {
     true_extremes(grid, measure, truth, cells[..cells.size - 1])
-    figure_is_sum(grid, last, measure)
+    cell_adds_up(grid, last, measure)
   }
 }
 
@@ -112,7 +100,7 @@ proof fn truth_is_settled(grid: Grid, measure: Measure, truth: [Range], at: Int)
 
   sum = grid.sums[at]
   parts_add_up(grid, sum.total, sum.axis)
-  figure_is_sum(grid, sum.total, measure)
+  cell_adds_up(grid, sum.total, measure)
   true_extremes(grid, measure, truth, sum.parts)
   prove every position, part in sum.parts {
     part_is_settled(truth, sum.total, part, sum.parts.without(position))
