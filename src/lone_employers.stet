@@ -1,11 +1,14 @@
-// A company that has cells to itself is a danger in two ways, though no single blank can be worked
-// out. Adding and subtracting totals may leave only its cells, which gives anyone a figure of that
-// company's. Or it may leave them and one other, which gives the company a rival's figures.
+// Rule 8 of NOTES.md. A company that has cells to itself is a danger in two ways, though no single
+// blank can be worked out. Adding and subtracting totals may leave only its cells, which gives
+// anyone a figure of that company's. Or it may leave them and one other, which gives the company a
+// rival's figures.
+//
+// `find_pairs` is a quick search for the leaks that have two cells, and `find_in_batches` is a
+// slower one for leaks of any length. `cover` runs them both.
 import random
 import ./blanks { Blanks, Reason }
-import ./branches
 import ./chains { reveal_nothing }
-import ./elimination { Factor, Term, inverse, prime }
+import ./elimination { Equations, Factor, Term, inverse, prime }
 import ./figures { Figures }
 import ./grid { Grid }
 import ./sensitivity { Rules }
@@ -31,10 +34,10 @@ fn is_finest(grid: Grid, cell: Size) -> Bool {
 }
 
 // The cells with no parts that a company has to itself.
-pub data Holding { company: Size, cells: List<Size> }
+data Holding { company: Size, cells: List<Size> }
 
 // They're in the order of their first cells, so the order of the reports doesn't matter.
-pub fn find_holdings(grid: Grid) -> List<Holding> {
+fn find_holdings(grid: Grid) -> List<Holding> {
   var by_company = Map<Size, List<Size>>()
   for cell in 0..grid.cells.size {
     if not is_finest(grid, cell) { continue }
@@ -56,7 +59,7 @@ fn is_at_stake(grid: Grid, rules: Rules, cell: Size, company: Size) -> Bool {
 
 // A combination of blanks that a reader knows, with a term for each. All but `protected` are the
 // company's own.
-pub data Leak { company: Size, protected: Size, terms: List<Term> }
+data Leak { company: Size, protected: Size, terms: List<Term> }
 
 fn Leak.reason(self, grid: Grid) -> Reason {
   if owner(grid, @protected) == @company {
@@ -72,8 +75,11 @@ fn proportions(changes: [List<Factor>], cell: Size) -> (Factor, Factor) {
   (changes[1][cell] * scale % prime, changes[2][cell] * scale % prime)
 }
 
-// Finds the leaks that have just two blanks, with one for each cell that has any. Those two always
-// change in step. Others that do so by chance get no cover, and only cost another round.
+// The company has `own` to itself, and that cell always changes in step with `protected`.
+data Pair { company: Size, own: Size, protected: Size }
+
+// Finds the leaks that have just two blanks, with one for each cell that has any. Cells that
+// change in step by chance get no cover, and only cost another round.
 fn find_pairs(
   grid: Grid,
   rules: Rules,
@@ -93,21 +99,121 @@ fn find_pairs(
     }
   }
 
-  var leaks = List<Leak>()
+  var pairs = List<Pair>()
   for cell in 0..grid.cells.size {
     if not blanks.is_sensitive(cell) { continue }
-    for company, known in in_step.get(proportions(changes, cell)) else continue {
-      if known == cell or not is_at_stake(grid, rules, cell, company) { continue }
-      factor = changes[0][cell] * inverse(changes[0][known]) % prime
-      terms: List<Term> = [Term { index: known, factor }, Term.minus(cell)]
-      leaks.push(Leak { company, protected: cell, terms })
+    for company, own in in_step.get(proportions(changes, cell)) else continue {
+      if own == cell or not is_at_stake(grid, rules, cell, company) { continue }
+      pairs.push(Pair { company, own, protected: cell })
       break
     }
   }
 
-  // A cover names the first of the leaks that it's for, so that's the pair that starts latest.
-  leaks.sort_by(leak => (min(leak.terms[0].index, leak.protected), leak.terms[0].index))
-  leaks.reversed()
+  // One cover often closes several pairs, and its explanation names the first in this list. Any of
+  // them would be true, and the same cells would be hidden. Earlier versions named the pair that
+  // starts latest in the tables, so this order keeps a survey's blanks.csv the same as it was then.
+  pairs.sort_by(pair => (-min(pair.own, pair.protected), -pair.own, -pair.protected))
+
+  pairs.map((Pair { company, own, protected }) => {
+    factor = changes[0][protected] * inverse(changes[0][own]) % prime
+    Leak { company, protected, terms: [Term { index: own, factor }, Term.minus(protected)] }
+  })
+}
+
+// A sensitive cell, and the known cells that it can be worked out from. A known cell has one too,
+// since another company may be able to work it out.
+data Deduction { cell: Size, terms: List<Term> }
+
+// What follows from some blanks. A tie is a combination of just those that anyone can work out.
+data Knowledge { ties: List<List<Term>>, deductions: List<Deduction> }
+
+fn cells_of(holdings: [Holding]) -> Set<Size> {
+  Set.of(holdings.flat_map(holding => holding.cells))
+}
+
+fn Knowledge.of(grid: Grid, blanks: Blanks, known: Set<Size>, edit rng: random.Rng) -> Knowledge {
+  var solved = SolvedSums.of(grid, cell => {
+    if not blanks.has(cell) { :left_out } else if known.has(cell) { :known } else { :unknown }
+  })
+
+  change = solved.random_change(edit rng)
+  var deductions = List<Deduction>()
+  for cell in 0..grid.cells.size {
+    if change[cell] != 0 or not blanks.is_sensitive(cell) { continue }
+    terms = solved.work_out([Term.plus(cell)]) else continue
+    deductions.push(Deduction { cell, terms })
+  }
+
+  Knowledge { ties: solved.among_known(grid), deductions }
+}
+
+// What still follows if only these cells are known. The ties may stand in for some of the others.
+fn Knowledge.within(self, known: Set<Size>, edit equations: Equations) -> Knowledge {
+  equations.clear()
+  ties = equations.solve_all(@ties, cell => not known.has(cell))
+  var deductions = List<Deduction>()
+  for deduction in @deductions {
+    terms = equations.simplify(deduction.terms)
+    if terms.all(term => known.has(term.index)) {
+      deductions.push(Deduction { ..deduction, terms })
+    }
+  }
+
+  Knowledge { ties, deductions }
+}
+
+// All of this follows from the one company's cells.
+fn Knowledge.leaks_to(self, holding: Holding) -> List<Leak> {
+  (company, own) = (holding.company, Set.of(holding.cells))
+  var leaks = @ties.map(terms => Leak { company, protected: terms[0].index, terms })
+  for Deduction { cell, terms } in @deductions {
+    if own.has(cell) { continue }
+    leaks.push(Leak { company, protected: cell, terms: terms + [Term.minus(cell)] })
+  }
+
+  leaks
+}
+
+// The part of this that follows from each company's cells by themselves.
+fn Knowledge.by_company(self, batch: [Holding], edit equations: Equations) -> List<Leak> {
+  if batch is [holding] { return @leaks_to(holding) }
+
+  var leaks = List<Leak>()
+  for half in [batch[..batch.size / 2], batch[batch.size / 2..]] {
+    knowledge = @within(cells_of(half), edit equations)
+    leaks.append(knowledge.by_company(half, edit equations))
+  }
+
+  leaks
+}
+
+// Returns each company's ties, and each other sensitive cell that it can work out, whether or not
+// that's a secret. `freedom` is that of the sums, with every blank unknown.
+//
+// Solving the sums for each company would be slow, and with all their cells known at once nearly
+// everything follows. So the companies go in batches, where little does. A batch is then halved
+// again and again, keeping what still follows, until it's one company.
+fn find_in_batches(
+  grid: Grid,
+  blanks: Blanks,
+  holdings: [Holding],
+  freedom: Int,
+  edit rng: random.Rng,
+) -> List<Leak> {
+  if holdings.is_empty() { return [] }
+
+  // A batch takes about a quarter of the freedom. Neighbors are dealt to different ones.
+  count = min(holdings.size, (4 * holdings.sum(holding => holding.cells.size)).ceil_div(freedom))
+  var batches = List.filled(count, List<Holding>())
+  for at, holding in holdings { batches[at % count].push(holding) }
+
+  var leaks = List<Leak>(), equations = Equations(grid.cells.size)
+  for batch in batches {
+    knowledge = Knowledge.of(grid, blanks, cells_of(batch), edit rng)
+    leaks.append(knowledge.by_company(batch, edit equations))
+  }
+
+  leaks
 }
 
 // Hides the covers for these leaks, and returns the sums as they then stand.
@@ -146,7 +252,7 @@ pub fn cover(grid: Grid, rules: Rules, take solved: SolvedSums, edit blanks: Bla
 
   holdings.retain(holding => holding.cells.size > 1)
   loop {
-    leaks = branches.find_leaks(grid, blanks, holdings, solved.freedom(), edit rng)
+    leaks = find_in_batches(grid, blanks, holdings, solved.freedom(), edit rng)
       .filter(leak => is_at_stake(grid, rules, leak.protected, leak.company))
     if leaks.is_empty() { return }
     solved = close_leaks(grid, solved, leaks, edit blanks)

@@ -1,5 +1,8 @@
-import ./samples
+import ./lone_blanks
+import ./model
+import ./samples { Input }
 import ./suppression
+import ./worlds { Spot, World }
 
 // The cells that only this step hides, each with the company and the cell that it protects.
 fn added(grid: Grid) -> List<Text> {
@@ -39,4 +42,42 @@ test "a report of nothing doesn't stop another company having a cell to itself" 
   )
   grid = Grid.of(samples.survey(rows.map(row => "{row[..1]},mills,ash{row[1..]}")))
   expect (owner(grid, 0).map(company => grid.survey.companies[company]) else "nobody") == expected
+}
+
+fn spot_of(grid: Grid, cell: Size) -> Spot {
+  place = grid.cells[cell].place
+  (grid.survey.industries.nodes[place.industry].code, grid.survey.regions.nodes[place.region].code)
+}
+
+// In a whole run, a small survey seldom has two companies in one batch.
+test "however the companies are batched, each is found to know just what the model says" (
+  seed: u32,
+) {
+  world = each(World.branched(seed), World.bridged(seed))
+  grid = Input.of(world).grid()
+  var blanks = Blanks.of_sensitive(grid, samples.rules_of(world))
+  lone_blanks.cover(grid, edit blanks)
+  _ = chains.cover(grid, edit blanks)
+
+  holdings = find_holdings(grid)
+  var rng = random.new(seed)
+  leaks = find_in_batches(grid, blanks, holdings, each(1, 20, 1000), edit rng)
+
+  hidden = List.filled_by(grid.cells.size, cell => Size(cell)).filter(cell => blanks.has(cell))
+  unknowns = model.unknowns_of(world, Set.of(hidden.map(cell => spot_of(grid, cell))))
+  for holding in holdings {
+    own = holding.cells.map(cell => spot_of(grid, cell))
+    found = leaks.filter(leak => leak.company == holding.company)
+    for cell in hidden.filter(cell => blanks.is_sensitive(cell)) {
+      is_found = if holding.cells.has(cell) {
+        found.any(
+          leak => holding.cells.has(leak.protected) and leak.terms.any(term => term.index == cell)
+        )
+      } else {
+        found.any(leak => leak.protected == cell)
+      }
+
+      expect is_found == model.follows(spot_of(grid, cell), own, unknowns)
+    }
+  }
 }
