@@ -5,6 +5,11 @@ import ./grid { Axis, Grid }
 import ./ranges { Range }
 import ./sensitivity { Risk, Rules }
 
+// Someone who adds and subtracts the published totals.
+pub type Reader =
+  | anyone
+  | knows_zeros(Measure)  // also knows which blanks are 0 in this measure
+
 // Cells are given by their positions in `Grid.cells`.
 pub type Reason =
   | sensitive(Risk)
@@ -12,9 +17,8 @@ pub type Reason =
   | exposed_remainder(total: Size, axis: Axis, risk: Risk)
   // `protected` was the only blank among `total` and its parts.
   | lone_blank(protected: Size, total: Size, axis: Axis)
-  // `protected` could be worked out from several sums together, and from knowing which blanks are 0
-  // in `zeros`, if there's a measure there.
-  | chain_of_sums(protected: Size, zeros: Measure?)
+  // `reader` could work out `protected` from several sums together.
+  | chain_of_sums(protected: Size, reader: Reader)
   // Several sums together left only cells that `company` has to itself, and `protected` was one.
   | exposed_company(company: Size, protected: Size)
   // `company` could work out `protected` from the sums and the cells that it has to itself.

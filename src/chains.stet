@@ -3,12 +3,10 @@
 // A blank is safe from that if one of the changes of solved_sums.stet alters it. That module
 // proposes the change, and this one checks it against the tables.
 import random
-import ./blanks { Blanks }
+import ./blanks { Blanks, Reader }
 import ./elimination { Factor, Term, cancels, is_zero, prime }
-import ./figures { Measure }
 import ./grid { Grid, Sum }
 import ./lone_blanks
-import ./sensitivity { Rules }
 import ./solved_sums { Role, SolvedSums }
 
 part proofs/chains
@@ -32,102 +30,94 @@ spec fn factor(grid: Grid, times: Weights, cell: Int) -> Int {
   range_list(0, grid.sums.size).sum(at => factor_in(grid, times, at, cell))
 }
 
-// `zeros` is a measure in which the reader knows which blanks are 0, if there is one.
-spec fn is_unknown(grid: Grid, blanks: Blanks, zeros: Measure?, cell: Int) -> Bool {
+spec fn is_unknown(grid: Grid, blanks: Blanks, reader: Reader, cell: Int) -> Bool {
   found = grid.cells.get(cell) else return false
-  blanks.hides(cell) and (zeros is not some(measure) or found.figures.get(measure) > 0)
+  blanks.hides(cell) and (reader is not :knows_zeros(measure) or found.figures.get(measure) > 0)
 }
 
 // However the sums are added and subtracted, an equation that has this cell has another unknown
 // too. That leaves out an equation where the cell's factor is a multiple of elimination's prime.
-spec fn is_never_isolated(grid: Grid, blanks: Blanks, zeros: Measure?, cell: Int) -> Bool {
+pub spec fn is_never_isolated(grid: Grid, blanks: Blanks, reader: Reader, cell: Int) -> Bool {
   opaque
   every times: Weights {
     is_zero(factor(grid, times, cell)) or any other in 0..grid.cells.size {
-      other != cell and is_unknown(grid, blanks, zeros, other) and factor(grid, times, other) != 0
+      other != cell and is_unknown(grid, blanks, reader, other) and factor(grid, times, other) != 0
     }
   }
 }
 
-// Rule 4 of NOTES.md.
+// Rule 4 of NOTES.md, for a reader who knows no blank. zeros.stet has the rest.
 pub spec fn reveal_nothing(grid: Grid, blanks: Blanks) -> Bool {
   every cell in 0..grid.cells.size {
-    if blanks.hides(cell) { is_never_isolated(grid, blanks, none, cell) }
-  }
-}
-
-// Rule 4 of NOTES.md, for a reader who knows which blanks are 0 in this measure.
-pub spec fn zeros_reveal_nothing(
-  grid: Grid,
-  rules: Rules,
-  blanks: Blanks,
-  measure: Measure,
-) -> Bool {
-  every at, cell in grid.cells {
-    cell.figures.get(measure) == 0
-      or sensitivity.is_safe(grid.survey.reports, cell.members, rules)
-      or is_never_isolated(grid, blanks, measure, at)
+    if blanks.hides(cell) { is_never_isolated(grid, blanks, :anyone, cell) }
   }
 }
 
 // A blank that's known to be 0 can't change, and can't be a cover.
-fn role_of(grid: Grid, blanks: Blanks, zeros: Measure?, cell: Size) -> Role {
-  claim (result == :unknown) == is_unknown(grid, blanks, zeros, cell)
+fn role_of(grid: Grid, blanks: Blanks, reader: Reader, cell: Size) -> Role {
+  claim (result == :unknown) == is_unknown(grid, blanks, reader, cell)
 
   figures = grid.cells[cell].figures
-  if zeros is some(measure) and figures.get(measure) == 0 { return :left_out }
+  if reader is :knows_zeros(measure) and figures.get(measure) == 0 { return :left_out }
   if blanks.has(cell) { :unknown } else { :known }
 }
 
 // Whether this alters only unknown cells, and leaves every sum right.
-fn is_change(grid: Grid, blanks: Blanks, zeros: Measure?, change: [Factor]) -> Bool {
-  claim if result { keeps_tables(grid, blanks, zeros, change) }
+fn is_change(grid: Grid, blanks: Blanks, reader: Reader, change: [Factor]) -> Bool {
+  claim if result { keeps_tables(grid, blanks, reader, change) }
 
   change.size == grid.cells.size
     and (every cell, amount in change {
-      amount == 0 or role_of(grid, blanks, zeros, cell) == :unknown
+      amount == 0 or role_of(grid, blanks, reader, cell) == :unknown
     })
     and grid.sums.all(sum => sum.parts.sum(part => change[part]) % prime == change[sum.total])
 }
 
-// Covers the blanks that a random change misses, or returns the sums if it misses none. One that's
-// missed by chance gets no cover, and only costs another try. With `zeros`, only sensitive cells
-// count.
-fn try_change(
+// Solves the sums for the blanks that this reader doesn't know.
+pub fn solve(grid: Grid, blanks: Blanks, reader: Reader) -> SolvedSums {
+  SolvedSums.of(grid, cell => role_of(grid, blanks, reader, cell))
+}
+
+// Returns the blanks that this reader can work out, which are those that a random change misses.
+// One that's missed by chance gets no cover, and only costs the caller another round.
+pub fn find_exposed(
   grid: Grid,
-  zeros: Measure?,
+  blanks: Blanks,
+  reader: Reader,
+  solved: SolvedSums,
   edit rng: random.Rng,
-  edit blanks: Blanks,
-) -> SolvedSums? {
+) -> List<Size> {
   proved require blanks.reasons.size == grid.cells.size
-  claim blanks.extends(old blanks)
-  claim if result is not none {
-    identical(blanks, old blanks) and every cell in 0..grid.cells.size {
-      if is_unknown(grid, blanks, zeros, cell) and (zeros is none or blanks.is_sensitive(cell)) {
-        is_never_isolated(grid, blanks, zeros, cell)
-      }
+  claim every cell in result { blanks.hides(cell) }
+  claim every cell in 0..grid.cells.size {
+    if is_unknown(grid, blanks, reader, cell) and not result.has(cell) {
+      is_never_isolated(grid, blanks, reader, cell)
     }
   }
 
-  solved = SolvedSums.of(grid, cell => role_of(grid, blanks, zeros, cell))
   change = solved.random_change(edit rng)
-  exposed = List.filled_by(grid.cells.size, cell => Size(cell)).filter(cell => {
-    change[cell] == 0
-      and role_of(grid, blanks, zeros, cell) == :unknown
-      and (zeros is none or blanks.is_sensitive(cell))
-  })
+  if not is_change(grid, blanks, reader, change) { panic("the sums were solved") }
+  proof change_protects(grid, blanks, reader, change)
 
-  if exposed.is_empty() {
-    if not is_change(grid, blanks, zeros, change) { panic("the sums were solved") }
-    proof change_protects(grid, blanks, zeros, change)
-    return solved
-  }
+  cells = List.filled_by(grid.cells.size, cell => Size(cell))
+  cells.filter(cell => change[cell] == 0 and role_of(grid, blanks, reader, cell) == :unknown)
+}
+
+// `solved` is what `solve` gives for this reader.
+pub fn cover_exposed(
+  grid: Grid,
+  reader: Reader,
+  take solved: SolvedSums,
+  exposed: [Size],
+  edit blanks: Blanks,
+) {
+  proved require blanks.reasons.size == grid.cells.size
+  proved require every cell in exposed { blanks.hides(cell) }
+  claim blanks.extends(old blanks)
 
   for found in solved.covers(grid, exposed.map(cell => [Term.plus(cell)])) {
-    blanks.hide(grid, found.cell, :chain_of_sums(exposed[found.leak], zeros))
+    blanks.hide(grid, found.cell, :chain_of_sums(exposed[found.leak], reader))
   }
-
-  none
 }
 
 // Hides cells until no blank can be worked out, and returns the sums as they then stand.
@@ -138,26 +128,18 @@ pub fn cover(grid: Grid, edit blanks: Blanks) -> SolvedSums {
 
   var rng = random.new(1)
   loop {
-    if try_change(grid, none, edit rng, edit blanks) is some(solved) { return solved }
+    solved = solve(grid, blanks, :anyone)
+    exposed = find_exposed(grid, blanks, :anyone, solved, edit rng)
+    if exposed.is_empty() { return solved }
+    cover_exposed(grid, :anyone, solved, exposed, edit blanks)
   }
 }
 
-// Hides more, until knowing which blanks are 0 in this measure gives no sensitive figure away.
-pub fn cover_despite_zeros(
-  grid: Grid,
-  rules: ProofOnly<Rules>,
-  measure: Measure,
-  edit blanks: Blanks,
-) {
-  proved require blanks.reasons.size == grid.cells.size and blanks.marks_all_sensitive(grid, rules)
-  proved require reveal_nothing(grid, blanks)
+// A later step's covers are blanks too, and only the check in `cover` shows that they can't be
+// worked out. So each such step has to run it again, even one that expects it to hide nothing.
+pub fn cover_new_blanks(grid: Grid, edit blanks: Blanks) {
+  proved require blanks.reasons.size == grid.cells.size
   claim blanks.extends(old blanks) and reveal_nothing(grid, blanks)
-  claim zeros_reveal_nothing(grid, rules, blanks, measure)
 
-  if grid.cells.all(cell => cell.figures.get(measure) > 0) { return }
-
-  var rng = random.new(1)
-  while try_change(grid, measure, edit rng, edit blanks) is none {
-    _ = cover(grid, edit blanks)  // The covers make whole circuits, so this hides nothing more.
-  }
+  _ = cover(grid, edit blanks)
 }

@@ -51,9 +51,9 @@ fn explain(grid: Grid, rules: Rules, reason: Reason) -> Text {
     :lone_blank(protected, total, axis) =>
       "{grid.label(protected)} would have been the only hidden part of {grid.label(total)} by "
         + "{axis.name}."
-    :chain_of_sums(protected, none) =>
+    :chain_of_sums(protected, :anyone) =>
       "{grid.label(protected)} could have been worked out by adding and subtracting several totals."
-    :chain_of_sums(protected, some(measure)) =>
+    :chain_of_sums(protected, :knows_zeros(measure)) =>
       "{grid.label(protected)} could have been worked out by adding and subtracting several totals "
         + "and knowing which blanks have no {measure.name}."
     :exposed_company(company, protected) =>

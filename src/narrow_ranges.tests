@@ -40,7 +40,7 @@ test "a new blank that several sums would give away is covered too" {
 
   _ = suppression.widen_ranges(grid, proof_only(samples.rules), 80, edit blanks)
   expect blanks.reasons.any(reason => {
-    reason is some(:chain_of_sums(protected, none))
+    reason is some(:chain_of_sums(protected, :anyone))
       and blanks.reasons[protected] is some(:narrow_range(..))
   })
 }

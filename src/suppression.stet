@@ -1,7 +1,6 @@
 // Decides which cells to hide.
 import ./blanks { Blanks }
 import ./chains
-import ./figures { Measure }
 import ./grid { Grid }
 import ./lone_blanks
 import ./lone_employers
@@ -9,6 +8,7 @@ import ./narrow_ranges
 import ./ranges { Margin, Ranges }
 import ./remainders
 import ./sensitivity { Rules }
+import ./zeros
 
 // Rules 1, 3 and 4 of NOTES.md.
 pub spec fn protects(grid: Grid, rules: Rules, blanks: Blanks) -> Bool {
@@ -16,7 +16,7 @@ pub spec fn protects(grid: Grid, rules: Rules, blanks: Blanks) -> Bool {
     and (every sum in grid.sums { lone_blanks.is_covered(sum, blanks) })
     and remainders.are_harmless(grid, rules, blanks)
     and chains.reveal_nothing(grid, blanks)
-    and every measure: Measure { chains.zeros_reveal_nothing(grid, rules, blanks, measure) }
+    and zeros.reveal_nothing(grid, rules, blanks)
 }
 
 // Rule 3 holds whatever else is hidden.
@@ -35,10 +35,7 @@ pub fn choose_blanks(grid: Grid, rules: Rules) -> Blanks {
   lone_blanks.cover(grid, edit blanks)
   solved = chains.cover(grid, edit blanks)
   lone_employers.cover(grid, rules, solved, edit blanks)
-  chains.cover_despite_zeros(grid, proof_only(rules), :jobs, edit blanks)
-  spec before_wages = blanks
-  chains.cover_despite_zeros(grid, proof_only(rules), :wages, edit blanks)
-  proof chains.zeros_still_reveal_nothing(grid, rules, before_wages, blanks, :jobs)
+  zeros.cover(grid, proof_only(rules), edit blanks)
 
   // One sum is the shortest chain.
   prove every at, sum in grid.sums { lone_blanks.is_covered(sum, blanks) } by {
@@ -74,15 +71,13 @@ pub fn widen_ranges(
   narrow_ranges.cover(grid, before, protection, edit blanks)
 
   // Several sums together may give a new blank away. No other rule can be broken by hiding more.
-  _ = chains.cover(grid, edit blanks)
+  chains.cover_new_blanks(grid, edit blanks)
 
   prove every at, sum in grid.sums { lone_blanks.is_covered(sum, blanks) } by {
     chains.no_blank_is_alone(grid, blanks, at)
   }
 
-  prove every measure: Measure { chains.zeros_reveal_nothing(grid, rules, blanks, measure) } by {
-    chains.zeros_still_reveal_nothing(grid, rules, old blanks, blanks, measure)
-  }
+  proof zeros.still_reveal_nothing(grid, rules, old blanks, blanks)
 
   after = Ranges.of(grid, blanks)
   if after.narrowest_margin(grid, blanks) < protection {

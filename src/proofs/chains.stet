@@ -1,9 +1,9 @@
 part of chains
 
-spec fn keeps_tables(grid: Grid, blanks: Blanks, zeros: Measure?, change: [Int]) -> Bool {
+spec fn keeps_tables(grid: Grid, blanks: Blanks, reader: Reader, change: [Int]) -> Bool {
   change.size == grid.cells.size
     and (every cell, amount in change {
-      0 <= amount < prime and (amount == 0 or is_unknown(grid, blanks, zeros, cell))
+      0 <= amount < prime and (amount == 0 or is_unknown(grid, blanks, reader, cell))
     })
     and every sum in grid.sums { is_zero(gap(sum, change)) }
 }
@@ -61,12 +61,12 @@ proof fn gap_by_cells(sum: Sum, change: [Int]) {
 proof fn sum_stays_right(
   grid: Grid,
   blanks: Blanks,
-  zeros: Measure?,
+  reader: Reader,
   times: Weights,
   change: [Int],
   at: Int,
 ) {
-  require keeps_tables(grid, blanks, zeros, change), 0 <= at < grid.sums.size
+  require keeps_tables(grid, blanks, reader, change), 0 <= at < grid.sums.size
   claim is_zero(sum_shift(grid, times, change, at))
 
   sum = grid.sums[at]
@@ -87,17 +87,17 @@ proof fn sum_stays_right(
 proof fn sums_stay_right(
   grid: Grid,
   blanks: Blanks,
-  zeros: Measure?,
+  reader: Reader,
   times: Weights,
   change: [Int],
   count: Int,
 ) {
-  require keeps_tables(grid, blanks, zeros, change), 0 <= count <= grid.sums.size
+  require keeps_tables(grid, blanks, reader, change), 0 <= count <= grid.sums.size
   claim is_zero(range_list(0, count).sum(at => sum_shift(grid, times, change, at)))
 
   if count > 0 {
-    sums_stay_right(grid, blanks, zeros, times, change, count - 1)
-    sum_stays_right(grid, blanks, zeros, times, change, count - 1)
+    sums_stay_right(grid, blanks, reader, times, change, count - 1)
+    sum_stays_right(grid, blanks, reader, times, change, count - 1)
   }
 }
 
@@ -105,17 +105,17 @@ proof fn sums_stay_right(
 proof fn equation_stays_right(
   grid: Grid,
   blanks: Blanks,
-  zeros: Measure?,
+  reader: Reader,
   times: Weights,
   change: [Int],
 ) {
-  require keeps_tables(grid, blanks, zeros, change)
+  require keeps_tables(grid, blanks, reader, change)
   claim is_zero(
     range_list(0, grid.cells.size).sum(cell => factor(grid, times, cell) * amount_at(change, cell))
   )
 
   sums = range_list(0, grid.sums.size)
-  sums_stay_right(grid, blanks, zeros, times, change, grid.sums.size)
+  sums_stay_right(grid, blanks, reader, times, change, grid.sums.size)
   prove every cell in 0..grid.cells.size {
     factor(grid, times, cell) * amount_at(change, cell)
       == sums.sum(at => factor_in(grid, times, at, cell) * amount_at(change, cell))
@@ -134,17 +134,17 @@ proof fn equation_stays_right(
 proof fn has_another(
   grid: Grid,
   blanks: Blanks,
-  zeros: Measure?,
+  reader: Reader,
   times: Weights,
   change: [Int],
   cell: Int,
 ) {
-  require keeps_tables(grid, blanks, zeros, change), amount_at(change, cell) != 0
+  require keeps_tables(grid, blanks, reader, change), amount_at(change, cell) != 0
   claim is_zero(factor(grid, times, cell)) or any other in 0..grid.cells.size {
     other != cell and amount_at(change, other) != 0 and factor(grid, times, other) != 0
   }
 
-  equation_stays_right(grid, blanks, zeros, times, change)
+  equation_stays_right(grid, blanks, reader, times, change)
   if every other in 0..grid.cells.size {
     other == cell or amount_at(change, other) == 0 or factor(grid, times, other) == 0
   } {
@@ -158,31 +158,21 @@ proof fn has_another(
   }
 }
 
-proof fn change_protects(grid: Grid, blanks: Blanks, zeros: Measure?, change: [Int]) {
-  require keeps_tables(grid, blanks, zeros, change)
+proof fn change_protects(grid: Grid, blanks: Blanks, reader: Reader, change: [Int]) {
+  require keeps_tables(grid, blanks, reader, change)
   claim every cell, amount in change {
-    if amount != 0 { is_never_isolated(grid, blanks, zeros, cell) }
+    if amount != 0 { is_never_isolated(grid, blanks, reader, cell) }
   } by {
     prove every times: Weights {
       amount == 0 or is_zero(factor(grid, times, cell)) or any other in 0..grid.cells.size {
-        other != cell and is_unknown(grid, blanks, zeros, other) and factor(grid, times, other) != 0
+        other != cell
+          and is_unknown(grid, blanks, reader, other)
+          and factor(grid, times, other) != 0
       }
     } by {
-      if amount != 0 { has_another(grid, blanks, zeros, times, change, cell) }
+      if amount != 0 { has_another(grid, blanks, reader, times, change, cell) }
     }
   }
-}
-
-// Hiding more never helps a reader who knows the zeros.
-pub proof fn zeros_still_reveal_nothing(
-  grid: Grid,
-  rules: Rules,
-  before: Blanks,
-  blanks: Blanks,
-  measure: Measure,
-) {
-  require zeros_reveal_nothing(grid, rules, before, measure), blanks.extends(before)
-  claim zeros_reveal_nothing(grid, rules, blanks, measure)
 }
 
 pub proof fn no_blank_is_alone(grid: Grid, blanks: Blanks, at: Int) {
