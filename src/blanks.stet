@@ -10,6 +10,19 @@ pub type Reader =
   | anyone
   | knows_zeros(Measure)  // also knows which blanks are 0 in this measure
 
+// How several sums together give a blank away.
+pub type Route =
+  | chain_of_sums(Reader)  // this reader can work it out
+  | exposed_company(company: Size)  // they leave only it and other cells that the company has alone
+  | inside_knowledge(company: Size)  // the company can work it out from the cells that it has alone
+
+pub fn Route.company(self) -> Size? {
+  match self {
+    :chain_of_sums(_) => none
+    :exposed_company(company) | :inside_knowledge(company) => company
+  }
+}
+
 // Cells are given by their positions in `Grid.cells`.
 pub type Reason =
   | sensitive(Risk)
@@ -17,12 +30,8 @@ pub type Reason =
   | exposed_remainder(total: Size, axis: Axis, risk: Risk)
   // `protected` was the only blank among `total` and its parts.
   | lone_blank(protected: Size, total: Size, axis: Axis)
-  // `reader` could work out `protected` from several sums together.
-  | chain_of_sums(protected: Size, reader: Reader)
-  // Several sums together left only cells that `company` has to itself, and `protected` was one.
-  | exposed_company(company: Size, protected: Size)
-  // `company` could work out `protected` from the sums and the cells that it has to itself.
-  | inside_knowledge(company: Size, protected: Size)
+  // Several sums together gave `protected` away.
+  | leak(protected: Size, route: Route)
   // Before any cell was hidden for this reason, a reader could put `protected` in this range.
   | narrow_range(protected: Size, measure: Measure, range: Range)
 

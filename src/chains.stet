@@ -6,6 +6,7 @@ import random
 import ./blanks { Blanks, Reader }
 import ./elimination { Factor, Term, cancels, is_zero, prime }
 import ./grid { Grid, Sum }
+import ./leaks { Leak }
 import ./lone_blanks
 import ./solved_sums { Role, SolvedSums }
 
@@ -103,21 +104,9 @@ pub fn find_exposed(
   cells.filter(cell => change[cell] == 0 and role_of(grid, blanks, reader, cell) == :unknown)
 }
 
-// `solved` is what `solve` gives for this reader.
-pub fn cover_exposed(
-  grid: Grid,
-  reader: Reader,
-  take solved: SolvedSums,
-  exposed: [Size],
-  edit blanks: Blanks,
-) {
-  proved require blanks.reasons.size == grid.cells.size
-  proved require every cell in exposed { blanks.hides(cell) }
-  claim blanks.extends(old blanks)
-
-  for found in solved.covers(grid, exposed.map(cell => [Term.plus(cell)])) {
-    blanks.hide(grid, found.cell, :chain_of_sums(exposed[found.leak], reader))
-  }
+// A blank that a reader can work out is a leak by itself.
+pub fn leak_of(cell: Size, reader: Reader) -> Leak {
+  Leak { terms: [Term.plus(cell)], protected: cell, route: :chain_of_sums(reader) }
 }
 
 // Hides cells until no blank can be worked out, and returns the sums as they then stand.
@@ -131,7 +120,7 @@ pub fn cover(grid: Grid, edit blanks: Blanks) -> SolvedSums {
     solved = solve(grid, blanks, :anyone)
     exposed = find_exposed(grid, blanks, :anyone, solved, edit rng)
     if exposed.is_empty() { return solved }
-    cover_exposed(grid, :anyone, solved, exposed, edit blanks)
+    leaks.close(grid, solved, exposed.map(cell => leak_of(cell, :anyone)), edit blanks)
   }
 }
 

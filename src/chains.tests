@@ -9,7 +9,7 @@ fn added(rows: [Text]) -> List<Text> {
   blanks = suppression.choose_blanks(grid, samples.rules)
   var found = List<Text>()
   for cell, reason in blanks.reasons {
-    if reason is some(:chain_of_sums(protected, _)) {
+    if reason is some(:leak(protected, :chain_of_sums(_))) {
       found.push("{grid.label(cell)} for {grid.label(protected)}")
     }
   }
@@ -47,7 +47,7 @@ test "most surveys that are built around a chain need it covered" {
   var count = 0
   for seed in 0..40 {
     reasons = reasons_in(World.bridged(u32(seed)))
-    if reasons.any(reason => reason is some(:chain_of_sums(_, :anyone))) { count += 1 }
+    if reasons.any(reason => reason is some(:leak(_, :chain_of_sums(:anyone)))) { count += 1 }
   }
 
   expect count > 20
@@ -57,7 +57,9 @@ test "some such surveys need a cover for a blank of 0, once they have a few" {
   var count = 0
   for seed in 0..40 {
     reasons = reasons_in(World.bridged(u32(seed)).idle(u32(seed)))
-    if reasons.any(reason => reason is some(:chain_of_sums(_, :knows_zeros(_)))) { count += 1 }
+    if reasons.any(reason => reason is some(:leak(_, :chain_of_sums(:knows_zeros(_))))) {
+      count += 1
+    }
   }
 
   expect count > 3

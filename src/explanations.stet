@@ -13,9 +13,9 @@ fn kind(reason: Reason) -> Str {
     :sensitive(:dominant_employer(..)) => "dominant_employer"
     :exposed_remainder(..) => "exposed_remainder"
     :lone_blank(..) => "lone_blank"
-    :chain_of_sums(..) => "chain_of_sums"
-    :exposed_company(..) => "exposed_company"
-    :inside_knowledge(..) => "inside_knowledge"
+    :leak(_, :chain_of_sums(_)) => "chain_of_sums"
+    :leak(_, :exposed_company(_)) => "exposed_company"
+    :leak(_, :inside_knowledge(_)) => "inside_knowledge"
     :narrow_range(..) => "narrow_range"
   }
 }
@@ -51,15 +51,15 @@ fn explain(grid: Grid, rules: Rules, reason: Reason) -> Text {
     :lone_blank(protected, total, axis) =>
       "{grid.label(protected)} would have been the only hidden part of {grid.label(total)} by "
         + "{axis.name}."
-    :chain_of_sums(protected, :anyone) =>
+    :leak(protected, :chain_of_sums(:anyone)) =>
       "{grid.label(protected)} could have been worked out by adding and subtracting several totals."
-    :chain_of_sums(protected, :knows_zeros(measure)) =>
+    :leak(protected, :chain_of_sums(:knows_zeros(measure))) =>
       "{grid.label(protected)} could have been worked out by adding and subtracting several totals "
         + "and knowing which blanks have no {measure.name}."
-    :exposed_company(company, protected) =>
+    :leak(protected, :exposed_company(company)) =>
       "Adding and subtracting several totals would have left only cells that "
         + "{grid.survey.companies[company]} has to itself, such as {grid.label(protected)}."
-    :inside_knowledge(company, protected) =>
+    :leak(protected, :inside_knowledge(company)) =>
       "{grid.survey.companies[company]} could have worked out {grid.label(protected)} from its own "
         + "figures and several totals."
     :narrow_range(protected, measure, range) =>

@@ -29,7 +29,7 @@ test "a cover names the blank that it protects" {
   grid = samples.flat_grid(["10"])
   expect explain(grid, samples.rules, :lone_blank(0, 0, :region))
     == "The hidden total all/state could have been added up from its parts by region."
-  expect explain(grid, samples.rules, :chain_of_sums(3, :anyone))
+  expect explain(grid, samples.rules, :leak(3, :chain_of_sums(:anyone)))
     == "a/1 could have been worked out by adding and subtracting several totals."
 }
 

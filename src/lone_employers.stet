@@ -6,11 +6,12 @@
 // `find_pairs` is a quick search for the leaks that have two cells, and `find_in_batches` is a
 // slower one for leaks of any length. `cover` runs them both.
 import random
-import ./blanks { Blanks, Reason }
+import ./blanks { Blanks, Route }
 import ./chains { reveal_nothing }
 import ./elimination { Equations, Factor, Term, inverse, prime }
 import ./figures { Figures }
 import ./grid { Grid }
+import ./leaks { Leak }
 import ./sensitivity { Rules }
 import ./solved_sums { SolvedSums }
 
@@ -57,16 +58,11 @@ fn is_at_stake(grid: Grid, rules: Rules, cell: Size, company: Size) -> Bool {
   sensitivity.risk_of(reports, others, rules) is not none
 }
 
-// A combination of blanks that a reader knows, with a term for each. All but `protected` are the
-// company's own.
-data Leak { company: Size, protected: Size, terms: List<Term> }
-
-fn Leak.reason(self, grid: Grid) -> Reason {
-  if owner(grid, @protected) == @company {
-    :exposed_company(@company, @protected)
-  } else {
-    :inside_knowledge(@company, @protected)
-  }
+// All the terms but the one for `protected` are cells that the company has to itself.
+fn leak_of(grid: Grid, company: Size, protected: Size, take terms: List<Term>) -> Leak {
+  is_own = owner(grid, protected) == company
+  route: Route = if is_own { :exposed_company(company) } else { :inside_knowledge(company) }
+  Leak { terms, protected, route }
 }
 
 // How the second and third of three changes alter a cell, for each unit that the first does.
@@ -116,7 +112,7 @@ fn find_pairs(
 
   pairs.map((Pair { company, own, protected }) => {
     factor = changes[0][protected] * inverse(changes[0][own]) % prime
-    Leak { company, protected, terms: [Term { index: own, factor }, Term.minus(protected)] }
+    leak_of(grid, company, protected, [Term { index: own, factor }, Term.minus(protected)])
   })
 }
 
@@ -163,28 +159,33 @@ fn Knowledge.within(self, known: Set<Size>, edit equations: Equations) -> Knowle
 }
 
 // All of this follows from the one company's cells.
-fn Knowledge.leaks_to(self, holding: Holding) -> List<Leak> {
+fn Knowledge.leaks_to(self, grid: Grid, holding: Holding) -> List<Leak> {
   (company, own) = (holding.company, Set.of(holding.cells))
-  var leaks = @ties.map(terms => Leak { company, protected: terms[0].index, terms })
+  var found = @ties.map(terms => leak_of(grid, company, terms[0].index, terms))
   for Deduction { cell, terms } in @deductions {
     if own.has(cell) { continue }
-    leaks.push(Leak { company, protected: cell, terms: terms + [Term.minus(cell)] })
+    found.push(leak_of(grid, company, cell, terms + [Term.minus(cell)]))
   }
 
-  leaks
+  found
 }
 
 // The part of this that follows from each company's cells by themselves.
-fn Knowledge.by_company(self, batch: [Holding], edit equations: Equations) -> List<Leak> {
-  if batch is [holding] { return @leaks_to(holding) }
+fn Knowledge.by_company(
+  self,
+  grid: Grid,
+  batch: [Holding],
+  edit equations: Equations,
+) -> List<Leak> {
+  if batch is [holding] { return @leaks_to(grid, holding) }
 
-  var leaks = List<Leak>()
+  var found = List<Leak>()
   for half in [batch[..batch.size / 2], batch[batch.size / 2..]] {
     knowledge = @within(cells_of(half), edit equations)
-    leaks.append(knowledge.by_company(half, edit equations))
+    found.append(knowledge.by_company(grid, half, edit equations))
   }
 
-  leaks
+  found
 }
 
 // Returns each company's ties, and each other sensitive cell that it can work out, whether or not
@@ -207,58 +208,44 @@ fn find_in_batches(
   var batches = List.filled(count, List<Holding>())
   for at, holding in holdings { batches[at % count].push(holding) }
 
-  var leaks = List<Leak>(), equations = Equations(grid.cells.size)
+  var found = List<Leak>(), equations = Equations(grid.cells.size)
   for batch in batches {
     knowledge = Knowledge.of(grid, blanks, cells_of(batch), edit rng)
-    leaks.append(knowledge.by_company(batch, edit equations))
+    found.append(knowledge.by_company(grid, batch, edit equations))
   }
 
-  leaks
+  found
 }
 
-// Hides the covers for these leaks, and returns the sums as they then stand.
-fn close_leaks(
-  grid: Grid,
-  take solved: SolvedSums,
-  leaks: [Leak],
-  edit blanks: Blanks,
-) -> SolvedSums {
-  proved require blanks.reasons.size == grid.cells.size
-  claim blanks.extends(old blanks) and reveal_nothing(grid, blanks)
-
-  for found in solved.covers(grid, leaks.map(leak => leak.terms)) {
-    leak = leaks[found.leak]
-    if not blanks.has(leak.protected) { panic("a leak has only blanks") }
-    blanks.hide(grid, found.cell, leak.reason(grid))
-  }
-
-  // The covers make whole circuits, so this hides nothing more.
-  chains.cover(grid, edit blanks)
-}
-
-// `sums` are those of the blanks so far.
+// `solved` is what `chains.cover` returned for the blanks so far.
 pub fn cover(grid: Grid, rules: Rules, take solved: SolvedSums, edit blanks: Blanks) {
   proved require blanks.reasons.size == grid.cells.size and reveal_nothing(grid, blanks)
   claim blanks.extends(old blanks) and reveal_nothing(grid, blanks)
 
-  // Closing a leak may leave another, so each search goes round until it finds none. Pairs are by
-  // far the commonest, and their covers make the sums much quicker to solve.
+  // Closing a leak may leave another, so each search goes round until it finds none. Each round
+  // ends with `chains.cover`, which solves the sums again and checks rule 4 of the new blanks.
   var holdings = find_holdings(grid), rng = random.new(2)
+
+  // Pairs are by far the commonest, and their covers make the sums much quicker to solve.
   loop {
-    leaks = find_pairs(grid, rules, blanks, solved, holdings, edit rng)
-    if leaks.is_empty() { break }
-    solved = close_leaks(grid, solved, leaks, edit blanks)
+    found = find_pairs(grid, rules, blanks, solved, holdings, edit rng)
+    if found.is_empty() { break }
+    leaks.close(grid, solved, found, edit blanks)
+    solved = chains.cover(grid, edit blanks)
   }
 
   holdings.retain(holding => holding.cells.size > 1)
   loop {
-    leaks = find_in_batches(grid, blanks, holdings, solved.freedom(), edit rng)
-      .filter(leak => is_at_stake(grid, rules, leak.protected, leak.company))
-    if leaks.is_empty() { return }
-    solved = close_leaks(grid, solved, leaks, edit blanks)
+    found = find_in_batches(grid, blanks, holdings, solved.freedom(), edit rng).filter(leak => {
+      leak.route.company() is some(company) and is_at_stake(grid, rules, leak.protected, company)
+    })
+
+    if found.is_empty() { return }
+    leaks.close(grid, solved, found, edit blanks)
+    solved = chains.cover(grid, edit blanks)
 
     // Hiding more never gives a company a leak.
-    leaking = Set.of(leaks.map(leak => leak.company))
+    leaking = Set.of(found.filter_map(leak => leak.route.company()))
     holdings.retain(holding => leaking.has(holding.company))
   }
 }

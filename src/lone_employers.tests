@@ -8,8 +8,8 @@ import ./worlds { Spot, World }
 fn added(grid: Grid) -> List<Text> {
   var found = List<Text>()
   for cell, reason in suppression.choose_blanks(grid, samples.rules).reasons {
-    some(:exposed_company(company, protected) | :inside_knowledge(company, protected)) =
-      reason else continue
+    some(:leak(protected, route)) = reason else continue
+    company = route.company() else continue
     found.push("{grid.label(cell)} for {grid.label(protected)}, {grid.survey.companies[company]}")
   }
 
@@ -67,7 +67,7 @@ test "however the companies are batched, each is found to know just what the mod
   unknowns = model.unknowns_of(world, Set.of(hidden.map(cell => spot_of(grid, cell))))
   for holding in holdings {
     own = holding.cells.map(cell => spot_of(grid, cell))
-    found = leaks.filter(leak => leak.company == holding.company)
+    found = leaks.filter(leak => leak.route.company() == holding.company)
     for cell in hidden.filter(cell => blanks.is_sensitive(cell)) {
       is_found = if holding.cells.has(cell) {
         found.any(

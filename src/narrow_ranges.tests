@@ -36,11 +36,11 @@ test "a part is hidden sooner than its total, but even the overall one can be" {
 test "a new blank that several sums would give away is covered too" {
   grid = samples.flat_grid(["200 15 - 200", "- 10 200 -", "- 5 20 5", "15 15 - 100@Acme"])
   var blanks = suppression.choose_blanks(grid, samples.rules)
-  expect not blanks.reasons.any(reason => reason is some(:chain_of_sums(..)))
+  expect not blanks.reasons.any(reason => reason is some(:leak(_, :chain_of_sums(_))))
 
   _ = suppression.widen_ranges(grid, proof_only(samples.rules), 80, edit blanks)
   expect blanks.reasons.any(reason => {
-    reason is some(:chain_of_sums(protected, :anyone))
+    reason is some(:leak(protected, :chain_of_sums(:anyone)))
       and blanks.reasons[protected] is some(:narrow_range(..))
   })
 }

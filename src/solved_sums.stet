@@ -1,4 +1,4 @@
-// What a reader can get by adding and subtracting totals, and which cells to hide to stop that.
+// What a reader can get by adding and subtracting totals.
 //
 // A *change* is a way that the blanks could all be larger or smaller with every sum still right, as
 // the corners of a rectangle could. A reader knows a combination of blanks exactly when no change
@@ -82,49 +82,4 @@ pub fn SolvedSums.among_known(self, grid: Grid) -> List<List<Term>> {
   })
 
   all_known + @known_only
-}
-
-fn smallest(grid: Grid, terms: [Term]) -> read Term? {
-  terms.min_by(term => grid.size_key(term.index))
-}
-
-// A published cell to hide, and the position of the leak that it's for.
-pub data Cover { cell: Size, leak: Size }
-
-// Each *leak* is a combination of blanks. If a reader knows it, it's covered by a *circuit*: the
-// published cells that a change needs in order to alter it. The largest is as small as it can be.
-pub fn SolvedSums.covers(take self, grid: Grid, leaks: [List<Term>]) -> List<Cover> {
-  claim every cover in result { cover.cell < grid.cells.size }
-
-  // Each equation is solved for its smallest cell. So a free cell is the largest in its circuit.
-  var published = Equations(grid.cells.size), equations = @among_known(grid)
-  equations.sort_by_int(terms => terms.size)
-  for equation in equations {
-    terms = published.simplify(equation)
-    if smallest(grid, terms) is some(chosen) { published.solve(terms, chosen) }
-  }
-
-  // The first circuit that alters a leak is that of the smallest free cell that a reader would use.
-  var leak_of = Map<Size, Size>()
-  for at, leak in leaks {
-    known = @work_out(leak) else continue
-    first = smallest(grid, published.simplify(known))
-      else panic("with every cell hidden, each one that has no parts could change by itself")
-    _ = leak_of.get_or_insert(first.index, at)
-  }
-
-  // A cell that's in several of the circuits is put down to the smallest.
-  free = leak_of.keys().sorted_by(cell => grid.size_key(cell))
-  var circuits_by_cell = List.filled(grid.cells.size, List<Term>())
-  for number, cell in free { circuits_by_cell[cell] = [Term.plus(number)] }
-  published.fill_in_terms(edit circuits_by_cell, free.size)
-
-  var covers = List<Cover>()
-  for cell, terms in circuits_by_cell {
-    first = terms.min_by(term => term.index) else continue
-    leak = leak_of.get(free[first.index]) else panic("each circuit is for a leak")
-    covers.push(Cover { cell, leak })
-  }
-
-  covers
 }

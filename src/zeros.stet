@@ -5,6 +5,7 @@ import ./blanks { Blanks, Reader }
 import ./chains
 import ./figures { Measure }
 import ./grid { Grid }
+import ./leaks
 import ./sensitivity { Rules }
 
 spec fn is_kept_secret(grid: Grid, rules: Rules, blanks: Blanks, measure: Measure) -> Bool {
@@ -42,7 +43,7 @@ fn cover_measure(grid: Grid, rules: ProofOnly<Rules>, measure: Measure, edit bla
     // This reader may work out a cover, whose figures expose nobody.
     sensitive = exposed.filter(cell => blanks.is_sensitive(cell))
     if sensitive.is_empty() { return }
-    chains.cover_exposed(grid, reader, solved, sensitive, edit blanks)
+    leaks.close(grid, solved, sensitive.map(cell => chains.leak_of(cell, reader)), edit blanks)
     chains.cover_new_blanks(grid, edit blanks)
   }
 }

@@ -26,9 +26,7 @@ pub spec fn is_cause(grid: Grid, blanks: Blanks, at: Int, reason: Reason) -> Boo
         and (parts.has(at) or (at == total and every part in parts { part == protected }))
     }
     // That the blank could have been worked out is only tested, in cover_model.tests.
-    :chain_of_sums(protected, _)
-      | :exposed_company(_, protected)
-      | :inside_knowledge(_, protected) => blanks.hides(protected)
+    :leak(protected, _) => blanks.hides(protected)
     // That its range was too narrow is only tested, in range_model.tests.
     :narrow_range(protected, _, _) => blanks.reasons.get(protected) is some(some(:sensitive(_)))
   }
