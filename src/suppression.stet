@@ -19,16 +19,18 @@ pub spec fn protects(grid: Grid, rules: Rules, blanks: Blanks) -> Bool {
     and zeros.reveal_nothing(grid, rules, blanks)
 }
 
-// Rule 3 holds whatever else is hidden.
-pub spec fn remainders_stay_harmless(grid: Grid, rules: Rules, blanks: Blanks) -> Bool {
+// Hiding more can't break rule 3, or help a reader who knows which blanks are 0.
+pub spec fn may_hide_more(grid: Grid, rules: Rules, blanks: Blanks) -> Bool {
   every later: Blanks {
-    if later.extends(blanks) { remainders.are_harmless(grid, rules, later) }
+    if later.extends(blanks) {
+      remainders.are_harmless(grid, rules, later) and zeros.reveal_nothing(grid, rules, later)
+    }
   }
 }
 
 pub fn choose_blanks(grid: Grid, rules: Rules) -> Blanks {
-  claim protects(grid, rules, result) and result.marks_all_sensitive(grid, rules)
-  claim remainders_stay_harmless(grid, rules, result)
+  claim protects(grid, rules, result) by { chains.no_blank_is_alone(grid, result) }
+  claim result.marks_all_sensitive(grid, rules) and may_hide_more(grid, rules, result)
 
   var blanks = Blanks.of_sensitive(grid, rules)
   remainders.cover(grid, rules, edit blanks)
@@ -36,12 +38,6 @@ pub fn choose_blanks(grid: Grid, rules: Rules) -> Blanks {
   solved = chains.cover(grid, edit blanks)
   lone_employers.cover(grid, rules, solved, edit blanks)
   zeros.cover(grid, proof_only(rules), edit blanks)
-
-  // One sum is the shortest chain.
-  prove every at, sum in grid.sums { lone_blanks.is_covered(sum, blanks) } by {
-    chains.no_blank_is_alone(grid, blanks, at)
-  }
-
   blanks
 }
 
@@ -54,9 +50,9 @@ pub fn widen_ranges(
   edit blanks: Blanks,
 ) -> Ranges {
   proved require protects(grid, rules, blanks) and blanks.marks_all_sensitive(grid, rules)
-  proved require remainders_stay_harmless(grid, rules, blanks)
-  claim blanks.extends(old blanks) and protects(grid, rules, blanks)
-  claim result.are_right(grid, blanks)
+  proved require may_hide_more(grid, rules, blanks)
+  claim protects(grid, rules, blanks) by { chains.no_blank_is_alone(grid, blanks) }
+  claim blanks.extends(old blanks) and result.are_right(grid, blanks)
 
   // Rule 9 of NOTES.md.
   claim every at, cell in grid.cells {
@@ -72,12 +68,6 @@ pub fn widen_ranges(
 
   // Several sums together may give a new blank away. No other rule can be broken by hiding more.
   chains.cover_new_blanks(grid, edit blanks)
-
-  prove every at, sum in grid.sums { lone_blanks.is_covered(sum, blanks) } by {
-    chains.no_blank_is_alone(grid, blanks, at)
-  }
-
-  proof zeros.still_reveal_nothing(grid, rules, old blanks, blanks)
 
   after = Ranges.of(grid, blanks)
   if after.narrowest_margin(grid, blanks) < protection {

@@ -21,11 +21,6 @@ pub spec fn reveal_nothing(grid: Grid, rules: Rules, blanks: Blanks) -> Bool {
   every measure: Measure { is_kept_secret(grid, rules, blanks, measure) }
 }
 
-pub proof fn still_reveal_nothing(grid: Grid, rules: Rules, before: Blanks, blanks: Blanks) {
-  require reveal_nothing(grid, rules, before), blanks.extends(before)
-  claim reveal_nothing(grid, rules, blanks)
-}
-
 fn cover_measure(grid: Grid, rules: ProofOnly<Rules>, measure: Measure, edit blanks: Blanks) {
   proved require blanks.reasons.size == grid.cells.size and blanks.marks_all_sensitive(grid, rules)
   proved require chains.reveal_nothing(grid, blanks)
@@ -52,7 +47,9 @@ pub fn cover(grid: Grid, rules: ProofOnly<Rules>, edit blanks: Blanks) {
   proved require blanks.reasons.size == grid.cells.size and blanks.marks_all_sensitive(grid, rules)
   proved require chains.reveal_nothing(grid, blanks)
   claim blanks.extends(old blanks) and chains.reveal_nothing(grid, blanks)
-  claim reveal_nothing(grid, rules, blanks)
+  claim every later: Blanks {
+    if later.extends(blanks) { reveal_nothing(grid, rules, later) }
+  }
 
   cover_measure(grid, rules, :jobs, edit blanks)
   cover_measure(grid, rules, :wages, edit blanks)

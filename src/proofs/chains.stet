@@ -175,7 +175,8 @@ proof fn change_protects(grid: Grid, blanks: Blanks, reader: Reader, change: [In
   }
 }
 
-pub proof fn no_blank_is_alone(grid: Grid, blanks: Blanks, at: Int) {
+// One sum is the shortest chain.
+proof fn sum_is_covered(grid: Grid, blanks: Blanks, at: Int) {
   require reveal_nothing(grid, blanks), 0 <= at < grid.sums.size
   claim lone_blanks.is_covered(grid.sums[at], blanks)
 
@@ -200,5 +201,12 @@ pub proof fn no_blank_is_alone(grid: Grid, blanks: Blanks, at: Int) {
 
   if sum.parts.find_where(part => blanks.hides(part)) is some(first) {
     prove blanks.hides(sum.total) or sum.parts.without(first).any(part => blanks.hides(part))
+  }
+}
+
+pub proof fn no_blank_is_alone(grid: Grid, blanks: Blanks) {
+  require reveal_nothing(grid, blanks)
+  claim every at, sum in grid.sums { lone_blanks.is_covered(sum, blanks) } by {
+    sum_is_covered(grid, blanks, at)
   }
 }
