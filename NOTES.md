@@ -5,7 +5,7 @@
 2. Branches of the same company count as one employer, and punctuating its name differently never
    changes the public tables.
 3. What's left of a published total, once its published parts are subtracted, has enough employers and no
-   dominant one.
+   dominant one. That goes on down through hidden subtotals, along either axis and then the other.
 4. No blank can be worked out by adding and subtracting any number of published totals. So no published
    total has exactly one hidden part, and no hidden total has all its parts published. Even a reader who
    knows which blanks have no jobs, or no wages, can't work out a sensitive figure above 0 of that kind.
@@ -30,12 +30,10 @@
 - SPEC.md's "simple subtraction" means rules 3, 4 and 8. Subtracting from one total, in another order
   than rule 3's, can still give a sum of blanks that one company dominates.
 - A cell's jobs and wages are hidden together, even if only one of them is sensitive.
-- In a company's name, an i matches with or without its dot, and a half-width letter matches the ordinary
-  one. Signs such as &, ™ and ² don't count, nor does an accent on one, nor do the apostrophes that Unicode
-  calls letters, such as ʼ. Codes and establishments match exactly, apart from spaces around them.
+- In a company's name, an i matches with or without its dot. Signs such as ™ and ² aren't letters or digits,
+  nor are the apostrophes that Unicode calls letters, such as ʼ, and an accent on a sign doesn't count.
+  Codes and establishments match exactly, apart from spaces around them.
 - A report of no jobs and no wages makes no employer, so a cell that has only those is hidden.
-- Rule 3 subtracts down through hidden subtotals, first along one axis and then along the other, in
-  both orders.
 - In rule 8, a company has a cell to itself if the cell has no parts, and nobody else reports any jobs
   or wages there. If nobody does at all, it has to be the only one that reported. A sensitive cell
   would expose someone else if the other companies' reports in it break rule 1 by themselves.
