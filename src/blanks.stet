@@ -1,9 +1,9 @@
 // Which cells are hidden, and why.
-import ./specs/causes
 import ./figures { Measure }
 import ./grid { Axis, Grid }
 import ./ranges { Range }
 import ./sensitivity { Risk, Rules }
+import ./specs/causes
 
 // Someone who adds and subtracts the published totals.
 pub type Reader =

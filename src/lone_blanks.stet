@@ -1,7 +1,7 @@
 // A sum with one blank in it gives that blank away, so this hides a second cell.
 import ./blanks { Blanks }
-import ./specs/causes
 import ./grid { Axis, Grid, Sum, has_sum }
+import ./specs/causes
 
 pub spec fn is_covered(sum: Sum, blanks: Blanks) -> Bool {
   hidden_parts = sum.parts.count(part => blanks.hides(part))

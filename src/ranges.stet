@@ -3,11 +3,11 @@
 import ./blanks { Blanks }
 import ./figures { Amount, Bound, Figures, Measure }
 import ./grid { Grid, Sum, cell_adds_up, parts_add_up }
+import ./reports { sum_of }
 import ./specs/exact_ranges {
   are_exact, are_within, contains, has_high, high_of, highs, is_settled, is_within, knows_published,
   low_of, lows, nothing_narrows, part_is_settled, reaches, total_is_settled, without_high,
 }
-import ./reports { sum_of }
 
 part proofs/ranges
 

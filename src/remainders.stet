@@ -4,11 +4,11 @@
 // Safe groups of reports are still safe when they're taken together. So a remainder that has
 // passed stays safe whatever else is hidden later, and one pass over the sums is enough.
 import ./blanks { Blanks }
-import ./specs/causes
 import ./grid { Axis, Grid, Sum, parts_add_up, parts_are_apart, stays_at_bottom }
 import ./sensitivity { Risk, Rules, Tally, harmless_together, is_harmless }
-import ./totals { Place }
+import ./specs/causes
 import ./specs/subtraction { left_of, left_of_all, next_below }
+import ./totals { Place }
 
 part proofs/remainders
 

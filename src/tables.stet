@@ -2,9 +2,9 @@
 import ./combined { Combined }
 import ./figures { Measure }
 import ./hierarchy { Hierarchy }
-import ./specs/layout
 import ./release { Entry, Release }
 import ./sheet { Sheet }
+import ./specs/layout
 import ./totals { Place }
 
 fn printed(release: Release, place: Place, measure: Measure) -> Text {

@@ -1,5 +1,5 @@
-// A reader can often tell that a blank is 0, since no figure is negative. It's then no cover, so
-// this hides more, until knowing all those blanks gives no sensitive figure away.
+// A reader may know that a blank is 0, as when several add up to 0. It's then no cover, so this
+// hides more, until knowing all those blanks gives no sensitive figure away.
 import random
 import ./blanks { Blanks, Reader }
 import ./chains
