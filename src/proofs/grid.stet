@@ -93,6 +93,7 @@ proof fn is_in_a_part(grid: Grid, cell: Int, axis: Axis, at: Int) {
     :region => Place { ..outer, region: grid.survey.regions.part_with(report.region, outer.region) }
   }
 
+  // That part has the report, so it is one of the cells.
   prove is_part_of(grid.survey, inner, outer, axis) and totals.falls_in(grid.survey, report, inner)
   prove totals.members_of(grid.survey, inner, grid.survey.reports.size).count_of(at) == 1
   if grid.cells.find_where(each => each.place == inner) is some(part) {
